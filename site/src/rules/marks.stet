@@ -1,0 +1,116 @@
+// Where each of an event's lines falls in each lane.
+//
+// Every race ends at one finish line, at the end of the home straight. A mark is found by going
+// back from there along the lane's own measuring line, for as far as is left of the race.
+import ./event { Event, Line, ZoneRule }
+import ./lengths { Micrometers }
+import ./track { Lane, Track }
+
+// The parts of a lap, in the order that they are run from the finish line.
+pub table Section | label: Str {
+  bend_a          | "bend A"
+  back_straight   | "back straight"
+  bend_b          | "bend B"
+  home_straight   | "home straight"
+}
+
+pub fn Section.is_bend(self) -> Bool { self is :bend_a | :bend_b }
+
+pub fn Section.length(self, track: Track, lane: Lane) -> Micrometers {
+  if @is_bend() { track.bend(lane) } else { track.straight() }
+}
+
+// A place in a lane, `along` its measuring line from where a section begins.
+pub data Spot { section: Section, along: Micrometers }
+
+// From its spot, a runner goes to the finish line, and then runs `full_laps` more.
+pub data Mark { lane: Lane, line: Line, spot: Spot, full_laps: Int }
+
+// What a measuring wheel would read if it were pushed from a mark to the end of the race.
+spec fn wheeled(track: Track, mark: Mark) -> Int {
+  (bend, straight) = (track.bend(mark.lane), track.straight())
+  to_finish_line = match mark.spot.section {
+    :bend_a => bend + straight + bend + straight
+    :back_straight => straight + bend + straight
+    :bend_b => bend + straight
+    :home_straight => straight
+  }
+
+  to_finish_line - mark.spot.along + mark.full_laps * (bend + straight + bend + straight)
+}
+
+spec fn is_on_track(track: Track, mark: Mark) -> Bool {
+  mark.lane <= track.lanes.count
+    and mark.full_laps >= 0
+    and 0 <= mark.spot.along < mark.spot.section.length(track, mark.lane)
+}
+
+// The spot from which there is `left` to run in a lane, and the full laps that are part of that.
+pub fn spot_with_left(track: Track, lane: Lane, left: Micrometers) -> (Spot, Int) {
+  require left > 0
+
+  (bend, straight, lap) = (track.bend(lane), track.straight(), track.lap_in(lane))
+  full_laps = (left - 1) / lap
+  past_finish = lap - (left - full_laps * lap)
+  spot = if past_finish < bend {
+    Spot { section: :bend_a, along: past_finish }
+  } else if past_finish < bend + straight {
+    Spot { section: :back_straight, along: past_finish - bend }
+  } else if past_finish < 2 * bend + straight {
+    Spot { section: :bend_b, along: past_finish - bend - straight }
+  } else {
+    Spot { section: :home_straight, along: past_finish - 2 * bend - straight }
+  }
+
+  (spot, full_laps)
+}
+
+// One of an event's lines, as a mark in each lane from the inside out.
+pub fn marks_on(track: Track, event: Event, line: Line, zones: ZoneRule) -> List<Mark> {
+  require event.has_line(line)
+
+  // Each lane gets exactly one mark.
+  claim result.size == track.lanes.count
+  claim every i, mark in result { mark.lane == i + 1 and mark.line == line }
+
+  // It is on the track, and leaves every lane the same distance to run.
+  claim every mark in result { is_on_track(track, mark) }
+  claim every mark in result { wheeled(track, mark) == event.left_at(line, zones) }
+
+  left = event.left_at(line, zones)
+  var marks = List<Mark>()
+  for lane in 1..=track.lanes.count {
+    (spot, full_laps) = spot_with_left(track, lane, left)
+    marks.push(Mark { lane, line, spot, full_laps })
+  }
+
+  marks
+}
+
+// No runner is cheated: from each lane's start, the race is as long as its name says.
+pub proof fn races_are_fair(track: Track, event: Event, zones: ZoneRule) {
+  claim every mark in marks_on(track, event, :start, zones) {
+    wheeled(track, mark) == event.runners * event.leg * 1_000_000
+  }
+
+  // A bend's length is off by at most a micrometer, so no race's bends add up to half a millimeter.
+  claim every mark in marks_on(track, event, :start, zones) { 2 * (mark.full_laps + 1) <= 400 }
+}
+
+// How far a lane's mark is ahead of the place that is level with lane 1's, along its own line.
+// That is what the lane would lose on the bends that lane 1 still has to run.
+pub fn stagger(track: Track, first: Mark, lane: Lane) -> Micrometers {
+  require first.lane == 1
+
+  bend = track.bend(1)
+  before_finish_line = match first.spot.section {
+    :bend_a => 2 * bend - first.spot.along
+    :back_straight => bend
+    :bend_b => bend - first.spot.along
+    :home_straight => 0
+  }
+
+  on_bends = before_finish_line + first.full_laps * 2 * bend
+  inner = track.measuring_radius(1)
+  on_bends * (track.measuring_radius(lane) - inner) / inner
+}
