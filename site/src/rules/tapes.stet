@@ -1,0 +1,100 @@
+// Turns a mark into the tape readings that find it on the ground.
+//
+// Points here are in the track's own frame. Its middle is the origin, center A is on the positive
+// x axis, and the home straight is below that axis, so the finish line is directly below A.
+import ./lengths { Millimeters, fine_to_meters, to_meters, to_millimeters }
+import ./marks { Section, Spot }
+import ./track { Lane, Track }
+import ./vec { Vec, pi }
+
+// Below this angle, a millimeter on one tape slides the mark by more than five along its lane.
+const least_crossing_degrees = 12.0
+
+pub fn center_a(track: Track) -> Vec { Vec { x: fine_to_meters(track.straight()) / 2.0, y: 0.0 } }
+
+pub fn center_b(track: Track) -> Vec { -center_a(track) }
+
+// The point that is level with a lane's spot, and `radius` out from the line between the centers.
+pub fn point_at(track: Track, lane: Lane, spot: Spot, radius: Millimeters) -> Vec {
+  (along, out) = (fine_to_meters(spot.along), to_meters(radius))
+  swept = along / to_meters(track.measuring_radius(lane))
+  match spot.section {
+    :bend_a => center_a(track) + Vec.toward(swept - pi / 2.0) * out
+    :back_straight => center_a(track) + Vec { x: -along, y: out }
+    :bend_b => center_b(track) + Vec.toward(swept + pi / 2.0) * out
+    :home_straight => center_b(track) + Vec { x: along, y: -out }
+  }
+}
+
+// The two ends of a line across a lane: on its inside edge, and on its outside edge.
+pub fn ends_of(track: Track, lane: Lane, spot: Spot) -> (Vec, Vec) {
+  inside = point_at(track, lane, spot, track.line_radius(lane - 1))
+  outside = point_at(track, lane, spot, track.line_radius(lane))
+  (inside, outside)
+}
+
+// A line across the track where a bend meets a straight, named for the section that it begins.
+pub table Joint | letter: Str | begins: Section {
+  finish        | "F"         | :bend_a
+  back_start    | "C"         | :back_straight
+  back_end      | "D"         | :bend_b
+  home_start    | "E"         | :home_straight
+}
+
+pub fn Joint.spot(self) -> Spot { Spot { section: @begins, along: 0 } }
+
+table joints_around(section: Section) -> (Joint, Joint) {
+  :bend_a        => (:finish, :back_start)
+  :back_straight => (:back_start, :back_end)
+  :bend_b        => (:back_end, :home_start)
+  :home_straight => (:home_start, :finish)
+}
+
+// Two tapes meet at two points, one on each side of the line through the centers.
+pub type Side = home | back
+
+pub data Tapes { from_a: Millimeters, from_b: Millimeters }
+
+// A third, straight tape to a mark's inside end, from where the nearer joint crosses that edge.
+pub data Check { joint: Joint, is_past: Bool, length: Millimeters }
+
+pub data Reading {
+  inside: Tapes,
+  outside: Tapes,
+  side: Side,
+  check: Check,
+
+  // Near the top of a bend the two tapes almost lie on each other, and only the check is exact.
+  is_shallow: Bool,
+}
+
+pub fn reading_for(track: Track, lane: Lane, spot: Spot) -> Reading {
+  (inside, outside) = ends_of(track, lane, spot)
+  Reading {
+    inside: tapes_to(track, inside),
+    outside: tapes_to(track, outside),
+    side: if inside.y < 0.0 { :home } else { :back },
+    check: check_for(track, lane, spot),
+    is_shallow: is_shallow(track, inside) or is_shallow(track, outside),
+  }
+}
+
+fn tapes_to(track: Track, point: Vec) -> Tapes {
+  Tapes {
+    from_a: to_millimeters(center_a(track).distance_to(point)),
+    from_b: to_millimeters(center_b(track).distance_to(point)),
+  }
+}
+
+fn is_shallow(track: Track, point: Vec) -> Bool {
+  crossing = (point - center_a(track)).angle_with(point - center_b(track)).to_degrees()
+  min(crossing, 180.0 - crossing) < least_crossing_degrees
+}
+
+fn check_for(track: Track, lane: Lane, spot: Spot) -> Check {
+  (behind, ahead) = joints_around(spot.section)
+  is_past = 2 * spot.along <= spot.section.length(track, lane)
+  joint = if is_past { behind } else { ahead }
+  from = ends_of(track, lane, joint.spot()).0
+  Check { joint, is_past, length: to_millimeters(from.distance_to(ends_of(track, lane, spot).0)) }
+}

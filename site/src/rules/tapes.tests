@@ -1,0 +1,100 @@
+import ./event { Event }
+import ./marks { Mark, marks_on }
+import ./track { Lanes, Lap, Radius }
+
+const standard = Track(400_000, 36_500, Lanes { count: 8, first_offset: 300 })
+
+fn start_reading(track: Track, meters: Int, lane: Lane) -> Reading {
+  mark = marks_on(track, Event { leg: meters }, :start, :twenty)[lane - 1]
+  reading_for(track, lane, mark.spot)
+}
+
+test "the finish line is a radius from A, and a diagonal from B" {
+  expect start_reading(standard, 400, 1) == Reading {
+    inside: Tapes { from_a: 36_500, from_b: 91_945 },
+    outside: Tapes { from_a: 37_720, from_b: 92_436 },
+    side: :home,
+    check: Check { joint: :finish, is_past: true, length: 0 },
+    is_shallow: false,
+  }
+}
+
+test "a mark near the top of a bend is flagged, since its tapes hardly cross" {
+  expect start_reading(standard, 400, 8).is_shallow == false
+  expect start_reading(standard, 150, 2).is_shallow
+  expect start_reading(standard, 150, 2).side == :back
+}
+
+// Where someone with two tapes would put a point, knowing only the numbers on the sheet.
+fn taped(track: Track, tapes: Tapes, side: Side) -> Vec {
+  (a, b, apart) = (F64(tapes.from_a) / 1e3, F64(tapes.from_b) / 1e3, F64(track.straight()) / 1e6)
+  x = (b * b - a * a) / (2.0 * apart)
+  y = max(a * a - (x - apart / 2.0) * (x - apart / 2.0), 0.0).sqrt()
+  Vec { x, y: if side == :home { -y } else { y } }
+}
+
+// How far it is round to the finish line from a point, worked out from the coordinates alone.
+fn meters_to_finish(track: Track, lane: Lane, point: Vec) -> (F64, F64) {
+  lanes = track.lanes
+  offset = if lane == 1 { lanes.first_offset } else { lanes.other_offset }
+  radius = F64(track.radius + (lane - 1) * lanes.width + offset) / 1e3
+  half = F64(track.straight()) / 2e6
+  lap = 4.0 * half + 2.0 * pi * radius
+  left = if point.x >= half {
+    lap - radius * (point.x - half).atan2(-point.y)
+  } else if point.x <= -half {
+    2.0 * half + radius * (-half - point.x).atan2(-point.y)
+  } else if point.y > 0.0 {
+    2.0 * half + pi * radius + point.x + half
+  } else {
+    half - point.x
+  }
+
+  (left, lap)
+}
+
+// How many millimeters a race from this point is off by. A point on the finish line may be taken
+// for either end of the lap, so whole laps are left to the claims.
+fn error_from(track: Track, mark: Mark, point: Vec, meters: Int) -> F64 {
+  (left, lap) = meters_to_finish(track, mark.lane, point)
+  laps = (F64(meters) - left) / lap
+  (laps - laps.round()).abs() * lap * 1e3
+}
+
+test "both ends of every start leave the race's distance, with the true pi" (
+  lap: Lap,
+  radius: Radius,
+  lanes: Lanes,
+  event: Event,
+) {
+  track = Track(lap, radius, lanes)
+  for mark in marks_on(track, event, :start, :twenty) {
+    (inside, outside) = ends_of(track, mark.lane, mark.spot)
+    expect error_from(track, mark, inside, event.leg * event.runners) < 0.5
+    expect error_from(track, mark, outside, event.leg * event.runners) < 0.5
+    expect inside.distance_to(outside).is_near(F64(lanes.width) / 1e3, 1e-9)
+  }
+}
+
+test "the readings, rounded as they are printed, lead back to the mark" (
+  lap: Lap,
+  radius: Radius,
+  lanes: Lanes,
+  event: Event,
+) {
+  track = Track(lap, radius, lanes)
+  for mark in marks_on(track, event, :start, :twenty) {
+    reading = reading_for(track, mark.lane, mark.spot)
+    (inside, outside) = ends_of(track, mark.lane, mark.spot)
+    if not reading.is_shallow {
+      expect taped(track, reading.inside, reading.side).distance_to(inside) < 0.005
+      expect taped(track, reading.outside, reading.side).distance_to(outside) < 0.005
+    }
+
+    // The check is never more than a quarter circle or half a straight away, so it is never
+    // shallow.
+    joint = ends_of(track, mark.lane, reading.check.joint.spot()).0
+    expect joint.distance_to(inside).is_near(F64(reading.check.length) / 1e3, 0.000501)
+    if reading.check.length > 0 { expect (joint.cross(inside) > 0.0) == reading.check.is_past }
+  }
+}
