@@ -1,0 +1,96 @@
+// The edge of the field: corners, with a straight fence from each to the next.
+import ./lengths { Millimeters }
+import ./segment { Point, Segment, are_apart }
+
+pub const most_corners = 60
+
+// No part of a plan is farther than this from its origin, which keeps every product in range.
+pub const farthest: Millimeters = 2_000_000
+
+pub fn is_on_plan(point: Point) -> Bool {
+  -farthest <= point.x <= farthest and -farthest <= point.y <= farthest
+}
+
+pub fn kept_on_plan(point: Point) -> Point {
+  Point { x: point.x.clamp(-farthest, farthest), y: point.y.clamp(-farthest, farthest) }
+}
+
+pub type Boundary { pub readonly corners: List<Point> }
+  claim 3 <= @corners.size <= most_corners
+  claim every corner in @corners { is_on_plan(corner) }
+
+// This is none if there are too few corners, or too many.
+pub fn Boundary.through(corners: [Point]) -> Boundary? {
+  if not (3 <= corners.size <= most_corners) { return none }
+  Boundary { corners: corners.map(kept_on_plan) }
+}
+
+pub fn Boundary.rectangle(length: Millimeters, width: Millimeters) -> Boundary {
+  corners = [(0, 0), (length, 0), (length, width), (0, width)].map(((x, y)) => Point { x, y })
+  Boundary.through(corners) else panic("four corners are enough")
+}
+
+// Fence i runs from corner i to the next, and the last one closes the loop.
+pub fn Boundary.fences(self) -> List<Segment> {
+  claim result.size == @corners.size
+  claim every i, fence in result {
+    fence.from == @corners[i]
+      and fence.to == @corners[if i + 1 == @corners.size { 0 } else { i + 1 }]
+  }
+
+  List.filled_by(@corners.size, i => Segment {
+    from: @corners[i],
+    to: @corners[(i + 1) % @corners.size],
+  })
+}
+
+pub fn Boundary.move_corner(edit self, index: Size, to: Point) {
+  require index < @corners.size
+
+  @corners[index] = kept_on_plan(to)
+}
+
+pub fn Boundary.can_add_corner(self) -> Bool { @corners.size < most_corners }
+
+pub fn Boundary.can_remove_corner(self) -> Bool { @corners.size > 3 }
+
+// Puts a corner in the middle of a fence, if there is room for another.
+pub fn Boundary.split_fence(edit self, index: Size) {
+  require index < @corners.size
+
+  middle = kept_on_plan(Point.nearest(@fences()[index].middle()))
+  if @can_add_corner() { @corners.insert(index + 1, middle) }
+}
+
+pub fn Boundary.remove_corner(edit self, index: Size) {
+  require index < @corners.size
+
+  if @can_remove_corner() { _ = @corners.remove(index) }
+}
+
+// A point is inside if a walk due east from it crosses an odd number of fences.
+pub fn Boundary.surrounds(self, point: Point) -> Bool {
+  @fences().count(fence => is_east_of(fence, point)) % 2 == 1
+}
+
+fn is_east_of(fence: Segment, point: Point) -> Bool {
+  runs_north = fence.to.y > point.y
+  runs_north != (fence.from.y > point.y) and runs_north == (fence.side_of(point) > 0)
+}
+
+// Whether two fences meet anywhere but at a corner that they share. Then it has no clear inside.
+pub fn Boundary.is_tangled(self) -> Bool {
+  fences = @fences()
+  for later in 2..fences.size {
+    first = if later == fences.size - 1 { 1 } else { 0 }
+    for earlier in first..later - 1 {
+      if not are_apart(fences[earlier], fences[later], 0) { return true }
+    }
+  }
+
+  false
+}
+
+pub fn Boundary.square_meters(self) -> F64 {
+  @fences().sum(fence => fence.from.in_meters().cross(fence.to.in_meters())).abs() / 2.0
+}
