@@ -1,0 +1,85 @@
+// A track in its place on a field, and whether it fits there.
+//
+// The track and its safety margin are just the points within one distance of its spine, which is
+// the segment between the bend centers. So it fits if its middle is inside the boundary, and no
+// fence comes within that distance of the spine.
+import ./boundary { Boundary, is_on_plan, kept_on_plan }
+import ./lengths { Millimeters, to_meters }
+import ./segment { Point, Segment, are_apart, distance_between, never_within }
+import ./tapes
+import ./track { Track }
+import ./vec { Vec }
+
+pub const widest_margin = 10_000
+const tenths_in_a_turn = 3600
+
+// The spine's ends are rounded to the millimeter, so the fit allows this much for it.
+const rounding: Millimeters = 1
+
+pub type Margin = Millimeters where 0 <= it <= widest_margin
+
+// The direction from center B to center A, in tenths of a degree counterclockwise from east.
+pub type Angle = Int where 0 <= it < tenths_in_a_turn
+
+pub data Place { middle: Point, angle: Angle } where is_on_plan(middle)
+
+// Rounds to the centimeter and the tenth of a degree, which are tidy enough to read and type.
+pub fn Place.near(middle: Vec, radians: F64) -> Place {
+  tenths = (radians.to_degrees() * 10.0).round().to_int_clamped()
+  tidy = Vec { x: middle.x.round_to(2), y: middle.y.round_to(2) }
+  Place { middle: kept_on_plan(Point.nearest(tidy)), angle: tenths.floor_mod(tenths_in_a_turn) }
+}
+
+pub fn Place.degrees(self) -> F64 { F64(@angle) / 10.0 }
+
+pub fn Place.radians(self) -> F64 { @degrees().to_radians() }
+
+// Where a point of the track's own frame is on the field.
+pub fn Place.on_field(self, point: Vec) -> Vec { @middle.in_meters() + point.turned(@radians()) }
+
+pub data Layout { boundary: Boundary, track: Track, place: Place, margin: Margin }
+
+// This runs from center B to center A.
+pub fn Layout.spine(self) -> Segment {
+  Segment {
+    from: Point.nearest(@place.on_field(tapes.center_b(@track))),
+    to: Point.nearest(@place.on_field(tapes.center_a(@track))),
+  }
+}
+
+// How far from the spine the safety margin ends.
+pub fn Layout.reach(self) -> Millimeters { @track.outer_radius() + @margin }
+
+pub type Verdict = fits | overruns | off_field | tangled
+
+pub fn Layout.verdict(self) -> Verdict {
+  // If it fits, the middle is inside, and no point of any fence is on a lane or in the margin.
+  claim if result == :fits { @boundary.surrounds(@place.middle) }
+  claim if result == :fits {
+    every fence in @boundary.fences() {
+      never_within(
+        @spine(),
+        fence,
+        @track.radius + @track.lanes.count * @track.lanes.width + @margin + 1,
+      )
+    }
+  }
+
+  if @boundary.is_tangled() { return :tangled }
+  if not @boundary.surrounds(@place.middle) { return :off_field }
+  if @crossed_fences().is_empty() { :fits } else { :overruns }
+}
+
+// The fences that the track or its margin reaches.
+pub fn Layout.crossed_fences(self) -> List<Segment> {
+  (spine, reach) = (@spine(), @reach() + rounding)
+  @boundary.fences().filter(fence => not are_apart(spine, fence, reach))
+}
+
+// The meters between the margin and the nearest fence, which are negative where it overruns.
+pub fn Layout.room(self) -> F64 {
+  spine = @spine()
+  var nearest = F64.infinity()
+  for fence in @boundary.fences() { nearest = min(nearest, distance_between(spine, fence)) }
+  nearest - to_meters(@reach())
+}
