@@ -14,3 +14,12 @@ pub fn fine_to_meters(length: Micrometers) -> F64 { F64(length) / 1e6 }
 pub fn to_millimeters(meters: F64) -> Millimeters { (meters * 1e3).round().to_int_clamped() }
 
 expect to_millimeters(1.2206) == 1221 and to_millimeters(-0.0004) == 0
+
+// These write a length in meters, to the nearest millimeter, as a tape is read.
+pub fn shown(length: Millimeters) -> Text { to_meters(length).to_fixed(3) }
+
+pub fn shown_fine(length: Micrometers) -> Text {
+  shown((length + micrometers_per_millimeter / 2).floor_div(micrometers_per_millimeter))
+}
+
+expect shown(7_030) == "7.030" and shown_fine(84_389_500) == "84.390"

@@ -18,6 +18,8 @@ pub fn Vec.length(self) -> F64 { @dot(self).sqrt() }
 
 pub fn Vec.distance_to(self, other: Vec) -> F64 { (other - self).length() }
 
+pub fn Vec.left(self) -> Vec { Vec { x: -@y, y: @x } }
+
 pub fn Vec.turned(self, angle: F64) -> Vec {
   to = Vec.toward(angle)
   Vec { x: @x * to.x - @y * to.y, y: @x * to.y + @y * to.x }

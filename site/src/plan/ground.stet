@@ -1,0 +1,69 @@
+// What is on the ground: the field and the track. These are drawn in meters, with y pointing north.
+import ../rules/lengths { to_meters }
+import ../rules/tapes { Joint, center_a, center_b, ends_of }
+import ../rules/track { Track }
+import ../state/document
+import ./shapes
+
+pub view Field() {
+  live outline = shapes.polygon(document.layout.boundary.corners)
+
+  <defs>
+    <pattern id="mown" width="10" height="10" patternUnits="userSpaceOnUse">
+      <rect class="grass" width="10" height="10"/>
+      <rect class="grass-stripe" width="5" height="10"/>
+    </pattern>
+    <clipPath id="beyond-fence">
+      <path clip-rule="evenodd" d="M -3000 -3000 H 3000 V 3000 H -3000 Z {@outline}"/>
+    </clipPath>
+  </defs>
+  <path class="field" d={@outline}/>
+}
+
+// Draws the fences, and shows in red where the track or its margin is on the wrong side of them.
+pub view Fences() {
+  live spine = document.layout.spine()
+  live reach = to_meters(document.layout.reach())
+
+  if document.verdict != :fits {
+    <path class="overrun" d={shapes.oval(@spine.from.in_meters(), @spine.to.in_meters(), @reach)}/>
+  }
+
+  <path class="fence" d={shapes.polygon(document.layout.boundary.corners)}/>
+  for i, fence in document.layout.crossed_fences() key i {
+    <path class="fence crossed" d={shapes.line(fence.from.in_meters(), fence.to.in_meters())}/>
+  }
+}
+
+// Its children are drawn in the track's own frame, so they don't change as the track is moved.
+pub view TrackFrame(children: view()) {
+  live place = document.layout.place
+
+  <g
+    id="track"
+    transform="translate({shapes.pair(@place.middle.in_meters())}) rotate({@place.degrees()})"
+  >
+    children()
+  </g>
+}
+
+pub view Surface() {
+  live track = document.track
+  live inside = oval_of(@track, @track.radius)
+
+  <path class="margin" d={oval_of(@track, document.layout.reach())}/>
+  <path class="surface" d="{oval_of(@track, @track.outer_radius())} {@inside}"/>
+  for line in 0..=@track.lanes.count {
+    <path class="lane-line" d={oval_of(@track, @track.line_radius(line))}/>
+  }
+
+  <path class="finish-line" d={across(@track, :finish)}/>
+}
+
+pub fn oval_of(track: Track, radius: Int) -> Text {
+  shapes.oval(center_b(track), center_a(track), to_meters(radius))
+}
+
+pub fn across(track: Track, joint: Joint) -> Text {
+  shapes.line(ends_of(track, 1, joint.spot()).0, ends_of(track, track.lanes.count, joint.spot()).1)
+}

@@ -1,0 +1,5 @@
+// Everything that a person decides, which is the unit of saving and of Undo.
+import ./event { Program, ZoneRule }
+import ./layout { Layout }
+
+pub data Design { layout: Layout, program: Program, zones: ZoneRule }
