@@ -1,0 +1,76 @@
+// What dragging each part of the plan does to a layout.
+import ./layout { Layout, Place }
+import ./lengths { to_meters, to_millimeters }
+import ./marks { Section }
+import ./segment { Point }
+import ./tapes { center_a }
+import ./track { Track }
+import ./vec { Vec, pi }
+
+// Dragging the middle of a fence pulls a new corner out of it.
+pub type Grip = whole | turn | section(Section) | corner(Size) | fence(Size)
+
+// The layout once a grip has been taken at one point of the field, and moved to another.
+pub fn dragged(layout: Layout, grip: Grip, from: Vec, to: Vec) -> Layout {
+  // No drag changes the lap, the lanes or the margin.
+  claim result.track.lap == layout.track.lap and result.track.lanes == layout.track.lanes
+  claim result.margin == layout.margin
+
+  (middle, angle, shift) = (layout.place.middle.in_meters(), layout.place.radians(), to - from)
+  match grip {
+    :whole => Layout { ..layout, place: Place.near(middle + shift, angle) }
+    :turn => {
+      turn = (to - middle).angle() - (from - middle).angle()
+      Layout { ..layout, place: Place.near(middle, angle + turn) }
+    }
+    :section(:bend_a) => bend_pulled(layout, 0.0, shift)
+    :section(:bend_b) => bend_pulled(layout, pi, shift)
+    :section(:back_straight) => straight_pulled(layout, Vec.toward(angle).left(), shift)
+    :section(:home_straight) => straight_pulled(layout, -Vec.toward(angle).left(), shift)
+    :corner(index) => corner_moved(layout, index, shift)
+    :fence(index) => fence_pulled(layout, index, shift)
+  }
+}
+
+// The other straight stays where it is, so the bends widen by half of the pull.
+fn straight_pulled(layout: Layout, outward: Vec, shift: Vec) -> Layout {
+  track = widened(layout.track, shift.dot(outward) / 2.0)
+  middle = layout.place.middle.in_meters() + outward * to_meters(track.radius - layout.track.radius)
+  Layout { ..layout, track, place: Place.near(middle, layout.place.radians()) }
+}
+
+// The top of the other bend stays where it is, and the track swings and stretches about it.
+// `facing` is the angle from the track's own direction to this bend.
+fn bend_pulled(layout: Layout, facing: F64, shift: Vec) -> Layout {
+  to_top = Vec.toward(layout.place.radians() + facing) * half_length(layout.track)
+  anchor = layout.place.middle.in_meters() - to_top
+  span = to_top * 2.0 + shift
+
+  // A meter more of radius adds two to the track's length, and takes pi from its straights.
+  track = widened(layout.track, (2.0 * to_top.length() - span.length()) / (pi - 2.0))
+  middle = anchor + Vec.toward(span.angle()) * half_length(track)
+  Layout { ..layout, track, place: Place.near(middle, span.angle() - facing) }
+}
+
+// From the middle of the track to the top of a bend's inside edge, in meters.
+pub fn half_length(track: Track) -> F64 { center_a(track).x + to_meters(track.radius) }
+
+fn widened(track: Track, meters: F64) -> Track {
+  track.with_radius(to_millimeters((to_meters(track.radius) + meters).round_to(2)))
+}
+
+fn corner_moved(take layout: Layout, index: Size, shift: Vec) -> Layout {
+  layout.boundary.move_corner(index, snapped(layout.boundary.corners[index].in_meters() + shift))
+  layout
+}
+
+fn fence_pulled(take layout: Layout, index: Size, shift: Vec) -> Layout {
+  if not layout.boundary.can_add_corner() { return layout }
+  layout.boundary.split_fence(index)
+  if shift.length() == 0.0 { layout } else { corner_moved(layout, index + 1, shift) }
+}
+
+// A corner that is placed by hand goes to the nearest ten centimeters.
+pub fn snapped(point: Vec) -> Point {
+  Point.nearest(Vec { x: point.x.round_to(1), y: point.y.round_to(1) })
+}
