@@ -1,6 +1,7 @@
 @import "stet/look";
 @import "./styles/frame.css";
 @import "./styles/plan.css";
+@import "./styles/overlay.css";
 
 @palette { color: #b9472a; gray: warm }
 

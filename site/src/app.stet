@@ -1,14 +1,59 @@
+import icons { Icon }
+import widgets/shortcuts { Command }
 import ./plan/plan { Plan }
+import ./state/document
+
+type Shortcut = undo | redo | cancel
+
+const commands = [
+  Command { id: Shortcut.undo, label: "Undo", keys: "mod+z" },
+  Command { id: Shortcut.redo, label: "Redo", keys: "mod+shift+z" },
+  Command { id: Shortcut.redo, label: "Redo", keys: "mod+y" },
+  Command { id: Shortcut.cancel, label: "Cancel", keys: "escape" },
+]
+
+fn run(shortcut: Shortcut) {
+  match shortcut {
+    :undo => document.step_back()
+    :redo => document.step_forward()
+    :cancel => document.drop_draft()
+  }
+}
 
 view Page() {
-  <div class="app">
-    <header class="top-bar">
-      <svg class="logo" viewBox="0 0 40 24" aria-hidden="true">
-        <rect x="2" y="2" width="36" height="20" rx="10"/>
-        <rect x="7" y="7" width="26" height="10" rx="5"/>
-      </svg>
-      <h1>"Running Track Layout"</h1>
-    </header>
+  var listener = shortcuts.Listener()
+
+  <div
+    class="app"
+    on.keydown={if @listener.press(event, commands) is some(shortcut) { run(shortcut) }}
+  >
+    <TopBar/>
     <main><Plan/></main>
   </div>
+}
+
+view TopBar() {
+  <header class="top-bar">
+    <svg class="logo" viewBox="0 0 40 24" aria-hidden="true">
+      <rect x="2" y="2" width="36" height="20" rx="10"/>
+      <rect x="7" y="7" width="26" height="10" rx="5"/>
+    </svg>
+    <h1>"Running Track Layout"</h1>
+    <button
+      class="ghost icon"
+      aria-label="Undo"
+      disabled={not document.can_undo}
+      on.click={run(:undo)}
+    >
+      <Icon name={icons.undo_2}/>
+    </button>
+    <button
+      class="ghost icon"
+      aria-label="Redo"
+      disabled={not document.can_redo}
+      on.click={run(:redo)}
+    >
+      <Icon name={icons.redo_2}/>
+    </button>
+  </header>
 }

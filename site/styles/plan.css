@@ -68,3 +68,6 @@
 
 #verdict.fits { background: #1d6b35; }
 #verdict svg { flex: none; }
+
+.zoom-buttons { display: flex; gap: 0.25rem; margin-inline-start: auto; }
+.zoom-buttons button { background: var(--background); }

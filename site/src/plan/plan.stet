@@ -1,12 +1,17 @@
 // The plan: the field from above, with the track on it.
+import icons { Icon }
 import page
+import extra/gestures
 import ../state/camera
+import ../state/pointer
+import ./grips
 import ./ground
+import ./labels
 import ./verdict { VerdictBanner }
 
-pub view Plan() {
-  live placement = camera.placement
+const zoom_step = 1.5
 
+pub view Plan() {
   task measure {
     camera.show_all()
     await page.watch_rect("#plan-frame", found => if found is some(box) {
@@ -20,16 +25,49 @@ pub view Plan() {
       viewBox="0 0 {camera.size.x} {camera.size.y}"
       role="group"
       aria-label="The field from above"
+      on.pointerdown={pointer.press(event)}
+      on.pointermove={pointer.move(event)}
+      on.pointerup={pointer.lift(event)}
+      on.pointercancel={pointer.cancel(event)}
+      on.wheel.prevent={camera.follow(gestures.wheel(event, always_zooms: true))}
     >
-      <g
-        id="ground"
-        transform="translate({@placement.x} {@placement.y}) scale({@placement.scale} {-@placement.scale})"
-      >
-        <ground.Field/>
-        <ground.TrackFrame><ground.Surface/></ground.TrackFrame>
-        <ground.Fences/>
-      </g>
+      <Ground/>
+      <Overlay/>
     </svg>
     <div class="plan-bar top"><VerdictBanner/></div>
+    <div class="plan-bar bottom"><ZoomButtons/></div>
   </section>
+}
+
+view Ground() {
+  live at = camera.placement
+
+  <g id="ground" transform="translate({@at.x} {@at.y}) scale({@at.scale} {-@at.scale})">
+    <ground.Field/>
+    <ground.TrackFrame>
+      <ground.Surface/>
+      <grips.TrackAreas/>
+    </ground.TrackFrame>
+    <ground.Fences/>
+  </g>
+}
+
+view Overlay() {
+  <labels.Dimensions/>
+  <labels.Centers/>
+  <grips.TrackHandles/>
+}
+
+view ZoomButtons() {
+  <div class="zoom-buttons">
+    <button class="icon" aria-label="Zoom out" on.click={camera.zoom_by(1.0 / zoom_step)}>
+      <Icon name={icons.minus}/>
+    </button>
+    <button class="icon" aria-label="Zoom in" on.click={camera.zoom_by(zoom_step)}>
+      <Icon name={icons.plus}/>
+    </button>
+    <button class="icon" aria-label="Show everything" on.click={camera.show_all()}>
+      <Icon name={icons.maximize}/>
+    </button>
+  </div>
 }

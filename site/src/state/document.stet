@@ -1,7 +1,52 @@
-// The design that is being worked on.
+// The design that is being worked on, with its history.
+import extra/undo
+import ../rules/design { Design }
+import ../rules/layout { Layout }
 import ../rules/samples
 
-pub var design = samples.first_design()
+var settled = samples.first_design()
+var history = undo.History<Design>.new()
+
+// During a drag this is shown in place of the settled layout. Any other change ends the drag.
+var draft: Layout? = none
+
+pub live design = Design { ..@settled, layout: @draft else @settled.layout }
 pub live layout = @design.layout
 pub live track = @layout.track
 pub live verdict = @layout.verdict()
+pub live can_undo = @history.can_undo()
+pub live can_redo = @history.can_redo()
+
+// Makes a change as one step of Undo.
+pub fn change(make_change: fn(edit Design)) {
+  @draft = none
+  var next = @settled
+  make_change(edit next)
+  if next == @settled { return }
+  @history.record(@settled)
+  @settled = next
+}
+
+pub fn begin_draft() { @draft = @settled.layout }
+
+// Works the draft out afresh from the settled layout, unless it has been dropped.
+pub fn revise_draft(revised: fn(Layout) -> Layout) {
+  if @draft is not none { @draft = revised(@settled.layout) }
+}
+
+pub fn settle_draft() {
+  drafted = @draft else return
+  change(it => it.layout = drafted)
+}
+
+pub fn drop_draft() { @draft = none }
+
+// During a drag, what Undo takes back is the drag.
+pub fn step_back() {
+  if @draft.take() is none { @history.undo(edit @settled) }
+}
+
+pub fn step_forward() {
+  @draft = none
+  @history.redo(edit @settled)
+}

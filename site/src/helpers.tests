@@ -1,0 +1,48 @@
+import test_tabs { BrowserTab, css, open_blank_tab }
+
+pub fn open_page(address: Str = "/") -> BrowserTab {
+  tab = open_blank_tab()
+  tab.resize(1360, 820)
+  tab.visit(address)
+  tab
+}
+
+pub fn text_of(tab: BrowserTab, selector: Str) -> Text { tab.texts(css(selector)).join(" | ") }
+
+pub fn attribute_of(tab: BrowserTab, selector: Str, name: Str) -> Text {
+  tab.attribute(css(selector), name) else panic("{selector} has no {name}")
+}
+
+// The numbers in a path or a transform.
+pub fn numbers_in(text: Str) -> List<F64> {
+  text.replace("(", " ").replace(")", " ").words().list().filter_map(word => word.to_float())
+}
+
+// Where the middle of the track is drawn, and at what angle.
+pub fn place_of(tab: BrowserTab) -> Text { attribute_of(tab, "#track", "transform") }
+
+// Where a point of the field is drawn, in pixels from the plan's top left corner.
+pub fn pixel_of(tab: BrowserTab, x: F64, y: F64) -> (F64, F64) {
+  [left, top, across, down] = numbers_in(attribute_of(tab, "#ground", "transform")) else {
+    panic("the ground is moved and scaled")
+  }
+
+  (left + x * across, top + y * down)
+}
+
+pub fn point_to(tab: BrowserTab, x: F64, y: F64) {
+  (left, top) = pixel_of(tab, x, y)
+  tab.point_at(css("#plan"), left, top)
+}
+
+// Presses at one point of the field and moves to another, without letting go.
+pub fn pull(tab: BrowserTab, from: (F64, F64), to: (F64, F64)) {
+  point_to(tab, from.0, from.1)
+  tab.pointer_down()
+  point_to(tab, to.0, to.1)
+}
+
+pub fn drag(tab: BrowserTab, from: (F64, F64), to: (F64, F64)) {
+  pull(tab, from, to)
+  tab.pointer_up()
+}

@@ -1,0 +1,31 @@
+/* What is drawn over the ground: words, pegs and handles. */
+#plan text {
+  fill: var(--words, white);
+  stroke: var(--halo, #2c4f27);
+  stroke-width: 3px;
+  stroke-linejoin: round;
+  paint-order: stroke;
+  font-size: 13px;
+  font-weight: 600;
+  font-variant-numeric: tabular-nums;
+  text-anchor: middle;
+  dominant-baseline: central;
+  pointer-events: none;
+}
+
+.rule { stroke: #fffd; stroke-dasharray: 2 4; pointer-events: none; }
+
+.peg { --words: var(--ink); --halo: none; pointer-events: none; }
+.peg circle { stroke: var(--ink); stroke-width: 1.5; }
+.peg.a circle { fill: var(--tape-a); }
+.peg.b circle { fill: var(--tape-b); }
+
+.area { fill: transparent; cursor: grab; }
+.area:hover { fill: #fff2; }
+.stalk { stroke: var(--fence); stroke-width: 1.5; }
+
+.handle { color: var(--ink); cursor: grab; outline: none; }
+.touch-area { fill: transparent; }
+.knob { fill: white; stroke: var(--ink); stroke-width: 1.5; }
+.handle:hover .knob { fill: #ffe9b8; }
+.handle:focus-visible .touch-area { fill: #fff6; stroke: #1d4ed8; stroke-width: 3; }
