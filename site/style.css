@@ -2,6 +2,7 @@
 @import "./styles/frame.css";
 @import "./styles/plan.css";
 @import "./styles/overlay.css";
+@import "./styles/panel.css";
 
 @palette { color: #b9472a; gray: warm }
 

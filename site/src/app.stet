@@ -1,5 +1,6 @@
 import icons { Icon }
 import widgets/shortcuts { Command }
+import ./panels/track_panel { TrackPanel }
 import ./plan/plan { Plan }
 import ./state/document
 
@@ -28,7 +29,10 @@ view Page() {
     on.keydown={if @listener.press(event, commands) is some(shortcut) { run(shortcut) }}
   >
     <TopBar/>
-    <main><Plan/></main>
+    <main>
+      <Plan/>
+      <aside class="panel"><div class="panel-body"><TrackPanel/></div></aside>
+    </main>
   </div>
 }
 

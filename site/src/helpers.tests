@@ -1,4 +1,4 @@
-import test_tabs { BrowserTab, css, open_blank_tab }
+import test_tabs { BrowserTab, css, open_blank_tab, role }
 
 pub fn open_page(address: Str = "/") -> BrowserTab {
   tab = open_blank_tab()
@@ -45,4 +45,9 @@ pub fn pull(tab: BrowserTab, from: (F64, F64), to: (F64, F64)) {
 pub fn drag(tab: BrowserTab, from: (F64, F64), to: (F64, F64)) {
   pull(tab, from, to)
   tab.pointer_up()
+}
+
+pub fn enter(tab: BrowserTab, label: Str, text: Str) {
+  tab.type(role(:field, label), text)
+  tab.press("enter")
 }

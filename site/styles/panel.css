@@ -1,0 +1,27 @@
+/* The panel beside the plan. */
+.panel {
+  display: flex;
+  flex: none;
+  flex-direction: column;
+  width: 25rem;
+  border-inline-start: 1px solid var(--border);
+}
+
+.panel-body { flex: 1; min-height: 0; overflow-y: auto; }
+
+.panel section { display: grid; grid-template-columns: minmax(0, 1fr); gap: 0.7rem; padding: 1rem 1.25rem; }
+.panel section + section { border-top: 1px solid var(--border); }
+.panel :is(h2, h3, p, dl) { margin: 0; }
+.panel h2 { font-size: 1rem; }
+.panel h3 { color: var(--muted-foreground); font-size: 0.85rem; font-weight: 400; letter-spacing: 0; }
+.panel .segmented { display: flex; width: auto; }
+.panel .segmented button { flex: 1; padding-inline: 0; }
+
+.fields { display: grid; grid-template-columns: repeat(3, minmax(0, 1fr)); gap: 0.7rem; align-items: start; }
+.fields > :is(small, button) { align-self: end; }
+.number-field input { width: 100%; min-width: 0; font-variant-numeric: tabular-nums; }
+
+.figures { display: grid; gap: 0.35rem; }
+.figures div { display: flex; justify-content: space-between; gap: 1rem; }
+.figures dt { color: var(--muted-foreground); }
+.figures dd { margin: 0; font-weight: 600; font-variant-numeric: tabular-nums; white-space: nowrap; }
