@@ -1,7 +1,8 @@
 import icons { Icon }
 import widgets/shortcuts { Command }
-import ./panels/track_panel { TrackPanel }
+import ./panels/panel { Panel }
 import ./plan/plan { Plan }
+import ./state/camera
 import ./state/document
 
 type Shortcut = undo | redo | cancel
@@ -14,11 +15,15 @@ const commands = [
 ]
 
 fn run(shortcut: Shortcut) {
+  before = document.layout.boundary
   match shortcut {
     :undo => document.step_back()
     :redo => document.step_forward()
     :cancel => document.drop_draft()
   }
+
+  // Undo may bring back a field of quite another size.
+  if document.layout.boundary != before { camera.show_all() }
 }
 
 view Page() {
@@ -31,7 +36,7 @@ view Page() {
     <TopBar/>
     <main>
       <Plan/>
-      <aside class="panel"><div class="panel-body"><TrackPanel/></div></aside>
+      <Panel/>
     </main>
   </div>
 }

@@ -29,3 +29,10 @@
 .knob { fill: white; stroke: var(--ink); stroke-width: 1.5; }
 .handle:hover .knob { fill: #ffe9b8; }
 .handle:focus-visible .touch-area { fill: #fff6; stroke: #1d4ed8; stroke-width: 3; }
+
+.corner { --words: var(--ink); --halo: none; }
+.add { cursor: copy; }
+.add .knob { fill: var(--fence); stroke: none; }
+.add path { stroke: var(--paper); stroke-width: 1.8; }
+.add:hover .knob { fill: var(--track); }
+.fence-length { --words: var(--fence); --halo: var(--paper); }

@@ -25,3 +25,13 @@
 .figures div { display: flex; justify-content: space-between; gap: 1rem; }
 .figures dt { color: var(--muted-foreground); }
 .figures dd { margin: 0; font-weight: 600; font-variant-numeric: tabular-nums; white-space: nowrap; }
+
+.panel > [role=tablist] { flex: none; padding-inline: 1.25rem; }
+.panel > [role=tablist] [role=tab] { flex: 1; min-height: 2.9rem; }
+.panel .panel-body { margin: 0; padding: 0; }
+.panel section > header { display: flex; align-items: center; justify-content: space-between; gap: 0.5rem; }
+
+.chips { display: flex; flex-wrap: wrap; gap: 0.4rem; }
+
+.panel :is(th, td) { padding: 0.3rem 0.4rem; font-variant-numeric: tabular-nums; }
+.corners .number-field { width: 5.8rem; margin-inline-start: auto; white-space: normal; }

@@ -49,7 +49,7 @@
 
 .plan-bar.top { top: 0.75rem; }
 .plan-bar.bottom { bottom: 0.75rem; }
-.plan-bar :is(button, .hint) { pointer-events: auto; }
+.plan-bar button { pointer-events: auto; }
 
 #verdict {
   display: flex;
@@ -71,3 +71,11 @@
 
 .zoom-buttons { display: flex; gap: 0.25rem; margin-inline-start: auto; }
 .zoom-buttons button { background: var(--background); }
+
+.hint {
+  margin: 0;
+  padding: 0.3rem 0.7rem;
+  border-radius: var(--radius);
+  background: color-mix(in srgb, var(--paper) 85%, transparent);
+  color: var(--muted-foreground);
+}

@@ -23,7 +23,7 @@ pub view Handle(grip: Grip, at: Vec, label: Str, children: view(), ...g) {
     tabindex="0"
     aria-label={label}
     on.pointerdown={pointer.offer(grip)}
-    on.keydown={pointer.nudge_by_key(event, grip, at)}
+    on.keydown={pointer.press_key(event, grip, at)}
     ...
   >
     <title>{label}</title>

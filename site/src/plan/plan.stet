@@ -4,6 +4,8 @@ import page
 import extra/gestures
 import ../state/camera
 import ../state/pointer
+import ../state/steps
+import ./corners
 import ./grips
 import ./ground
 import ./labels
@@ -35,7 +37,7 @@ pub view Plan() {
       <Overlay/>
     </svg>
     <div class="plan-bar top"><VerdictBanner/></div>
-    <div class="plan-bar bottom"><ZoomButtons/></div>
+    <div class="plan-bar bottom"><p class="hint">{steps.step.hint}</p><ZoomButtons/></div>
   </section>
 }
 
@@ -46,16 +48,21 @@ view Ground() {
     <ground.Field/>
     <ground.TrackFrame>
       <ground.Surface/>
-      <grips.TrackAreas/>
+      if steps.step == :track { <grips.TrackAreas/> }
     </ground.TrackFrame>
     <ground.Fences/>
   </g>
 }
 
 view Overlay() {
-  <labels.Dimensions/>
-  <labels.Centers/>
-  <grips.TrackHandles/>
+  match steps.step {
+    :field => <corners.CornerHandles/>
+    :track => {
+      <labels.Dimensions/>
+      <labels.Centers/>
+      <grips.TrackHandles/>
+    }
+  }
 }
 
 view ZoomButtons() {

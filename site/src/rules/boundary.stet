@@ -91,6 +91,10 @@ pub fn Boundary.is_tangled(self) -> Bool {
   false
 }
 
-pub fn Boundary.square_meters(self) -> F64 {
-  @fences().sum(fence => fence.from.in_meters().cross(fence.to.in_meters())).abs() / 2.0
+pub fn Boundary.square_meters(self) -> F64 { @signed_area().abs() }
+
+pub fn Boundary.runs_clockwise(self) -> Bool { @signed_area() < 0.0 }
+
+fn Boundary.signed_area(self) -> F64 {
+  @fences().sum(fence => fence.from.in_meters().cross(fence.to.in_meters())) / 2.0
 }

@@ -40,7 +40,11 @@ pub fn move(event: PointerEvent) {
 }
 
 pub fn lift(event: PointerEvent) {
-  @pointers.lift(event)
+  is_tap = @pointers.lift(event)
+  if is_tap and @hold is some(held) and held.grip is :fence(_) {
+    document.revise_draft(layout => dragged(layout, held.grip, held.from, held.from))
+  }
+
   document.settle_draft()
   @hold = none
 }
@@ -55,9 +59,13 @@ fn let_go() {
   @hold = none
 }
 
-// Moves the grip that is at `from`, if the key is an arrow.
-pub fn nudge_by_key(event: KeyEvent, grip: Grip, from: Vec) {
-  direction = arrow(event.key) else return
+// An arrow moves the grip that is at `from`, and Enter or Space adds a fence's new corner.
+pub fn press_key(event: KeyEvent, grip: Grip, from: Vec) {
+  direction = match grip {
+    :fence(_) => if event.key is "Enter" | " " { Vec { x: 0.0, y: 0.0 } } else { return }
+    else => arrow(event.key) else return
+  }
+
   event.prevent_default()
   to = from + direction * if event.shift { nudge_with_shift } else { nudge }
   document.change(it => it.layout = dragged(it.layout, grip, from, to))

@@ -1,0 +1,58 @@
+import test_tabs { BrowserTab, css }
+import ../helpers { attribute_of, drag, enter, open_page, place_of, text_of }
+
+with test_tabs
+
+fn open_rectangle() -> BrowserTab {
+  tab = open_page()
+  tab.click("Field")
+  enter(tab, "Length", "120")
+  tab.type("Width", "50")
+  tab.click("Use rectangle")
+  tab
+}
+
+fn outline(tab: BrowserTab) -> Text { attribute_of(tab, ".field", "d") }
+
+test "a typed rectangle becomes the field, with the track in its middle" {
+  tab = open_rectangle()
+  expect outline(tab) == "M 0 0 L 120 0 L 120 50 L 0 50 Z"
+  expect place_of(tab) == "translate(60 25) rotate(0)"
+  expect text_of(tab, "#verdict") == "Fits, with 0.400 m to spare"
+  expect text_of(tab, "#area") == "6,000 m² inside"
+}
+
+test "corners can be dragged, typed, added and removed" {
+  tab = open_rectangle()
+  drag(tab, (120.0, 50.0), (90.0, 40.0))
+  enter(tab, "Corner 4 east", "-2.5")
+  expect outline(tab) == "M 0 0 L 120 0 L 90 40 L -2.5 50 Z"
+  expect text_of(tab, ".fence-length") == "120.0 m | 50.0 m | 93.0 m | 50.1 m"
+  expect text_of(tab, ".corners td:nth-child(4)") == "120.00 m | 50.00 m | 93.04 m | 50.06 m"
+
+  tab.click("Add a corner after corner 2")
+  drag(tab, (60.0, 0.0), (60.0, -5.0))
+  tab.press_in("Add a corner after corner 1", "enter")
+  expect outline(tab) == "M 0 0 L 30 -2.5 L 60 -5 L 120 0 L 105 20 L 90 40 L -2.5 50 Z"
+
+  for _ in 0..4 { tab.click("Remove corner 2") }
+  expect outline(tab) == "M 0 0 L 90 40 L -2.5 50 Z" and tab.is_disabled("Remove corner 1")
+}
+
+test "a boundary that crosses itself holds no track" {
+  tab = open_rectangle()
+  enter(tab, "Corner 3 east", "-20")
+  expect text_of(tab, "#verdict") == "Doesn’t fit: the boundary crosses itself"
+  expect tab.count(css("#area")) == 0
+}
+
+test "a sample replaces the field and the track, until it is undone" {
+  tab = open_rectangle()
+  tab.click("Soccer field")
+
+  // The bends, six lanes and the margin take 23 + 7.32 + 1 m of the 34 m to each side, and half
+  // of the straight and those take 57.378 m of the 60 m to each end.
+  expect text_of(tab, "#verdict") == "Fits, with 2.622 m to spare"
+  tab.click("Undo")
+  expect outline(tab) == "M 0 0 L 120 0 L 120 50 L 0 50 Z"
+}

@@ -1,0 +1,25 @@
+// The panel beside the plan, with a tab for each step.
+import widgets/tabs
+import ../state/steps { Step }
+import ./field_panel { FieldPanel }
+import ./track_panel { TrackPanel }
+
+pub view Panel() {
+  <aside class="panel">
+    <tabs.Tabs
+      id="steps"
+      aria-label="Steps"
+      items={Step.all}
+      selected={steps.step}
+      on.select={steps.go_to(value)}
+    >
+      view label(step) { {step.label} }
+    </tabs.Tabs>
+    <tabs.Panel id="steps" class="panel-body" key={steps.step}>
+      match steps.step {
+        :field => <FieldPanel/>
+        :track => <TrackPanel/>
+      }
+    </tabs.Panel>
+  </aside>
+}

@@ -1,0 +1,15 @@
+// The page's steps. Each has a panel, and decides what the plan shows and what can be dragged in
+// it.
+import ./document
+
+pub table Step | label: Str | hint: Str {
+  field        | "Field"    | "Drag a corner to move it, or a + to add one."
+  track        | "Track"    | "Drag a bend, a straight or the infield. The lap stays the same."
+}
+
+pub var step = Step.track
+
+pub fn go_to(next: Step) {
+  document.drop_draft()
+  @step = next
+}
