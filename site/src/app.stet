@@ -4,6 +4,7 @@ import ./panels/panel { Panel }
 import ./plan/plan { Plan }
 import ./state/camera
 import ./state/document
+import ./state/sketch
 
 type Shortcut = undo | redo | cancel
 
@@ -17,9 +18,12 @@ const commands = [
 fn run(shortcut: Shortcut) {
   before = document.layout.boundary
   match shortcut {
+    :undo if sketch.is_drawing => sketch.take_back()
+    :redo if sketch.is_drawing => return
+    :cancel if sketch.is_drawing => sketch.cancel()
     :undo => document.step_back()
     :redo => document.step_forward()
-    :cancel => document.drop_draft()
+    :cancel => return document.drop_draft()
   }
 
   // Undo may bring back a field of quite another size.
@@ -51,7 +55,7 @@ view TopBar() {
     <button
       class="ghost icon"
       aria-label="Undo"
-      disabled={not document.can_undo}
+      disabled={not (document.can_undo or sketch.is_drawing)}
       on.click={run(:undo)}
     >
       <Icon name={icons.undo_2}/>
@@ -59,7 +63,7 @@ view TopBar() {
     <button
       class="ghost icon"
       aria-label="Redo"
-      disabled={not document.can_redo}
+      disabled={not document.can_redo or sketch.is_drawing}
       on.click={run(:redo)}
     >
       <Icon name={icons.redo_2}/>

@@ -36,3 +36,8 @@
 .add path { stroke: var(--paper); stroke-width: 1.8; }
 .add:hover .knob { fill: var(--track); }
 .fence-length { --words: var(--fence); --halo: var(--paper); }
+
+.drawing { cursor: crosshair; }
+.drawing #ground { opacity: 0.22; }
+.aiming .fence { stroke-dasharray: 2 6; }
+.closes .knob { fill: var(--tape-a); }

@@ -35,3 +35,4 @@
 
 .panel :is(th, td) { padding: 0.3rem 0.4rem; font-variant-numeric: tabular-nums; }
 .corners .number-field { width: 5.8rem; margin-inline-start: auto; white-space: normal; }
+.samples { display: grid; grid-template-columns: 1fr 1fr; gap: 0.4rem; }

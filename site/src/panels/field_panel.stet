@@ -8,22 +8,41 @@ import ../rules/samples { Sample }
 import ../rules/segment { Point }
 import ../state/camera
 import ../state/document
+import ../state/sketch
 import ./number_field { NumberField }
 
 const shortest_side = 10_000
 
 pub view FieldPanel() {
+  if sketch.is_drawing {
+    <section>
+      <h2>"Drawing a boundary"</h2>
+      <p>
+        "Each fence shows its length as you go. Drag to look around, and zoom out for a larger field."
+      </p>
+      <p>"It needn’t be exact. You can drag the corners afterward, or type where they are."</p>
+    </section>
+  } else {
+    <Beginnings/>
+    <Corners/>
+  }
+}
+
+view Beginnings() {
   <section>
     <h2>"Your field"</h2>
+    <button class="primary" on.click={sketch.begin()}>
+      <Icon name={icons.pen_tool}/>"Draw a new boundary"
+    </button>
+    <h3>"Or begin with a rectangle"</h3>
     <Rectangle/>
     <h3>"Or try a sample, which comes with a track"</h3>
-    <div class="chips">
+    <div class="samples">
       for sample in Sample.all {
         <button class="small" on.click={use_sample(sample)}>{sample.label}</button>
       }
     </div>
   </section>
-  <Corners/>
 }
 
 fn use_sample(sample: Sample) {

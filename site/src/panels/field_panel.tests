@@ -56,3 +56,38 @@ test "a sample replaces the field and the track, until it is undone" {
   tab.click("Undo")
   expect outline(tab) == "M 0 0 L 120 0 L 120 50 L 0 50 Z"
 }
+
+fn click_at(tab: BrowserTab, points: [(F64, F64)]) {
+  for point in points { drag(tab, point, point) }
+}
+
+test "a boundary is drawn a click at a time, and closed at its first corner" {
+  tab = open_rectangle()
+  tab.click("Draw a new boundary")
+
+  // The second corner is clicked twice, and the third is a slip that is taken back.
+  click_at(tab, [(5.0, 0.0), (105.0, 0.0), (105.0, 0.0), (50.0, 20.0)])
+  tab.click("Undo")
+  expect tab.is_disabled("Close the boundary")
+  click_at(tab, [(105.0, 55.0), (5.0, 55.0)])
+  expect text_of(tab, ".fence-length") == "100.0 m | 55.0 m | 100.0 m"
+  click_at(tab, [(5.3, 0.3)])
+  expect outline(tab) == "M 5 0 L 105 0 L 105 55 L 5 55 Z" and tab.is_visible("Draw a new boundary")
+}
+
+test "a drawing that is left unfinished changes nothing, and isn't there next time" {
+  tab = open_rectangle()
+  tab.click("Draw a new boundary")
+  click_at(tab, [(5.0, 0.0), (105.0, 0.0), (50.0, 20.0)])
+  expect tab.count(css(".sketch .corner")) == 3
+  match each(0..3) {
+    0 => tab.press("escape")
+    1 => tab.click("Cancel")
+    else => tab.click("Track")
+  }
+
+  tab.click("Field")
+  tab.click("Draw a new boundary")
+  expect outline(tab) == "M 0 0 L 120 0 L 120 50 L 0 50 Z"
+    and tab.count(css(".sketch .corner")) == 0
+}

@@ -4,11 +4,13 @@ import page
 import extra/gestures
 import ../state/camera
 import ../state/pointer
+import ../state/sketch
 import ../state/steps
 import ./corners
 import ./grips
 import ./ground
 import ./labels
+import ./sketching { Sketch, SketchButtons }
 import ./verdict { VerdictBanner }
 
 const zoom_step = 1.5
@@ -24,6 +26,7 @@ pub view Plan() {
   <section id="plan-frame" aria-label="Plan">
     <svg
       id="plan"
+      class.drawing={sketch.is_drawing}
       viewBox="0 0 {camera.size.x} {camera.size.y}"
       role="group"
       aria-label="The field from above"
@@ -36,8 +39,10 @@ pub view Plan() {
       <Ground/>
       <Overlay/>
     </svg>
-    <div class="plan-bar top"><VerdictBanner/></div>
-    <div class="plan-bar bottom"><p class="hint">{steps.step.hint}</p><ZoomButtons/></div>
+    <div class="plan-bar top">
+      if sketch.is_drawing { <SketchButtons/> } else { <VerdictBanner/> }
+    </div>
+    <div class="plan-bar bottom"><p class="hint">{steps.hint}</p><ZoomButtons/></div>
   </section>
 }
 
@@ -56,6 +61,7 @@ view Ground() {
 
 view Overlay() {
   match steps.step {
+    :field if sketch.is_drawing => <Sketch/>
     :field => <corners.CornerHandles/>
     :track => {
       <labels.Dimensions/>

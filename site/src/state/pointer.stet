@@ -4,6 +4,7 @@ import ../rules/dragging { Grip, dragged }
 import ../rules/vec { Vec }
 import ./camera
 import ./document
+import ./sketch
 
 // How far an arrow key moves a grip, in meters.
 const nudge = 0.1
@@ -33,6 +34,7 @@ pub fn press(event: PointerEvent) {
 }
 
 pub fn move(event: PointerEvent) {
+  if sketch.is_drawing { sketch.aim_at(camera.to_field(event.x, event.y)) }
   motion = @pointers.move(event) else return
   held = @hold else return camera.follow(motion)
   to = camera.to_field(event.x, event.y)
@@ -41,6 +43,7 @@ pub fn move(event: PointerEvent) {
 
 pub fn lift(event: PointerEvent) {
   is_tap = @pointers.lift(event)
+  if is_tap and sketch.is_drawing { sketch.click(camera.to_field(event.x, event.y)) }
   if is_tap and @hold is some(held) and held.grip is :fence(_) {
     document.revise_draft(layout => dragged(layout, held.grip, held.from, held.from))
   }

@@ -1,6 +1,7 @@
 // The page's steps. Each has a panel, and decides what the plan shows and what can be dragged in
 // it.
 import ./document
+import ./sketch
 
 pub table Step | label: Str | hint: Str {
   field        | "Field"    | "Drag a corner to move it, or a + to add one."
@@ -9,7 +10,14 @@ pub table Step | label: Str | hint: Str {
 
 pub var step = Step.track
 
+pub live hint = if sketch.is_drawing {
+  "Click each corner in turn, and then the first again."
+} else {
+  @step.hint
+}
+
 pub fn go_to(next: Step) {
   document.drop_draft()
+  sketch.cancel()
   @step = next
 }

@@ -1,0 +1,42 @@
+// The boundary that is being drawn.
+import ../rules/segment { Point }
+import ../state/sketch
+import ./labels { Along, Pinned, Rule }
+
+pub view Sketch() {
+  live corners = sketch.corners
+
+  <g class="sketch">
+    for i in 1..@corners.size { <Stroke from={@corners[i - 1]} to={@corners[i]}/> }
+    if @corners.last() is some(last) and sketch.aim is some(aim) and aim != last {
+      <g class="aiming"><Stroke from={last} to={aim}/></g>
+    }
+
+    for i, corner in @corners key i {
+      <Pinned at={corner.in_meters()} class="corner" class.closes={i == 0 and sketch.can_close}>
+        <circle class="knob" r="11"/>
+        <text>"{i + 1}"</text>
+      </Pinned>
+    }
+  </g>
+}
+
+view Stroke(from: Point, to: Point) {
+  live start = from.in_meters()
+  live end = to.in_meters()
+
+  <Rule from={@start} to={@end} class="fence"/>
+  <Along
+    class="fence-length"
+    from={@start}
+    to={@end}
+    words="{@start.distance_to(@end).to_fixed(1)} m"
+  />
+}
+
+pub view SketchButtons() {
+  <button class="primary" disabled={not sketch.can_close} on.click={sketch.close()}>
+    "Close the boundary"
+  </button>
+  <button on.click={sketch.cancel()}>"Cancel"</button>
+}
