@@ -51,3 +51,9 @@ pub fn enter(tab: BrowserTab, label: Str, text: Str) {
   tab.type(role(:field, label), text)
   tab.press("enter")
 }
+
+// A table's rows, each with its cells between spaces.
+pub fn rows_of(tab: BrowserTab, table: Str) -> List<Text> {
+  cells = tab.texts(css("{table} td"))
+  cells.chunks(tab.count(css("{table} th"))).map(row => row.join(" "))
+}

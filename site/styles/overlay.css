@@ -41,3 +41,10 @@
 .drawing #ground { opacity: 0.22; }
 .aiming .fence { stroke-dasharray: 2 6; }
 .closes .knob { fill: var(--tape-a); }
+
+.tape { stroke-width: 2.5; stroke-linecap: round; filter: drop-shadow(0 1px 1px #0007); }
+.tape.a { stroke: var(--tape-a); }
+.tape.b { stroke: var(--tape-b); }
+.tapes .a { --words: var(--tape-a); --halo: var(--ink); }
+.tapes .b { --words: var(--tape-b); --halo: var(--ink); }
+.tape-end circle { fill: white; stroke: var(--ink); stroke-width: 2; }

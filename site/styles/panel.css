@@ -36,3 +36,16 @@
 .panel :is(th, td) { padding: 0.3rem 0.4rem; font-variant-numeric: tabular-nums; }
 .corners .number-field { width: 5.8rem; margin-inline-start: auto; white-space: normal; }
 .samples { display: grid; grid-template-columns: 1fr 1fr; gap: 0.4rem; }
+
+.panel.roomy { width: min(37rem, 55vw); }
+.chips [aria-pressed=true] { background: var(--foreground); color: var(--background); }
+
+.readings th { white-space: normal; vertical-align: bottom; line-height: 1.2; }
+.readings td.from-a { background: color-mix(in srgb, var(--tape-a) 16%, transparent); }
+.readings td.from-b { background: color-mix(in srgb, var(--tape-b) 18%, transparent); }
+.readings tr:has([aria-current]) { font-weight: 700; }
+
+.key { display: grid; grid-template-columns: auto 1fr; gap: 0.4rem 1rem; font-size: 0.82rem; }
+.key dt { color: var(--foreground); font-weight: 600; }
+.key dd { margin: 0; color: var(--muted-foreground); }
+.swatch { width: 0.6rem; height: 0.6rem; border-radius: 50%; background: var(--zone); }

@@ -79,3 +79,11 @@
   background: color-mix(in srgb, var(--paper) 85%, transparent);
   color: var(--muted-foreground);
 }
+
+.start-mark { stroke: white; stroke-width: 3; }
+.zone { fill: none; stroke: var(--zone); opacity: 0.85; }
+.zone.faded { opacity: 0.2; }
+.zone-color-1 { --zone: #2563c9; }
+.zone-color-2 { --zone: #e9a516; }
+.zone-color-0 { --zone: #7c3aad; }
+.zone-mark { stroke: white; stroke-width: 1.5; }

@@ -2,10 +2,11 @@
 import widgets/tabs
 import ../state/steps { Step }
 import ./field_panel { FieldPanel }
+import ./marks_panel { MarksPanel }
 import ./track_panel { TrackPanel }
 
 pub view Panel() {
-  <aside class="panel">
+  <aside class="panel" class.roomy={steps.step == :marks}>
     <tabs.Tabs
       id="steps"
       aria-label="Steps"
@@ -19,6 +20,7 @@ pub view Panel() {
       match steps.step {
         :field => <FieldPanel/>
         :track => <TrackPanel/>
+        :marks => <MarksPanel/>
       }
     </tabs.Panel>
   </aside>

@@ -4,12 +4,14 @@ import page
 import extra/gestures
 import ../state/camera
 import ../state/pointer
+import ../state/selection
 import ../state/sketch
 import ../state/steps
 import ./corners
 import ./grips
 import ./ground
 import ./labels
+import ./paint
 import ./sketching { Sketch, SketchButtons }
 import ./verdict { VerdictBanner }
 
@@ -53,6 +55,9 @@ view Ground() {
     <ground.Field/>
     <ground.TrackFrame>
       <ground.Surface/>
+      if steps.step != :field and selection.chosen_event is some(race) {
+        <paint.Paint race={race}/>
+      }
       if steps.step == :track { <grips.TrackAreas/> }
     </ground.TrackFrame>
     <ground.Fences/>
@@ -67,6 +72,11 @@ view Overlay() {
       <labels.Dimensions/>
       <labels.Centers/>
       <grips.TrackHandles/>
+    }
+    :marks => {
+      <paint.Joints/>
+      if selection.mark is some(mark) { <paint.Tapes mark={mark}/> }
+      <labels.Centers/>
     }
   }
 }

@@ -11,7 +11,7 @@ import ./vec { Vec, pi }
 pub type Grip = whole | turn | section(Section) | corner(Size) | fence(Size)
 
 // The layout once a grip has been taken at one point of the field, and moved to another.
-pub fn dragged(layout: Layout, grip: Grip, from: Vec, to: Vec) -> Layout {
+pub fn dragged(take layout: Layout, grip: Grip, from: Vec, to: Vec) -> Layout {
   // No drag changes the lap, the lanes or the margin.
   claim result.track.lap == layout.track.lap and result.track.lanes == layout.track.lanes
   claim result.margin == layout.margin
@@ -33,7 +33,7 @@ pub fn dragged(layout: Layout, grip: Grip, from: Vec, to: Vec) -> Layout {
 }
 
 // The other straight stays where it is, so the bends widen by half of the pull.
-fn straight_pulled(layout: Layout, outward: Vec, shift: Vec) -> Layout {
+fn straight_pulled(take layout: Layout, outward: Vec, shift: Vec) -> Layout {
   track = widened(layout.track, shift.dot(outward) / 2.0)
   middle = layout.place.middle.in_meters() + outward * to_meters(track.radius - layout.track.radius)
   Layout { ..layout, track, place: Place.near(middle, layout.place.radians()) }
@@ -41,7 +41,7 @@ fn straight_pulled(layout: Layout, outward: Vec, shift: Vec) -> Layout {
 
 // The top of the other bend stays where it is, and the track swings and stretches about it.
 // `facing` is the angle from the track's own direction to this bend.
-fn bend_pulled(layout: Layout, facing: F64, shift: Vec) -> Layout {
+fn bend_pulled(take layout: Layout, facing: F64, shift: Vec) -> Layout {
   to_top = Vec.toward(layout.place.radians() + facing) * half_length(layout.track)
   anchor = layout.place.middle.in_meters() - to_top
   span = to_top * 2.0 + shift

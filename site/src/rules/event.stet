@@ -37,6 +37,12 @@ pub table Line.name(self) -> Text {
   :zone_closes(zone) => "Zone {zone} closes"
 }
 
+pub table Line.zone(self) -> Zone? {
+  :start             => none
+  :zone_opens(zone)  => zone
+  :zone_closes(zone) => zone
+}
+
 pub fn Event.has_line(self, line: Line) -> Bool {
   match line {
     :start => true

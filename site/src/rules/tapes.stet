@@ -2,8 +2,8 @@
 //
 // Points here are in the track's own frame. Its middle is the origin, center A is on the positive
 // x axis, and the home straight is below that axis, so the finish line is directly below A.
-import ./lengths { Millimeters, fine_to_meters, to_meters, to_millimeters }
-import ./marks { Section, Spot }
+import ./lengths { Micrometers, Millimeters, fine_to_meters, to_meters, to_millimeters }
+import ./marks { Section, Spot, spot_with_left }
 import ./track { Lane, Track }
 import ./vec { Vec, pi }
 
@@ -31,6 +31,13 @@ pub fn ends_of(track: Track, lane: Lane, spot: Spot) -> (Vec, Vec) {
   inside = point_at(track, lane, spot, track.line_radius(lane - 1))
   outside = point_at(track, lane, spot, track.line_radius(lane))
   (inside, outside)
+}
+
+// Where a runner in the middle of a lane is, with this much of the race left.
+pub fn runner_at(track: Track, lane: Lane, left: Micrometers) -> Vec {
+  spot = if left > 0 { spot_with_left(track, lane, left).0 } else { Joint.finish.spot() }
+  (inside, outside) = ends_of(track, lane, spot)
+  (inside + outside) / 2.0
 }
 
 // A line across the track where a bend meets a straight, named for the section that it begins.

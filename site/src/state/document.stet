@@ -13,6 +13,7 @@ var draft: Layout? = none
 pub live design = Design { ..@settled, layout: @draft else @settled.layout }
 pub live layout = @design.layout
 pub live track = @layout.track
+pub live zones = @settled.zones
 pub live verdict = @layout.verdict()
 pub live can_undo = @history.can_undo()
 pub live can_redo = @history.can_redo()

@@ -1,0 +1,70 @@
+// The tape readings for one of an event's lines, with a row for each lane.
+import extra/data_table { Column, column }
+import ../rules/event { Event, Line }
+import ../rules/rows { MarkRow, lap_warning, mark_rows }
+import ../state/document
+import ../state/selection
+
+const columns: List<Column> = [
+  column("lane", "Lane", sortable: false),
+  column("stagger", "Stagger", sortable: false, numeric: true),
+  column("side", "Side", sortable: false),
+  column("inside_a", "Inside from A", sortable: false, numeric: true, cell_class: "from-a"),
+  column("inside_b", "Inside from B", sortable: false, numeric: true, cell_class: "from-b"),
+  column("outside_a", "Outside from A", sortable: false, numeric: true, cell_class: "from-a"),
+  column("outside_b", "Outside from B", sortable: false, numeric: true, cell_class: "from-b"),
+  column("check", "Check", sortable: false, numeric: true),
+]
+
+// With `picks_lane`, a click on a row chooses the mark whose tapes are drawn on the plan.
+pub view MarkTable(race: Event, line: Line, picks_lane: Bool = false) {
+  live marks = mark_rows(document.track, race, line, document.zones)
+  live table = data_table.table(@marks, row => "{row.lane}", columns)
+
+  <data_table.Table
+    table={@table}
+    label="{race.name()}: {line.name()}"
+    cards={false}
+    class="readings"
+  >
+    view cell(row, field) {
+      match field {
+        "lane" if picks_lane => <LaneButton row={row}/>
+        "check" if row.is_shallow => <strong>"▲ {row.check}"</strong>
+        else => "{@table.cell_text(row, field)}"
+      }
+    }
+  </data_table.Table>
+  if line == :start and lap_warning(@marks) is some(warning) {
+    <p class="alert warning">{warning}</p>
+  }
+}
+
+view LaneButton(row: MarkRow) {
+  <button
+    class="plain row-link"
+    aria-label="Lane {row.lane}"
+    aria-current={if row.lane == selection.lane { "true" } else { none }}
+    on.click={selection.choose_lane(row.lane)}
+  >
+    "{row.lane}"
+  </button>
+}
+
+pub view ReadingKey() {
+  <dl class="key">
+    <dt>"Inside, outside"</dt>
+    <dd>"The two ends of the line across the lane, in meters from each bend center."</dd>
+    <dt>"Side"</dt>
+    <dd>"Two tapes meet in two places. Home is the side of A and B that has the finish line."</dd>
+    <dt>"Check"</dt>
+    <dd>
+      "A straight tape to the inside end, from where line C, D, E or F crosses that same edge."
+    </dd>
+    <dt>"▲"</dt>
+    <dd>
+      "The two tapes almost lie on each other here, so a small slip moves the mark a long way. "
+      "Find it on the lane’s painted edge by the check, and square the line across from there."
+    </dd>
+  </dl>
+}

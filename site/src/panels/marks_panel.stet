@@ -1,0 +1,44 @@
+// One event's starts and relay zones, as tape readings.
+import ../rules/event { Event }
+import ../state/selection
+import ./mark_table { MarkTable, ReadingKey }
+
+pub view MarksPanel() {
+  <section>
+    <div class="chips" role="group" aria-label="Events">
+      for race in selection.events key race.name() {
+        <button
+          aria-pressed={selection.chosen_event == race}
+          on.click={selection.choose_event(race)}
+        >
+          {race.name()}
+        </button>
+      }
+    </div>
+  </section>
+  if selection.chosen_event is some(race) {
+    <section>
+      <header>
+        <h2>"{race.name()}: {selection.line.name()}"</h2>
+      </header>
+      if race.is_relay() { <LineButtons race={race}/> }
+      <MarkTable race={race} line={selection.line} picks_lane={true}/>
+    </section>
+    <section><ReadingKey/></section>
+  }
+}
+
+view LineButtons(race: Event) {
+  <div class="chips" role="group" aria-label="Lines">
+    for line in race.lines() key line.name() {
+      <button
+        class="small"
+        aria-pressed={selection.line == line}
+        on.click={selection.choose_line(line)}
+      >
+        if line.zone() is some(zone) { <span class="swatch zone-color-{zone % 3}"></span> }
+        {line.name()}
+      </button>
+    }
+  </div>
+}

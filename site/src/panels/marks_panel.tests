@@ -1,0 +1,89 @@
+// The figures here were worked out apart from the page, for its first track: a lap of 200 m, a
+// radius of 17 m, and six lanes of 1.1 m that are measured 0.2 m out.
+import test_tabs { BrowserTab, css }
+import ../helpers { attribute_of, enter, numbers_in, open_page, pixel_of, rows_of, text_of }
+
+with test_tabs
+
+fn open_marks() -> BrowserTab {
+  tab = open_page()
+  tab.click("Marks")
+  tab
+}
+
+test "the 200 m has a start in each lane, in the table and on the plan" {
+  tab = open_marks()
+  expect rows_of(tab, ".readings") == [
+    "1 0.000 home 17.000 49.008 18.100 49.400 on F",
+    "2 6.912 home 18.100 55.263 19.200 55.967 6.795 past F",
+    "3 13.823 home 19.200 60.293 20.300 61.195 13.393 past F",
+    "4 20.735 home 20.300 64.083 21.400 65.101 19.668 past F",
+    "5 27.646 home 21.400 66.748 22.500 67.827 ▲ 25.558 past F",
+    "6 34.558 home 22.500 68.447 23.600 69.546 ▲ 31.040 past F",
+  ]
+
+  expect tab.count(css(".start-mark")) == 6 and tab.count(css(".zone")) == 0
+  expect attribute_of(tab, ".start-mark:nth-child(3 of .start-mark)", "d")
+    == "M 35.534 -14.529 L 36.253 -15.361"
+}
+
+test "the chosen lane's tapes run from the centers to its mark" {
+  tab = open_marks()
+  tab.click("60 m")
+  tab.click("Lane 2")
+  expect rows_of(tab, ".readings")[1] == "2 0.898 home 59.959 18.100 60.879 19.200 13.544 before E"
+  expect text_of(tab, ".tapes text") == "59.959 m | 18.100 m"
+
+  // These are the centers and (-35.543, -13.032), turned by 16° and moved to (56, 38).
+  mark = pixel_of(tab, 25.426, 15.676)
+  for (tape, center) in [
+    ("a", pixel_of(tab, 78.092, 44.335)),
+    ("b", pixel_of(tab, 33.908, 31.665)),
+  ] {
+    drawn = numbers_in(attribute_of(tab, ".tape.{tape}", "d"))
+    for i, wanted in [center.0, center.1, mark.0, mark.1] { expect drawn[i].is_near(wanted, 0.02) }
+  }
+}
+
+test "a relay has its zones, each with readings for both ends" {
+  tab = open_marks()
+  tab.click("4 × 100 m")
+  expect tab.count(css(".start-mark")) == 6 and tab.count(css(".zone-mark")) == 36
+  tab.click("Zone 1 opens")
+  expect rows_of(tab, ".readings")[0] == "1 0.000 back 39.780 19.723 40.262 20.679 10.000 before D"
+  expect rows_of(tab, ".readings")[2] == "3 20.735 back 58.386 19.200 59.208 20.300 10.489 past D"
+  tab.click("Zone 3 closes")
+  expect rows_of(tab, ".readings")[1] == "2 2.816 back 59.636 18.100 60.542 19.200 13.011 past D"
+
+  // Lane 1's first zone is shaded from 10 m before D to 10 m past it.
+  shaded = numbers_in(attribute_of(tab, ".zone:nth-child(1 of .zone)", "points"))
+  expect shaded[..2] == [-12.982, 17.55] and shaded[40..] == [-32.621, 14.666]
+
+  tab.click("100 m")
+  expect tab.is_visible("100 m: Start")
+}
+
+test "the marks follow the track, even when the chosen lane goes" {
+  tab = open_marks()
+  tab.click("Lane 6")
+  tab.click("Track")
+  enter(tab, "Lanes", "2")
+  enter(tab, "Lane 1", "0.3")
+  tab.click("Marks")
+
+  // The measuring lines are now a meter apart.
+  expect text_of(tab, ".readings td:nth-child(2)") == "0.000 | 6.283"
+  expect text_of(tab, ".readings [aria-current]") == "2" and tab.count(css(".start-mark")) == 2
+}
+
+test "a stagger that carries a start over the finish line is pointed out" {
+  tab = open_marks()
+  tab.click("400 m")
+  expect tab.count(css(".alert")) == 0
+  tab.click("Track")
+  enter(tab, "Lap length", "100")
+  tab.click("Marks")
+
+  // The lanes' laps are 100, 106.9, 113.8, 120.7, 127.6 and 134.6 m.
+  expect text_of(tab, ".alert").ends_with("From lane 1 out: 3, 3, 3, 3, 3, 2.")
+}

@@ -1,0 +1,89 @@
+// An event's marks on the plan, and the tapes that find one of them.
+import ../rules/event { Event, Zone }
+import ../rules/lengths { micrometers_per_meter, shown, to_meters }
+import ../rules/marks { Mark, marks_on }
+import ../rules/tapes { Joint, center_a, center_b, ends_of, reading_for, runner_at }
+import ../rules/track { Lane }
+import ../state/camera
+import ../state/document
+import ../state/selection
+import ./labels { Along, Pinned, Rule }
+import ./shapes
+
+// This goes in a TrackFrame.
+pub view Paint(race: Event) {
+  live track = document.track
+
+  for zone in 1..race.runners {
+    for lane in 1..=@track.lanes.count {
+      <polyline
+        class="zone zone-color-{zone % 3}"
+        class.faded={selection.line.zone() is some(chosen) and chosen != zone}
+        stroke-width={to_meters(@track.lanes.width)}
+        points={zone_points(race, zone, lane)}
+      />
+    }
+  }
+
+  for line in race.lines() key line.name() {
+    for mark in marks_on(@track, race, line, document.zones) key mark.lane {
+      (inside, outside) = ends_of(@track, mark.lane, mark.spot)
+      <path
+        class={if line == :start { "start-mark" } else { "zone-mark" }}
+        d={shapes.line(inside, outside)}
+      />
+    }
+  }
+}
+
+// A point for each meter of a zone, along the middle of its lane.
+fn zone_points(race: Event, zone: Zone, lane: Lane) -> Text {
+  opens = race.left_at(:zone_opens(zone), document.zones)
+  meters = (opens - race.left_at(:zone_closes(zone), document.zones)) / micrometers_per_meter
+  List
+    .filled_by(
+      meters + 1,
+      i => shapes.pair(runner_at(document.track, lane, opens - i * micrometers_per_meter)),
+    )
+    .join(" ")
+}
+
+// The four lines that checks are measured from.
+pub view Joints() {
+  live track = document.track
+  live place = document.layout.place
+
+  for joint in Joint.all {
+    inside = @place.on_field(ends_of(@track, 1, joint.spot()).0)
+    outside = @place.on_field(ends_of(@track, @track.lanes.count, joint.spot()).1)
+    <Rule from={inside} to={outside} class="rule"/>
+    <Pinned
+      at={
+        outside + (outside - inside) * (14.0 / camera.placement.scale / inside.distance_to(outside))
+      }
+      class="joint"
+    >
+      <text>{joint.letter}</text>
+    </Pinned>
+  }
+}
+
+pub view Tapes(mark: Mark) {
+  live track = document.track
+  live place = document.layout.place
+  live reading = reading_for(@track, mark.lane, mark.spot).inside
+  live a = @place.on_field(center_a(@track))
+  live b = @place.on_field(center_b(@track))
+  live end = @place.on_field(ends_of(@track, mark.lane, mark.spot).0)
+
+  // Each reading goes on the side of its tape that is away from the other tape.
+  live lift = if (@a - @b).cross(@end - @b) > 0.0 { 13.0 } else { -13.0 }
+
+  <g class="tapes">
+    <Rule from={@a} to={@end} class="tape a"/>
+    <Rule from={@b} to={@end} class="tape b"/>
+    <Along from={@a} to={@end} words="{shown(@reading.from_a)} m" lift={-@lift} class="a"/>
+    <Along from={@b} to={@end} words="{shown(@reading.from_b)} m" lift={@lift} class="b"/>
+    <Pinned at={@end} class="tape-end"><circle r="4"/></Pinned>
+  </g>
+}
