@@ -49,3 +49,7 @@
 .key dt { color: var(--foreground); font-weight: 600; }
 .key dd { margin: 0; color: var(--muted-foreground); }
 .swatch { width: 0.6rem; height: 0.6rem; border-radius: 50%; background: var(--zone); }
+
+.events-dialog[open] { display: grid; gap: 1rem; }
+.events-dialog footer { margin: 0; }
+.event-choices { display: grid; grid-template-columns: repeat(auto-fill, minmax(6.5rem, 1fr)); gap: 0.5rem; }

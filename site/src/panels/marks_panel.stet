@@ -1,9 +1,13 @@
 // One event's starts and relay zones, as tape readings.
+import icons { Icon }
 import ../rules/event { Event }
 import ../state/selection
+import ./events_dialog { EventsDialog }
 import ./mark_table { MarkTable, ReadingKey }
 
 pub view MarksPanel() {
+  var is_choosing = false
+
   <section>
     <div class="chips" role="group" aria-label="Events">
       for race in selection.events key race.name() {
@@ -14,8 +18,12 @@ pub view MarksPanel() {
           {race.name()}
         </button>
       }
+      <button class="ghost" on.click={@is_choosing = true}>
+        <Icon name={icons.list_checks}/>"Events…"
+      </button>
     </div>
   </section>
+  if @is_choosing { <EventsDialog on.close={@is_choosing = false}/> }
   if selection.chosen_event is some(race) {
     <section>
       <header>
@@ -25,6 +33,10 @@ pub view MarksPanel() {
       <MarkTable race={race} line={selection.line} picks_lane={true}/>
     </section>
     <section><ReadingKey/></section>
+  } else {
+    <section>
+      <p class="empty">"There are no events yet. Choose some to get their marks."</p>
+    </section>
   }
 }
 

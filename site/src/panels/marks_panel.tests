@@ -1,6 +1,6 @@
 // The figures here were worked out apart from the page, for its first track: a lap of 200 m, a
 // radius of 17 m, and six lanes of 1.1 m that are measured 0.2 m out.
-import test_tabs { BrowserTab, css }
+import test_tabs { BrowserTab, css, role }
 import ../helpers { attribute_of, enter, numbers_in, open_page, pixel_of, rows_of, text_of }
 
 with test_tabs
@@ -86,4 +86,42 @@ test "a stagger that carries a start over the finish line is pointed out" {
 
   // The lanes' laps are 100, 106.9, 113.8, 120.7, 127.6 and 134.6 m.
   expect text_of(tab, ".alert").ends_with("From lane 1 out: 3, 3, 3, 3, 3, 2.")
+}
+
+fn event_buttons(tab: BrowserTab) -> Text { text_of(tab, "[aria-label=Events] > [aria-pressed]") }
+
+test "an event of one's own is added once, however often it is asked for" {
+  tab = open_marks()
+  tab.click("Events…")
+  enter(tab, "Runners", "5")
+  enter(tab, "Each runs", "3000")
+  expect tab.is_disabled("Add") and tab.is_visible("A race can be up to 10000 m in all.")
+  enter(tab, "Each runs", "80")
+  tab.click("Add")
+  tab.click("Add")
+  tab.click(role(:checkbox, "800 m"))
+  tab.click("Done")
+  expect event_buttons(tab) == "60 m | 100 m | 200 m | 400 m | 800 m | 4 × 100 m | 5 × 80 m"
+  expect tab.is_visible("5 × 80 m: Start") and tab.count(css(".zone")) == 24
+}
+
+test "a 30 m zone opens 10 m sooner" {
+  tab = open_marks()
+  tab.click("4 × 100 m")
+  tab.click("Zone 1 opens")
+  tab.click("Events…")
+  tab.click("30 m, from 20 m before the end of a leg to 10 m after")
+  tab.press("escape")
+  expect rows_of(tab, ".readings")[0].ends_with("20.000 before D")
+}
+
+test "with no events there are no marks, and the page says so" {
+  tab = open_marks()
+  tab.click("Events…")
+  for name in ["200 m", "60 m", "100 m", "400 m", "4 × 100 m"] { tab.click(role(:checkbox, name)) }
+  tab.click("Done")
+  expect tab.is_visible("There are no events yet. Choose some to get their marks.")
+  expect tab.count(css(".start-mark, .tape")) == 0
+  tab.click("Undo")
+  expect tab.is_visible("4 × 100 m: Start")
 }
