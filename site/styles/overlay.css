@@ -48,3 +48,8 @@
 .tapes .a { --words: var(--tape-a); --halo: var(--ink); }
 .tapes .b { --words: var(--tape-b); --halo: var(--ink); }
 .tape-end circle { fill: white; stroke: var(--ink); stroke-width: 2; }
+
+.runner { --words: var(--ink); --halo: none; }
+.runner circle { fill: var(--tape-a); stroke: var(--ink); stroke-width: 1.2; }
+#plan .runner text { font-size: 10px; }
+#plan .race-clock text { font-size: 26px; }

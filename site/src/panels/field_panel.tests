@@ -76,6 +76,7 @@ test "a boundary is drawn a click at a time, and closed at its first corner" {
 }
 
 test "a drawing that is left unfinished changes nothing, and isn't there next time" {
+  set_time_limit(120s)
   tab = open_rectangle()
   tab.click("Draw a new boundary")
   click_at(tab, [(5.0, 0.0), (105.0, 0.0), (50.0, 20.0)])

@@ -1,6 +1,7 @@
 // One event's starts and relay zones, as tape readings.
 import icons { Icon }
 import ../rules/event { Event }
+import ../state/playback
 import ../state/selection
 import ./events_dialog { EventsDialog }
 import ./mark_table { MarkTable, ReadingKey }
@@ -28,6 +29,7 @@ pub view MarksPanel() {
     <section>
       <header>
         <h2>"{race.name()}: {selection.line.name()}"</h2>
+        <RunButton chosen={race}/>
       </header>
       if race.is_relay() { <LineButtons race={race}/> }
       <MarkTable race={race} line={selection.line} picks_lane={true}/>
@@ -53,4 +55,17 @@ view LineButtons(race: Event) {
       </button>
     }
   </div>
+}
+
+view RunButton(chosen: Event) {
+  <button
+    class="primary"
+    on.click={if playback.left is none { playback.run(chosen) } else { playback.stop() }}
+  >
+    if playback.left is none {
+      <Icon name={icons.play}/> "Run it"
+    } else {
+      <Icon name={icons.square}/> "Stop"
+    }
+  </button>
 }

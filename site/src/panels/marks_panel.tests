@@ -1,6 +1,6 @@
 // The figures here were worked out apart from the page, for its first track: a lap of 200 m, a
 // radius of 17 m, and six lanes of 1.1 m that are measured 0.2 m out.
-import test_tabs { BrowserTab, css, role }
+import test_tabs { BrowserTab, becomes_true, css, role, wait }
 import ../helpers { attribute_of, enter, numbers_in, open_page, pixel_of, rows_of, text_of }
 
 with test_tabs
@@ -124,4 +124,30 @@ test "with no events there are no marks, and the page says so" {
   expect tab.count(css(".start-mark, .tape")) == 0
   tab.click("Undo")
   expect tab.is_visible("4 × 100 m: Start")
+}
+
+// Whether a lane's runner is drawn at this point of the field.
+fn is_runner_at(tab: BrowserTab, lane: Int, x: F64, y: F64) -> Bool {
+  drawn = numbers_in(attribute_of(tab, ".runner:nth-child({lane} of .runner)", "transform"))
+  (left, top) = pixel_of(tab, x, y)
+  drawn[0].is_near(left, 0.05) and drawn[1].is_near(top, 0.05)
+}
+
+test "runners leave their own marks, and reach the finish line together" {
+  tab = open_marks()
+  tab.set_frame_rate(4)
+  tab.click("Run it")
+  expect text_of(tab, ".race-clock") == "200 m to go" and is_runner_at(tab, 3, 94.622, 33.528)
+  expect becomes_true(7s, () => text_of(tab, ".race-clock") == "A dead heat")
+  expect is_runner_at(tab, 1, 82.929, 27.465) and is_runner_at(tab, 6, 84.445, 22.178)
+  wait(3s)
+  expect tab.count(css(".runner")) == 0 and tab.is_visible("Run it")
+}
+
+test "a race ends at Stop, or when another event is chosen" {
+  tab = open_marks()
+  tab.click("Run it")
+  expect tab.count(css(".runner")) == 6
+  tab.click(each("Stop", "60 m"))
+  expect tab.count(css(".runner")) == 0 and tab.count(css(".tape")) == 2
 }

@@ -4,6 +4,7 @@ import page
 import extra/gestures
 import ../state/camera
 import ../state/pointer
+import ../state/playback
 import ../state/selection
 import ../state/sketch
 import ../state/steps
@@ -12,6 +13,7 @@ import ./grips
 import ./ground
 import ./labels
 import ./paint
+import ./runners { Runners }
 import ./sketching { Sketch, SketchButtons }
 import ./verdict { VerdictBanner }
 
@@ -55,8 +57,8 @@ view Ground() {
     <ground.Field/>
     <ground.TrackFrame>
       <ground.Surface/>
-      if steps.step != :field and selection.chosen_event is some(race) {
-        <paint.Paint race={race}/>
+      if steps.step != :field and selection.chosen_event is some(chosen) {
+        <paint.Paint race={chosen}/>
       }
       if steps.step == :track { <grips.TrackAreas/> }
     </ground.TrackFrame>
@@ -75,8 +77,12 @@ view Overlay() {
     }
     :marks => {
       <paint.Joints/>
-      if selection.mark is some(mark) { <paint.Tapes mark={mark}/> }
-      <labels.Centers/>
+      if playback.left is some(left) {
+        <Runners left={left}/>
+      } else {
+        if selection.mark is some(mark) { <paint.Tapes mark={mark}/> }
+        <labels.Centers/>
+      }
     }
   }
 }

@@ -1,0 +1,28 @@
+// The runners of a race, and what they have left to run.
+import ../rules/lengths { Micrometers, fine_to_meters, to_meters }
+import ../rules/tapes { runner_at }
+import ../state/camera
+import ../state/document
+import ./labels { Pinned }
+
+const least_runner_pixels = 7.0
+
+pub view Runners(left: Micrometers) {
+  live track = document.track
+  live place = document.layout.place
+  live radius =
+    max(to_meters(@track.lanes.width) * camera.placement.scale / 2.0, least_runner_pixels)
+
+  for lane in 1..=@track.lanes.count {
+    <Pinned at={@place.on_field(runner_at(@track, lane, left))} class="runner">
+      <circle r={@radius}/>
+      <text>"{lane}"</text>
+    </Pinned>
+  }
+
+  <Pinned at={@place.middle.in_meters()} class="race-clock">
+    <text>
+      if left > 0 { "{fine_to_meters(left).ceil()} m to go" } else { "A dead heat" }
+    </text>
+  </Pinned>
+}
