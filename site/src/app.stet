@@ -1,5 +1,7 @@
 import icons { Icon }
+import widgets/dialog { ConfirmDialog }
 import widgets/shortcuts { Command }
+import widgets/toasts { ToastList }
 import ./panels/panel { Panel }
 import ./plan/plan { Plan }
 import ./state/camera
@@ -42,6 +44,8 @@ view Page() {
       <Plan/>
       <Panel/>
     </main>
+    <ConfirmDialog/>
+    <ToastList/>
   </div>
 }
 

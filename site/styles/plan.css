@@ -70,7 +70,8 @@
 #verdict svg { flex: none; }
 
 .zoom-buttons { display: flex; gap: 0.25rem; margin-inline-start: auto; }
-.zoom-buttons button { background: var(--background); }
+.zoom-buttons button, .raised { background: var(--background); box-shadow: 0 1px 4px #0003; }
+.raised { flex: none; margin-inline-start: auto; }
 
 .hint {
   margin: 0;

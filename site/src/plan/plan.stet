@@ -9,6 +9,7 @@ import ../state/selection
 import ../state/sketch
 import ../state/steps
 import ./corners
+import ./fit_button { FitButton }
 import ./grips
 import ./ground
 import ./labels
@@ -44,7 +45,12 @@ pub view Plan() {
       <Overlay/>
     </svg>
     <div class="plan-bar top">
-      if sketch.is_drawing { <SketchButtons/> } else { <VerdictBanner/> }
+      if sketch.is_drawing {
+        <SketchButtons/>
+      } else {
+        <VerdictBanner/>
+        if steps.step is :field | :track { <FitButton/> }
+      }
     </div>
     <div class="plan-bar bottom"><p class="hint">{steps.hint}</p><ZoomButtons/></div>
   </section>

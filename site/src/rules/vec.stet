@@ -28,4 +28,17 @@ pub fn Vec.turned(self, angle: F64) -> Vec {
 // The angle between two directions, from 0 to pi.
 pub fn Vec.angle_with(self, other: Vec) -> F64 { @cross(other).abs().atan2(@dot(other)) }
 
+// The lowest and the highest corner of the box round some points.
+pub fn Vec.bounds(points: [Vec]) -> (Vec, Vec) {
+  require points.size > 0
+
+  var low = points[0], high = points[0]
+  for point in points {
+    low = Vec { x: min(low.x, point.x), y: min(low.y, point.y) }
+    high = Vec { x: max(high.x, point.x), y: max(high.y, point.y) }
+  }
+
+  (low, high)
+}
+
 expect Vec { x: 3.0, y: 4.0 }.turned(pi / 2.0).distance_to(Vec { x: -4.0, y: 3.0 }) < 1e-12

@@ -58,11 +58,5 @@ fn bounds() -> (Vec, Vec) {
     points.extend([center.in_meters() - reach, center.in_meters() + reach])
   }
 
-  var low = points[0], high = points[0]
-  for point in points {
-    low = Vec { x: min(low.x, point.x), y: min(low.y, point.y) }
-    high = Vec { x: max(high.x, point.x), y: max(high.y, point.y) }
-  }
-
-  (low, high)
+  Vec.bounds(points)
 }

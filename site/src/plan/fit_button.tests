@@ -1,0 +1,42 @@
+import test_tabs { BrowserTab, wait }
+import ../helpers { enter, open_page, place_of, text_of }
+
+with test_tabs
+
+fn fit_to_rectangle(length: Str, width: Str) -> BrowserTab {
+  tab = open_page()
+  tab.click("Field")
+  enter(tab, "Length", length)
+  enter(tab, "Width", width)
+  tab.click("Use rectangle")
+  tab.click("Track")
+  expect text_of(tab, "#verdict").starts_with("Doesn’t fit")
+  tab.click("Fit it for me")
+  wait(1s)
+  tab
+}
+
+test "a track that is too wide is reshaped, as one step of Undo" {
+  tab = fit_to_rectangle("120", "45")
+  expect text_of(tab, "#verdict").starts_with("Fits") and tab.value("Lap length") == "200"
+  expect tab.is_visible("The bend radius is now {tab.value("Bend radius")} m, to make it fit.")
+  tab.click("Undo")
+  expect tab.value("Bend radius") == "17" and place_of(tab) == "translate(60 22.5) rotate(0)"
+}
+
+test "a shorter lap is offered, and is used only if it is accepted" {
+  // Bends of 14.9 m fill the width, and leave 35 m for each straight: a lap of 164.9 m.
+  tab = fit_to_rectangle("80", "45")
+  expect tab.is_visible("No room was found for a 200 m lap")
+  tab.press("escape")
+  expect tab.value("Lap length") == "200"
+  tab.click("Fit it for me")
+  wait(1s)
+  tab.click("Use 160 m")
+  expect text_of(tab, "#verdict").starts_with("Fits") and tab.value("Lap length") == "160"
+}
+
+test "a field that is too small for any lap says so" {
+  tab = fit_to_rectangle("20", "20")
+  expect tab.is_visible("No room was found for any lap. Try fewer or narrower lanes.")
+}

@@ -1,0 +1,48 @@
+import ./boundary { Boundary }
+import ./samples { Sample }
+import ./track { Lanes, Track }
+
+// With its margin, this track is 46 m wide and 88.823 m long. It starts well off the field.
+fn on_rectangle(length: Int, width: Int) -> Layout {
+  Layout {
+    boundary: Boundary.rectangle(length, width),
+    track: Track(200_000, 18_000, Lanes { count: 4, width: 1_000 }),
+    place: Place { middle: Point { x: -300_000, y: 0 }, angle: 1700 },
+    margin: 1_000,
+  }
+}
+
+fn fit_of(layout: Layout) -> Layout { fitted(layout) else panic("no fit was found") }
+
+test "a track that has room keeps its bends, and goes to the middle" {
+  found = fit_of(on_rectangle(100_000, 50_000))
+  expect found.track.radius == 18_000
+  expect found.place == Place { middle: Point { x: 50_000, y: 25_000 }, angle: 1800 }
+}
+
+test "a track is turned to the diagonal before its bends are changed" {
+  found = fit_of(on_rectangle(78_000, 78_000))
+  expect found.track.radius == 18_000 and (found.place.angle % 900 - 450).abs() <= 5
+}
+
+test "the bends are tightened for a narrow field, and not much more than they need to be" {
+  expect 14_000 <= fit_of(on_rectangle(120_000, 40_000)).track.radius < 15_000
+}
+
+test "a fit with only a few centimeters to spare is found" {
+  // A radius of 15 m needs 40 m by 92.248 m.
+  expect fit_of(on_rectangle(92_300, 40_050)).verdict() == :fits
+}
+
+test "each sample's track is brought back from far away" {
+  var layout = copy each(Sample.all).layout()
+  layout.place = Place { middle: Point { x: 900_000, y: -900_000 }, angle: 770 }
+  expect fit_of(layout).track == layout.track
+}
+
+test "if the lap is too long, the longest that fits is offered" {
+  // Bends of 15 m fill the width, and leave 40 m for each straight: a lap of 175.5 m.
+  cramped = on_rectangle(80_000, 40_000)
+  expect fitted(cramped) is none and shortened_to_fit(cramped)?.track.lap == 170_000
+  expect shortened_to_fit(on_rectangle(15_000, 15_000)) is none
+}
