@@ -53,3 +53,4 @@
 .events-dialog[open] { display: grid; gap: 1rem; }
 .events-dialog footer { margin: 0; }
 .event-choices { display: grid; grid-template-columns: repeat(auto-fill, minmax(6.5rem, 1fr)); gap: 0.5rem; }
+.panel .sheet-marks h3 { color: var(--foreground); font-size: 0.95rem; font-weight: 600; }

@@ -3,10 +3,11 @@ import widgets/tabs
 import ../state/steps { Step }
 import ./field_panel { FieldPanel }
 import ./marks_panel { MarksPanel }
+import ./sheet_panel { SheetPanel }
 import ./track_panel { TrackPanel }
 
 pub view Panel() {
-  <aside class="panel" class.roomy={steps.step == :marks}>
+  <aside class="panel" class.roomy={steps.step is :marks | :sheet}>
     <tabs.Tabs
       id="steps"
       aria-label="Steps"
@@ -21,6 +22,7 @@ pub view Panel() {
         :field => <FieldPanel/>
         :track => <TrackPanel/>
         :marks => <MarksPanel/>
+        :sheet => <SheetPanel/>
       }
     </tabs.Panel>
   </aside>

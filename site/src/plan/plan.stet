@@ -63,7 +63,7 @@ view Ground() {
     <ground.Field/>
     <ground.TrackFrame>
       <ground.Surface/>
-      if steps.step != :field and selection.chosen_event is some(chosen) {
+      if steps.step is :track | :marks and selection.chosen_event is some(chosen) {
         <paint.Paint race={chosen}/>
       }
       if steps.step == :track { <grips.TrackAreas/> }
@@ -80,6 +80,11 @@ view Overlay() {
       <labels.Dimensions/>
       <labels.Centers/>
       <grips.TrackHandles/>
+    }
+    :sheet => {
+      <paint.Joints/>
+      <corners.Ties/>
+      <labels.Centers/>
     }
     :marks => {
       <paint.Joints/>

@@ -1,6 +1,7 @@
 // The boundary that is being drawn.
 import ../rules/segment { Point }
 import ../state/sketch
+import ./corners { CornerNumber }
 import ./labels { Along, Pinned, Rule }
 
 pub view Sketch() {
@@ -14,8 +15,7 @@ pub view Sketch() {
 
     for i, corner in @corners key i {
       <Pinned at={corner.in_meters()} class="corner" class.closes={i == 0 and sketch.can_close}>
-        <circle class="knob" r="11"/>
-        <text>"{i + 1}"</text>
+        <CornerNumber index={i}/>
       </Pinned>
     }
   </g>

@@ -1,0 +1,66 @@
+import test_tabs { BrowserTab, css }
+import ../helpers { enter, open_page, rows_of, text_of }
+
+with test_tabs
+
+fn open_sheet() -> BrowserTab {
+  tab = open_page()
+  tab.click("Field")
+  tab.click("Soccer field")
+  tab.click("Track")
+  enter(tab, "Lanes", "2")
+  enter(tab, "Lane 1", "0.3")
+  tab.click("Sheet")
+  tab
+}
+
+test "the sheet sets out the pegs and the lines" {
+  tab = open_sheet()
+  expect tab.is_visible("A 250 m track with 2 lanes") and tab.count(css(".alert")) == 0
+  expect text_of(tab, "#summary").starts_with(
+    "Lanes are 1.22 m wide. Distance is measured 0.3 m out in lane 1, and 0.2 m out in any other. Keep 1 m clear"
+  )
+
+  // The straight is 125 - 23.3 pi, which puts each peg 34.0996 m from an end and 34 m from a side.
+  expect tab.texts(css("#pegs dd")) == [
+    "48.154 m from corner 2, 48.154 m from corner 3",
+    "48.154 m from corner 4, 48.154 m from corner 1",
+    "51.801 m",
+  ]
+
+  expect rows_of(tab, "#lines") == [
+    "Inside of lane 1 23.000 56.677",
+    "Outside of lane 1 24.220 57.183",
+    "Outside of lane 2 25.440 57.711",
+  ]
+}
+
+test "a peg's two tapes belong to the corners that are named" {
+  tab = open_page()
+  tab.click("Sheet")
+
+  // A is at (78.092, 44.335), and B is at (33.908, 31.665).
+  expect tab.texts(css("#pegs dd"))[..2] == [
+    "32.212 m from corner 5, 32.401 m from corner 6",
+    "39.781 m from corner 6, 37.028 m from corner 7",
+  ]
+}
+
+test "the sheet has one start for each lane of each event, and every zone" {
+  tab = open_sheet()
+  headings = tab.texts(css(".sheet-marks h3"))
+  expect headings.filter(heading => heading.ends_with("Start"))
+    == ["60 m: Start", "100 m: Start", "200 m: Start", "400 m: Start", "4 × 100 m: Start"]
+  expect headings.size == 11 and headings[10] == "4 × 100 m: Zone 3 closes"
+  expect tab.texts(css(".readings td:first-child")).join("") == "12".repeat(11)
+}
+
+test "the sheet of a track that doesn't fit says so, on paper too" {
+  tab = open_page()
+  tab.click("400 m")
+  tab.click("Sheet")
+  expect tab.is_visible("Print")
+  tab.set_printing(true)
+  expect text_of(tab, ".alert.danger").ends_with("over the boundary. Don’t set it out as it is.")
+  expect not tab.is_visible("Print")
+}

@@ -1,0 +1,27 @@
+/* On paper the plan comes first, in pale colors, and the panel runs on below it. */
+@media print {
+  .app {
+    --paper: white;
+    --paper-line: white;
+    --grass: #f1f6ee;
+    --grass-stripe: #f1f6ee;
+    --track: #dd9078;
+    --tape-a: #f2c200;
+    --tape-b: #4dbbe6;
+  }
+
+  .app, .app > main, .panel { display: block; height: auto; }
+  .top-bar { padding: 0; }
+  .top-bar button, .plan-bar, .panel > [role=tablist], .screen-only { display: none; }
+
+  #plan-frame { height: 13cm; }
+  #plan { --words: var(--ink); --halo: white; }
+  .margin, .rule { stroke: #555; }
+  .tape { filter: none; }
+
+  .panel, .panel.roomy { width: auto; border: 0; }
+  .panel-body { overflow: visible; }
+  .panel section { padding: 0.6rem 0; gap: 0.4rem; }
+  .panel :is(th, td) { height: auto; padding-block: 0.15rem; }
+  .together { break-inside: avoid; }
+}
