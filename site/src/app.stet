@@ -1,4 +1,5 @@
 import icons { Icon }
+import router
 import widgets/dialog { ConfirmDialog }
 import widgets/shortcuts { Command }
 import widgets/toasts { ToastList }
@@ -6,6 +7,7 @@ import ./panels/panel { Panel }
 import ./plan/plan { Plan }
 import ./state/camera
 import ./state/document
+import ./state/sharing
 import ./state/sketch
 
 type Shortcut = undo | redo | cancel
@@ -35,6 +37,12 @@ fn run(shortcut: Shortcut) {
 view Page() {
   var listener = shortcuts.Listener()
 
+  task open_link {
+    restart on router.url
+
+    sharing.open_link()
+  }
+
   <div
     class="app"
     on.keydown={if @listener.press(event, commands) is some(shortcut) { run(shortcut) }}
@@ -56,6 +64,9 @@ view TopBar() {
       <rect x="7" y="7" width="26" height="10" rx="5"/>
     </svg>
     <h1>"Running Track Layout"</h1>
+    <button class="ghost" aria-label="Copy a link" on.click={sharing.copy_link()}>
+      <Icon name={icons.link}/><span class="wide-only">"Copy a link"</span>
+    </button>
     <button
       class="ghost icon"
       aria-label="Undo"

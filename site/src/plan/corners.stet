@@ -55,7 +55,13 @@ pub view Ties() {
   for peg in pegs(document.layout) key peg.name {
     <g class="tapes">
       for tie in peg.ties key tie.corner {
-        <Rule from={tie.from} to={peg.at} class="tape" class.a={peg.name == "A"} class.b={peg.name == "B"}/>
+        <Rule
+          from={tie.from}
+          to={peg.at}
+          class="tape"
+          class.a={peg.name == "A"}
+          class.b={peg.name == "B"}
+        />
         <Along from={peg.at} to={tie.from} words="{shown(tie.length)} m" share={0.4}/>
       }
     </g>

@@ -1,4 +1,5 @@
 // The edge of the field: corners, with a straight fence from each to the next.
+import json { Json }
 import ./lengths { Millimeters }
 import ./segment { Point, Segment, are_apart }
 
@@ -18,6 +19,8 @@ pub fn kept_on_plan(point: Point) -> Point {
 pub type Boundary { pub readonly corners: List<Point> }
   claim 3 <= @corners.size <= most_corners
   claim every corner in @corners { is_on_plan(corner) }
+
+pub Boundary is Json
 
 // This is none if there are too few corners, or too many.
 pub fn Boundary.through(corners: [Point]) -> Boundary? {

@@ -1,4 +1,5 @@
 // The races that a track is marked for, and the lines that each of them needs.
+import json { Json }
 import ./lengths { Micrometers, micrometers_per_meter }
 
 pub const shortest_leg = 30
@@ -10,6 +11,7 @@ pub type Runners = Int where 1 <= it <= most_runners
 
 // With more than one runner it is a relay, in which each runs a leg.
 pub data Event { leg: LegMeters, runners: Runners = 1 } where leg * runners <= longest_race
+pub Event is Json
 
 pub fn Event.is_relay(self) -> Bool { @runners > 1 }
 
@@ -24,6 +26,8 @@ pub table ZoneRule | before: Int | after: Int {
   twenty           | 10          | 10
   thirty           | 20          | 10
 }
+
+pub ZoneRule is Json
 
 // Zone 1 is where the first runner hands over to the second.
 pub type Zone = Int where 1 <= it < most_runners
@@ -100,6 +104,8 @@ pub type Program { pub readonly events: List<Event> }
   claim every later in 0..@events.size {
     every earlier in 0..later { @events[earlier] != @events[later] }
   }
+
+pub Program is Json
 
 pub fn Program.new(events: [Event]) -> Program {
   var program = Program { events: [] }

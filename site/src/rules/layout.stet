@@ -3,6 +3,7 @@
 // The track and its safety margin are just the points within one distance of its spine, which is
 // the segment between the bend centers. So it fits if its middle is inside the boundary, and no
 // fence comes within that distance of the spine.
+import json { Json }
 import ./boundary { Boundary, is_on_plan, kept_on_plan }
 import ./lengths { Millimeters, to_meters }
 import ./segment { Point, Segment, are_apart, distance_between, never_within }
@@ -22,6 +23,7 @@ pub type Margin = Millimeters where 0 <= it <= widest_margin
 pub type Angle = Int where 0 <= it < tenths_in_a_turn
 
 pub data Place { middle: Point, angle: Angle } where is_on_plan(middle)
+pub Place is Json
 
 // Rounds to the centimeter and the tenth of a degree, which are tidy enough to read and type.
 pub fn Place.near(middle: Vec, radians: F64) -> Place {
@@ -38,6 +40,7 @@ pub fn Place.radians(self) -> F64 { @degrees().to_radians() }
 pub fn Place.on_field(self, point: Vec) -> Vec { @middle.in_meters() + point.turned(@radians()) }
 
 pub data Layout { boundary: Boundary, track: Track, place: Place, margin: Margin }
+pub Layout is Json
 
 // This runs from center B to center A.
 pub fn Layout.spine(self) -> Segment {

@@ -1,8 +1,10 @@
 // Points and segments in whole millimeters, where a question about them has an exact answer.
+import json { Json }
 import ./lengths { Millimeters, to_meters, to_millimeters }
 import ./vec { Vec }
 
 pub data Point { x: Millimeters, y: Millimeters }
+pub Point is Json
 
 pub fn Point.nearest(meters: Vec) -> Point {
   Point { x: to_millimeters(meters.x), y: to_millimeters(meters.y) }

@@ -2,6 +2,7 @@
 //
 // The straights' length is never stored. It is whatever the bends leave of the lap, so no change
 // can make the lap wrong.
+import json { Json }
 import ./lengths { Micrometers, Millimeters, micrometers_per_millimeter }
 
 pub const shortest_lap = 50_000
@@ -34,9 +35,13 @@ pub data Lanes {
   other_offset: Offset = 200,
 }
 
+pub Lanes is Json
+
 // `radius` is that of lane 1's inside edge.
 pub type Track { pub readonly lap: Lap, pub readonly radius: Radius, pub readonly lanes: Lanes }
   claim @radius <= widest_radius(@lap, @lanes)
+
+pub Track is Json
 
 // Makes a track with the radius that is nearest to the one asked for, and that the lap allows.
 pub fn Track.new(lap: Lap, radius: Millimeters, lanes: Lanes) -> Track {

@@ -1,10 +1,14 @@
-// The design that is being worked on, with its history.
+// The design that is being worked on, with its history. It is saved in the browser at each change.
+import storage
 import extra/undo
+import widgets/toasts
 import ../rules/design { Design }
 import ../rules/layout { Layout }
 import ../rules/samples
 
-var settled = samples.first_design()
+// After another tab's change, Undo here would erase that tab's work.
+live saved = storage.slot("design", samples.first_design(), on.outside_change: forget_history())
+live settled = @saved.value
 var history = undo.History<Design>.new()
 
 // During a drag this is shown in place of the settled layout. Any other change ends the drag.
@@ -18,14 +22,20 @@ pub live verdict = @layout.verdict()
 pub live can_undo = @history.can_undo()
 pub live can_redo = @history.can_redo()
 
+task report_unreadable {
+  run while @saved.is_unreadable
+
+  toasts.show("The saved design couldn’t be read, so this is a sample.", kind: :error, duration: 0s)
+}
+
 // Makes a change as one step of Undo.
 pub fn change(make_change: fn(edit Design)) {
   @draft = none
-  var next = @settled
+  var next = copy @settled
   make_change(edit next)
   if next == @settled { return }
   @history.record(@settled)
-  @settled = next
+  @saved.set(next)
 }
 
 pub fn begin_draft() { @draft = @settled.layout }
@@ -44,10 +54,18 @@ pub fn drop_draft() { @draft = none }
 
 // During a drag, what Undo takes back is the drag.
 pub fn step_back() {
-  if @draft.take() is none { @history.undo(edit @settled) }
+  if @draft.take() is not none { return }
+  var earlier = copy @settled
+  if @history.undo(edit earlier) { @saved.set(earlier) }
 }
 
 pub fn step_forward() {
   @draft = none
-  @history.redo(edit @settled)
+  var later = copy @settled
+  if @history.redo(edit later) { @saved.set(later) }
+}
+
+fn forget_history() {
+  @draft = none
+  @history.clear()
 }

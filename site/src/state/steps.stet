@@ -7,7 +7,7 @@ pub table Step | label: Str | hint: Str {
   field        | "Field"    | "Drag a corner to move it, or a + to add one."
   track        | "Track"    | "Drag a bend, a straight or the infield. The lap stays the same."
   marks        | "Marks"    | "Pick a lane in the table to see its two tapes."
-  sheet | "Sheet" | "Print the sheet, and take it out with two long tapes."
+  sheet        | "Sheet"    | "Print the sheet, and take it out with two long tapes."
 }
 
 pub var step = Step.track

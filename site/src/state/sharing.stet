@@ -1,0 +1,47 @@
+// A link that holds the whole design, to send to someone or to open on a phone at the field.
+import browser
+import codec
+import json
+import router
+import widgets/toasts
+import ../rules/design { Design }
+import ./camera
+import ./document
+
+// The design goes after the #, which a browser doesn't send to the page's host.
+const prefix = "design="
+
+pub action copy_link() {
+  skip if running
+
+  packed = codec.base64_url(json.encode(document.design))
+  if await Clipboard.write("{window.origin}{window.location.pathname}#{prefix}{packed}") {
+    toasts.show("The link is copied. It opens the design as it is now.", kind: :success)
+  } else {
+    toasts.show("This browser wouldn’t copy the link.", kind: :error)
+  }
+}
+
+// Takes the design from the page's address, if that has one.
+pub fn open_link() {
+  fragment = router.fragment()
+  packed = fragment.strip_prefix(prefix) else return
+
+  // Otherwise a reload would open it again, over any later changes.
+  router.replace("#")
+  shared = unpacked(packed) else return toasts.show(
+    "That link is damaged, so nothing was opened.",
+    kind: :error,
+    duration: 0s,
+  )
+
+  if shared == document.design { return }
+  document.change(it => it = shared)
+  camera.show_all()
+  toasts.show("The link’s design is open. Undo brings back the one that was here.", duration: 10s)
+}
+
+fn unpacked(packed: Str) -> Design? {
+  bytes = try codec.from_base64_exact(packed, codec.base64_url_safe)
+  json.try_decode<Design>(try bytes.utf8())
+}

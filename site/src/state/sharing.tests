@@ -1,0 +1,75 @@
+import test_tabs { BrowserTab, css, open_tab }
+import ../helpers { enter, open_page, place_of, pull }
+
+with test_tabs
+
+fn link_from(tab: BrowserTab) -> Text {
+  tab.click("Copy a link")
+  link = tab.copied() else panic("nothing was copied")
+  "/#{link.cut('#').1 else panic("the link has no design")}"
+}
+
+test "the design is still there after a reload, and so is an Undo" {
+  tab = open_page()
+  enter(tab, "Lanes", "4")
+  enter(tab, "Angle", "20")
+  tab.click("Undo")
+  tab.reload()
+  expect tab.value("Lanes") == "4" and tab.value("Angle") == "16"
+}
+
+test "a saved design that breaks a rule isn't used" {
+  tab = open_page()
+  enter(tab, "Bend radius", "18")
+  saved = tab.stored(:local, "design") else panic("nothing was saved")
+  tab.store(:local, "design", saved.replace(`"radius":18000`, `"radius":40000`))
+  tab.reload()
+  expect tab.value("Bend radius") == "17"
+  expect tab.is_visible("The saved design couldn’t be read, so this is a sample.")
+}
+
+test "the page still works when nothing can be saved" {
+  tab = open_page()
+  tab.set_storage_full(true)
+  enter(tab, "Lanes", "4")
+  expect tab.count(css(".lane-line")) == 5
+}
+
+test "another tab's change ends a drag here, and can't be undone from here" {
+  tab = open_page()
+  enter(tab, "Lanes", "4")
+  other = open_tab("/")
+  pull(tab, (60.0, 30.0), (70.0, 30.0))
+  enter(other, "Angle", "20")
+  tab.pointer_up()
+  expect place_of(tab) == "translate(56 38) rotate(20)" and tab.is_disabled("Undo")
+}
+
+test "a link opens the same design in another browser, once" {
+  tab = open_page()
+  enter(tab, "Lane width", "0.9")
+  phone = open_tab(link_from(tab), browser: "phone")
+  expect phone.value("Lane width") == "0.9"
+  enter(phone, "Lane width", "1")
+  phone.reload()
+  expect phone.value("Lane width") == "1"
+}
+
+test "a link that is opened over one's own design can be undone" {
+  tab = open_page()
+  link = link_from(tab)
+  enter(tab, "Lanes", "3")
+  tab.visit(link)
+  expect tab.value("Lanes") == "6"
+  tab.click("Undo")
+  expect tab.value("Lanes") == "3"
+}
+
+test "a link that was cut short opens nothing" {
+  tab = open_page()
+  link = link_from(tab)
+  enter(tab, "Lanes", "3")
+  tab.visit(link.first_bytes(link.size - 40))
+  expect tab.value("Lanes") == "3"
+    and tab.is_visible("That link is damaged, so nothing was opened.")
+}
