@@ -92,3 +92,19 @@ test "dragging the grass pans the view, and a button brings everything back" {
   tab.click("Show everything")
   expect pixel_of(tab, 0.0, 0.0) == before
 }
+
+test "every step fits a phone" {
+  tab = open_page()
+  tab.resize(360, 740)
+  for step in ["Field", "Track", "Marks", "Sheet"] {
+    tab.click(step)
+    expect not tab.overflows_horizontally(css("html"))
+    expect not tab.overflows_horizontally(css(".panel-body"))
+    expect tab.bounding_box(css("#plan")).height >= 280.0
+  }
+}
+
+test "the page survives random use" {
+  set_time_limit(120s)
+  open_page().run_random_steps(120)
+}

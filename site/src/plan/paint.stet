@@ -1,9 +1,10 @@
 // An event's marks on the plan, and the tapes that find one of them.
 import ../rules/event { Event, Zone }
-import ../rules/lengths { micrometers_per_meter, shown, to_meters }
-import ../rules/marks { Mark, marks_on }
-import ../rules/tapes { Joint, center_a, center_b, ends_of, reading_for, runner_at }
+import ../rules/lengths { micrometers_per_meter, shown, to_meters, to_millimeters }
+import ../rules/marks { Mark, Spot, marks_on }
+import ../rules/tapes { Joint, center_a, center_b, ends_of, point_at, reading_for, runner_at }
 import ../rules/track { Lane }
+import ../rules/vec { Vec }
 import ../state/camera
 import ../state/document
 import ../state/selection
@@ -86,4 +87,20 @@ pub view Tapes(mark: Mark) {
     <Along from={@b} to={@end} words="{shown(@reading.from_b)} m" lift={@lift} class="b"/>
     <Pinned at={@end} class="tape-end"><circle r="4"/></Pinned>
   </g>
+}
+
+// Names the finish line from outside the track, and an event's start from inside it.
+pub view Captions(race: Event) {
+  live start = marks_on(document.track, race, :start, document.zones)[0]
+
+  <Pinned at={beside(Joint.finish.spot(), 26.0)} class="caption"><text>"Finish"</text></Pinned>
+  <Pinned at={beside(@start.spot, -30.0)} class="caption"><text>"{race.name()} start"</text></Pinned>
+}
+
+// The point that is some pixels outside the track, or inside it if they are negative, and level
+// with a spot in lane 1.
+fn beside(spot: Spot, pixels: F64) -> Vec {
+  edge = if pixels > 0.0 { document.track.outer_radius() } else { document.track.radius }
+  radius = edge + to_millimeters(pixels / camera.placement.scale)
+  document.layout.place.on_field(point_at(document.track, 1, spot, radius))
 }

@@ -78,6 +78,7 @@ view Overlay() {
     :field => <corners.CornerHandles/>
     :track => {
       <labels.Dimensions/>
+      if selection.chosen_event is some(chosen) { <paint.Captions race={chosen}/> }
       <labels.Centers/>
       <grips.TrackHandles/>
     }
