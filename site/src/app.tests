@@ -108,3 +108,13 @@ test "the page survives random use" {
   set_time_limit(120s)
   open_page().run_random_steps(120)
 }
+
+test "each step leads on to the next" {
+  tab = open_page()
+  tab.click("Field")
+  for invitation in ["Place the track", "Get the start marks", "Make the sheet to print"] {
+    tab.click(invitation)
+  }
+
+  expect text_of(tab, "[role=tab][aria-selected=true]") == "Sheet" and tab.is_visible("Print")
+}

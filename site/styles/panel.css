@@ -22,7 +22,7 @@
 .number-field input { width: 100%; min-width: 0; font-variant-numeric: tabular-nums; }
 
 .figures { display: grid; gap: 0.35rem; }
-.figures div { display: flex; justify-content: space-between; gap: 1rem; }
+.figures div { display: flex; justify-content: space-between; align-items: baseline; gap: 1rem; }
 .figures dt { color: var(--muted-foreground); }
 .figures dd { margin: 0; font-weight: 600; font-variant-numeric: tabular-nums; white-space: nowrap; }
 
@@ -54,3 +54,5 @@
 .events-dialog footer { margin: 0; }
 .event-choices { display: grid; grid-template-columns: repeat(auto-fill, minmax(6.5rem, 1fr)); gap: 0.5rem; }
 .panel .sheet-marks h3 { color: var(--foreground); font-size: 0.95rem; font-weight: 600; }
+
+.panel-body > footer { display: flex; justify-content: end; padding: 0.25rem 1.25rem 1.25rem; }

@@ -12,7 +12,7 @@
 
   .app, .app > main, .panel { display: block; height: auto; }
   .top-bar { padding: 0; }
-  .top-bar button, .plan-bar, .panel > [role=tablist], .screen-only { display: none; }
+  .top-bar button, .plan-bar, .panel > [role=tablist], .panel .screen-only { display: none; }
 
   #plan-frame { height: 13cm; }
   #plan { --words: var(--ink); --halo: white; }

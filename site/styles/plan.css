@@ -81,7 +81,7 @@
   color: var(--muted-foreground);
 }
 
-.start-mark { stroke: white; stroke-width: 3; }
+.start-mark { stroke: white; stroke-width: 4; }
 .zone { fill: none; stroke: var(--zone); opacity: 0.85; }
 .zone.faded { opacity: 0.2; }
 .zone-color-1 { --zone: #2563c9; }

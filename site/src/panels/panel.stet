@@ -1,5 +1,7 @@
 // The panel beside the plan, with a tab for each step.
+import icons { Icon }
 import widgets/tabs
+import ../state/sketch
 import ../state/steps { Step }
 import ./field_panel { FieldPanel }
 import ./marks_panel { MarksPanel }
@@ -23,6 +25,12 @@ pub view Panel() {
         :track => <TrackPanel/>
         :marks => <MarksPanel/>
         :sheet => <SheetPanel/>
+      }
+
+      if not sketch.is_drawing and steps.step.next() is some(next) {
+        <footer class="screen-only">
+          <button on.click={steps.go_to(next)}>{next.invitation()}<Icon name={icons.arrow_right}/></button>
+        </footer>
       }
     </tabs.Panel>
   </aside>

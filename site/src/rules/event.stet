@@ -101,6 +101,7 @@ pub proof fn zones_are_sound(event: Event, zone: Zone, zones: ZoneRule) {
 // The events that have been chosen.
 pub type Program { pub readonly events: List<Event> }
   // No event is there twice, so none is marked twice.
+  // allow(slow-guard): a link that is too long to hold a real design is refused before it is read.
   claim every later in 0..@events.size {
     every earlier in 0..later { @events[earlier] != @events[later] }
   }

@@ -11,6 +11,9 @@ import ./document
 // The design goes after the #, which a browser doesn't send to the page's host.
 const prefix = "design="
 
+// This has room for every corner and for hundreds of events. A longer link could hang the page.
+const longest_link = 20_000
+
 pub action copy_link() {
   skip if running
 
@@ -42,6 +45,7 @@ pub fn open_link() {
 }
 
 fn unpacked(packed: Str) -> Design? {
+  if packed.size > longest_link { return none }
   bytes = try codec.from_base64_exact(packed, codec.base64_url_safe)
   json.try_decode<Design>(try bytes.utf8())
 }

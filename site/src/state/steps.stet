@@ -10,6 +10,16 @@ pub table Step | label: Str | hint: Str {
   sheet        | "Sheet"    | "Print the sheet, and take it out with two long tapes."
 }
 
+pub fn Step.next(self) -> Step? { Step.all.get(Int(self) + 1) }
+
+// What the button that leads to a step says.
+pub table Step.invitation(self) -> Str {
+  :field => "Draw the field"
+  :track => "Place the track"
+  :marks => "Get the start marks"
+  :sheet => "Make the sheet to print"
+}
+
 pub var step = Step.track
 
 pub live hint = if sketch.is_drawing {
