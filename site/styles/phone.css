@@ -1,7 +1,7 @@
 /* On a narrow screen the plan stays in view, and the panel scrolls below it. */
 @media screen and (width < 56rem) and (orientation: portrait) {
   .app > main { flex-direction: column; }
-  #plan-frame { flex: none; height: 44dvh; }
+  #plan-frame { flex: none; height: 48dvh; }
   .panel, .panel.roomy { flex: 1; width: auto; min-height: 0; border: 0; }
 }
 
@@ -23,5 +23,6 @@
   .figures div { flex-wrap: wrap; gap: 0 1rem; }
   .key { grid-template-columns: 4rem 1fr; }
   .panel .readings :is(th, td) { padding-inline: 0.15rem; font-size: 0.72rem; }
+  .panel .readings td:last-child { min-width: 3.3rem; }
   .panel .readings td:last-child, .panel .readings td:last-child * { white-space: normal; }
 }

@@ -53,6 +53,8 @@ view LaneButton(row: MarkRow) {
 
 pub view ReadingKey() {
   <dl class="key">
+    <dt>"Stagger"</dt>
+    <dd>"How far the mark is ahead of lane 1’s, along its own lane’s measuring line."</dd>
     <dt>"Inside, outside"</dt>
     <dd>"The two ends of the line across the lane, in meters from each bend center."</dd>
     <dt>"Side"</dt>

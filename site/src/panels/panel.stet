@@ -29,7 +29,9 @@ pub view Panel() {
 
       if not sketch.is_drawing and steps.step.next() is some(next) {
         <footer class="screen-only">
-          <button on.click={steps.go_to(next)}>{next.invitation()}<Icon name={icons.arrow_right}/></button>
+          <button on.click={steps.go_to(next)}>
+            {next.invitation()}<Icon name={icons.arrow_right}/>
+          </button>
         </footer>
       }
     </tabs.Panel>

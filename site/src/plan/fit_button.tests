@@ -1,5 +1,10 @@
+import json
 import test_tabs { BrowserTab, wait }
-import ../helpers { enter, open_page, place_of, text_of }
+import ../helpers { drag, enter, open_page, place_of, text_of }
+import ../rules/boundary { Boundary }
+import ../rules/samples
+import ../rules/segment { Point }
+import ../rules/vec { Vec }
 
 with test_tabs
 
@@ -39,4 +44,22 @@ test "a shorter lap is offered, and is used only if it is accepted" {
 test "a field that is too small for any lap says so" {
   tab = fit_to_rectangle("20", "20")
   expect tab.is_visible("No room was found for any lap. Try fewer or narrower lanes.")
+}
+
+test "a field with the most corners can be searched, and its track dragged" {
+  set_time_limit(120s)
+  corners = List.filled_by(60, i => {
+    at = Vec.toward(F64(i * 6).to_radians())
+    Point.nearest(Vec { x: 56.0 + 50.0 * at.x, y: 38.0 + 35.0 * at.y })
+  })
+
+  var design = samples.first_design()
+  design.layout.boundary = Boundary.through(corners) else panic("sixty corners are allowed")
+  tab = open_page()
+  tab.store(:local, "design", json.encode(design))
+  tab.click("400 m")
+  drag(tab, (60.0, 30.0), (70.0, 30.0))
+  tab.click("Fit it for me")
+  wait(1s)
+  expect tab.is_visible("No room was found for a 400 m lap")
 }

@@ -94,7 +94,9 @@ pub view Captions(race: Event) {
   live start = marks_on(document.track, race, :start, document.zones)[0]
 
   <Pinned at={beside(Joint.finish.spot(), 26.0)} class="caption"><text>"Finish"</text></Pinned>
-  <Pinned at={beside(@start.spot, -30.0)} class="caption"><text>"{race.name()} start"</text></Pinned>
+  <Pinned at={beside(@start.spot, -30.0)} class="caption">
+    <text>"{race.name()} start"</text>
+  </Pinned>
 }
 
 // The point that is some pixels outside the track, or inside it if they are negative, and level

@@ -38,5 +38,5 @@ pub view SketchButtons() {
   <button class="primary" disabled={not sketch.can_close} on.click={sketch.close()}>
     "Close the boundary"
   </button>
-  <button on.click={sketch.cancel()}>"Cancel"</button>
+  <button class="raised" on.click={sketch.cancel()}>"Cancel"</button>
 }

@@ -9,7 +9,7 @@ const most_pixels_per_meter = 200.0
 
 // These leave room round the field for its labels, and for the bars above and below it.
 const side_padding = 44.0
-const end_padding = 64.0
+const end_padding = 76.0
 
 pub var size = Vec { x: 800.0, y: 600.0 }
 pub var placement = Placement {}
