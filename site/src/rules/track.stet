@@ -75,7 +75,9 @@ pub fn Track.line_radius(self, line: Int) -> Millimeters {
 pub fn Track.outer_radius(self) -> Millimeters { @line_radius(@lanes.count) }
 
 pub fn Track.measuring_radius(self, lane: Lane) -> Millimeters {
-  // A lane's measuring line is in that lane.
+  // A lane's measuring line is in that lane, and as far from its inside edge as was entered.
+  spec offset = if lane > 1 { @lanes.other_offset } else { @lanes.first_offset }
+  claim result - offset == @radius + (lane - 1) * @lanes.width
   claim @line_radius(lane - 1) <= result < @line_radius(lane)
 
   @line_radius(lane - 1) + if lane == 1 { @lanes.first_offset } else { @lanes.other_offset }
