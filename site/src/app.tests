@@ -1,5 +1,7 @@
 import test_tabs { css, open_tab }
-import ./helpers { drag, open_page, pixel_of, place_of, point_to, pull, text_of }
+import ./helpers {
+  attribute_of, drag, enter, numbers_in, open_page, pixel_of, place_of, point_to, pull, text_of,
+}
 
 with test_tabs
 
@@ -16,6 +18,11 @@ test "the page opens on a track that fits its field" {
   // The straights are 100 m less pi times 17.2 m, and the margin ends 17 + 6 × 1.1 + 1 m out.
   expect tab.attribute(css(".margin"), "d")
     == "M 22.982 -24.6 A 24.6 24.6 0 0 1 22.982 24.6 L -22.982 24.6 A 24.6 24.6 0 0 1 -22.982 -24.6 Z"
+  radii = List.filled_by(
+    7,
+    i => numbers_in(attribute_of(tab, ".lane-line:nth-child({i + 1} of .lane-line)", "d"))[2],
+  )
+  expect radii == [17.0, 18.1, 19.2, 20.3, 21.4, 22.5, 23.6]
   expect tab.attribute(css(".finish-line"), "d") == "M 22.982 -17 L 22.982 -23.6"
 }
 
@@ -45,6 +52,21 @@ test "dragging a straight widens the bends, and the straights shorten to hold th
   // This is 4 m straight out from the back straight.
   drag(tab, (60.0, 60.0), (58.897, 63.845))
   expect text_of(tab, ".dimensions text") == "39.681 m | 19.000 m"
+}
+
+test "dragging a bend stretches the track, and the knob beyond it turns the track" {
+  tab = open_page()
+  enter(tab, "Angle", "0")
+
+  // Two meters more of length take 2 / (pi - 2) m from the radius, and the other bend stays.
+  drag(tab, (14.0, 44.0), (12.0, 44.0))
+  expect tab.value("Bend radius") == "15.25" and place_of(tab) == "translate(55 38) rotate(0)"
+
+  tab.hover("Turn the track")
+  tab.pointer_down()
+  point_to(tab, 55.0, 70.0)
+  tab.pointer_up()
+  expect tab.value("Angle") == "90" and tab.value("Bend radius") == "15.25"
 }
 
 test "Escape or Undo in the middle of a drag ends it" {

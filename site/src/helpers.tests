@@ -57,3 +57,10 @@ pub fn rows_of(tab: BrowserTab, table: Str) -> List<Text> {
   cells = tab.texts(css("{table} td"))
   cells.chunks(tab.count(css("{table} th"))).map(row => row.join(" "))
 }
+
+// Whether something that is pinned to the plan is within some pixels of a point of the field.
+pub fn is_pinned_at(tab: BrowserTab, selector: Str, x: F64, y: F64, pixels: F64 = 0.05) -> Bool {
+  drawn = numbers_in(attribute_of(tab, selector, "transform"))
+  (left, top) = pixel_of(tab, x, y)
+  (drawn[0] - left).hypot(drawn[1] - top) <= pixels
+}

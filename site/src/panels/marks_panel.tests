@@ -1,7 +1,9 @@
 // The figures here were worked out apart from the page, for its first track: a lap of 200 m, a
 // radius of 17 m, and six lanes of 1.1 m that are measured 0.2 m out.
 import test_tabs { BrowserTab, becomes_true, css, role, wait }
-import ../helpers { attribute_of, enter, numbers_in, open_page, pixel_of, rows_of, text_of }
+import ../helpers {
+  attribute_of, enter, is_pinned_at, numbers_in, open_page, pixel_of, rows_of, text_of,
+}
 
 with test_tabs
 
@@ -52,6 +54,7 @@ test "a relay has its zones, each with readings for both ends" {
   tab.click("Zone 1 opens")
   expect rows_of(tab, ".readings")[0] == "1 0.000 back 39.780 19.723 40.262 20.679 10.000 before D"
   expect rows_of(tab, ".readings")[2] == "3 20.735 back 58.386 19.200 59.208 20.300 10.489 past D"
+  expect text_of(tab, ".tapes text") == "64.219 m | 20.300 m"
   tab.click("Zone 3 closes")
   expect rows_of(tab, ".readings")[1] == "2 2.816 back 59.636 18.100 60.542 19.200 13.011 past D"
 
@@ -113,6 +116,10 @@ test "a 30 m zone opens 10 m sooner" {
   tab.click("30 m, from 20 m before the end of a leg to 10 m after")
   tab.press("escape")
   expect rows_of(tab, ".readings")[0].ends_with("20.000 before D")
+  expect attribute_of(tab, ".zone-mark:nth-child(1 of .zone-mark)", "d")
+    == "M -2.982 17 L -2.982 18.1"
+  expect numbers_in(attribute_of(tab, ".zone:nth-child(1 of .zone)", "points"))[..2]
+    == [-2.982, 17.55]
 }
 
 test "with no events there are no marks, and the page says so" {
@@ -126,11 +133,8 @@ test "with no events there are no marks, and the page says so" {
   expect tab.is_visible("4 × 100 m: Start")
 }
 
-// Whether a lane's runner is drawn at this point of the field.
 fn is_runner_at(tab: BrowserTab, lane: Int, x: F64, y: F64) -> Bool {
-  drawn = numbers_in(attribute_of(tab, ".runner:nth-child({lane} of .runner)", "transform"))
-  (left, top) = pixel_of(tab, x, y)
-  drawn[0].is_near(left, 0.05) and drawn[1].is_near(top, 0.05)
+  is_pinned_at(tab, ".runner:nth-child({lane} of .runner)", x, y)
 }
 
 test "runners leave their own marks, and reach the finish line together" {
@@ -150,4 +154,15 @@ test "a race ends at Stop, or when another event is chosen" {
   expect tab.count(css(".runner")) == 6
   tab.click(each("Stop", "60 m"))
   expect tab.count(css(".runner")) == 0 and tab.count(css(".tape")) == 2
+}
+
+test "the letters that the readings name are in their places on the plan" {
+  tab = open_marks()
+  expect text_of(tab, ".peg") == "A | B" and text_of(tab, ".joint") == "F | C | D | E"
+  expect is_pinned_at(tab, ".peg.a", 78.092, 44.335) and is_pinned_at(tab, ".peg.b", 33.908, 31.665)
+
+  // Each of the others is just outside the track, 23.6 m to one side of a center.
+  for i, (x, y) in [(84.597, 21.649), (71.587, 67.021), (27.403, 54.351), (40.413, 8.979)] {
+    expect is_pinned_at(tab, ".joint:nth-child({i + 1} of .joint)", x, y, pixels: 15.0)
+  }
 }

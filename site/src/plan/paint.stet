@@ -58,14 +58,7 @@ pub view Joints() {
     inside = @place.on_field(ends_of(@track, 1, joint.spot()).0)
     outside = @place.on_field(ends_of(@track, @track.lanes.count, joint.spot()).1)
     <Rule from={inside} to={outside} class="rule"/>
-    <Pinned
-      at={
-        outside + (outside - inside) * (14.0 / camera.placement.scale / inside.distance_to(outside))
-      }
-      class="joint"
-    >
-      <text>{joint.letter}</text>
-    </Pinned>
+    <Pinned at={beside(joint.spot(), 14.0)} class="joint"><text>{joint.letter}</text></Pinned>
   }
 }
 
