@@ -44,7 +44,7 @@ The brief left these open.
 
 In site/src, rules/ has the geometry and its claims, with no vars or views. state/ has what the page remembers, plan/ draws the field, and panels/ has the four steps. saved/ records the saved design's format.
 
-It uses Stet's look, data_table, gestures, undo, dialog, toasts, tabs, shortcuts and icons. It leaves out these:
+It uses Stet's look, data_table, gestures, undo, dialog, toasts, tabs, shortcuts, tooltips and icons. It leaves out these:
 
 - extra/zoomable is for a picture with edges. The plan has none, and its handles keep their size, so it uses extra/gestures directly.
 - extra/panes would let the panel be resized, but each step sets the width that its tables need, and on a phone the panel goes below the plan.

@@ -3,6 +3,7 @@ import router
 import widgets/dialog { ConfirmDialog }
 import widgets/shortcuts { Command }
 import widgets/toasts { ToastList }
+import widgets/tooltips { Tooltips }
 import ./panels/panel { Panel }
 import ./plan/plan { Plan }
 import ./state/camera
@@ -54,6 +55,7 @@ view Page() {
     </main>
     <ConfirmDialog/>
     <ToastList/>
+    <Tooltips/>
   </div>
 }
 
@@ -70,6 +72,7 @@ view TopBar() {
     <button
       class="ghost icon"
       aria-label="Undo"
+      data-tip="Undo"
       disabled={not (document.can_undo or sketch.is_drawing)}
       on.click={run(:undo)}
     >
@@ -78,6 +81,7 @@ view TopBar() {
     <button
       class="ghost icon"
       aria-label="Redo"
+      data-tip="Redo"
       disabled={not document.can_redo or sketch.is_drawing}
       on.click={run(:redo)}
     >

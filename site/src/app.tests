@@ -1,4 +1,4 @@
-import test_tabs { css, open_tab }
+import test_tabs { css, open_tab, wait }
 import ./helpers {
   attribute_of, drag, enter, numbers_in, open_page, pixel_of, place_of, point_to, pull, text_of,
 }
@@ -139,4 +139,11 @@ test "each step leads on to the next" {
   }
 
   expect text_of(tab, "[role=tab][aria-selected=true]") == "Sheet" and tab.is_visible("Print")
+}
+
+test "a handle says what it does" {
+  tab = open_page()
+  tab.hover("Pull bend B")
+  wait(1s)
+  expect text_of(tab, "[role=tooltip]") == "Pull bend B"
 }

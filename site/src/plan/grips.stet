@@ -22,11 +22,11 @@ pub view Handle(grip: Grip, at: Vec, label: Str, children: view(), ...g) {
     role="button"
     tabindex="0"
     aria-label={label}
+    data-tip={label}
     on.pointerdown={pointer.offer(grip)}
     on.keydown={pointer.press_key(event, grip, at)}
     ...
   >
-    <title>{label}</title>
     <circle class="touch-area" r="20"/>
     children()
   </Pinned>

@@ -107,7 +107,12 @@ view ZoomButtons() {
     <button class="icon" aria-label="Zoom in" on.click={camera.zoom_by(zoom_step)}>
       <Icon name={icons.plus}/>
     </button>
-    <button class="icon" aria-label="Show everything" on.click={camera.show_all()}>
+    <button
+      class="icon"
+      aria-label="Show everything"
+      data-tip="Show everything"
+      on.click={camera.show_all()}
+    >
       <Icon name={icons.maximize}/>
     </button>
   </div>
