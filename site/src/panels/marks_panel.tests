@@ -161,8 +161,8 @@ test "the letters that the readings name are in their places on the plan" {
   expect text_of(tab, ".peg") == "A | B" and text_of(tab, ".joint") == "F | C | D | E"
   expect is_pinned_at(tab, ".peg.a", 78.092, 44.335) and is_pinned_at(tab, ".peg.b", 33.908, 31.665)
 
-  // Each of the others is just outside the track, 23.6 m to one side of a center.
-  for i, (x, y) in [(84.597, 21.649), (71.587, 67.021), (27.403, 54.351), (40.413, 8.979)] {
-    expect is_pinned_at(tab, ".joint:nth-child({i + 1} of .joint)", x, y, pixels: 15.0)
+  // Each of the others is just inside the track, 17 m to one side of a center.
+  for i, (x, y) in [(82.778, 27.994), (73.406, 60.676), (29.222, 48.006), (38.594, 15.324)] {
+    expect is_pinned_at(tab, ".joint:nth-child({i + 1} of .joint)", x, y, pixels: 13.0)
   }
 }

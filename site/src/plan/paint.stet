@@ -58,7 +58,7 @@ pub view Joints() {
     inside = @place.on_field(ends_of(@track, 1, joint.spot()).0)
     outside = @place.on_field(ends_of(@track, @track.lanes.count, joint.spot()).1)
     <Rule from={inside} to={outside} class="rule"/>
-    <Pinned at={beside(joint.spot(), 14.0)} class="joint"><text>{joint.letter}</text></Pinned>
+    <Pinned at={beside(joint.spot(), -12.0)} class="joint"><text>{joint.letter}</text></Pinned>
   }
 }
 
@@ -87,7 +87,7 @@ pub view Captions(race: Event) {
   live start = marks_on(document.track, race, :start, document.zones)[0]
 
   <Pinned at={beside(Joint.finish.spot(), 26.0)} class="caption"><text>"Finish"</text></Pinned>
-  <Pinned at={beside(@start.spot, -30.0)} class="caption">
+  <Pinned at={beside(@start.spot, -44.0)} class="caption">
     <text>"{race.name()} start"</text>
   </Pinned>
 }

@@ -83,8 +83,8 @@ view Overlay() {
       <grips.TrackHandles/>
     }
     :sheet => {
-      <paint.Joints/>
       <corners.Ties/>
+      <paint.Joints/>
       <labels.Centers/>
     }
     :marks => {
