@@ -1,7 +1,7 @@
 // The edge of the field: corners, with a straight fence from each to the next.
 import json { Json }
 import ./lengths { Millimeters }
-import ./segment { Point, Segment, are_apart }
+import ./segment { Point, Segment, are_apart, never_within }
 
 pub const most_corners = 60
 
@@ -83,7 +83,18 @@ fn is_east_of(fence: Segment, point: Point) -> Bool {
 
 // Whether two fences meet anywhere but at a corner that they share. Then it has no clear inside.
 pub fn Boundary.is_tangled(self) -> Bool {
+  // In a boundary that isn't tangled, only neighboring fences have a point in common.
+  claim if not result {
+    every later, b in @fences() {
+      every earlier, a in @fences() {
+        if 1 < later - earlier < @corners.size - 1 { never_within(a, b, 0) }
+      }
+    }
+  }
+
+  // A fence that doubles back on its neighbor meets a third one too, except in a triangle.
   fences = @fences()
+  if fences.size == 3 { return fences[0].side_of(@corners[2]) == 0 }
   for later in 2..fences.size {
     first = if later == fences.size - 1 { 1 } else { 0 }
     for earlier in first..later - 1 {

@@ -1,3 +1,5 @@
+import ./fields { Scribble, Star, boundary_through, is_between, meets_itself, sides, winds_round }
+
 fn at(x: Int, y: Int) -> Point { Point { x: x * 1000, y: y * 1000 } }
 
 fn boundary_of(corners: [(Int, Int)]) -> Boundary {
@@ -17,11 +19,73 @@ test "an L surrounds the points in its arms, whichever way round it was drawn" (
   expect Boundary.through(ell.corners.reversed())?.surrounds(point) == is_inside
 }
 
+fn expect_right_side(field: Boundary, point: Point) {
+  if sides(field.corners).any(((a, b)) => is_between(point, a, b)) { return }
+  expect field.surrounds(point) == winds_round(field.corners, point)
+}
+
+// The corners are on a grid of squares, which is tiny, or else as large as the plan.
+fn on_grid(x: Int, y: Int, half_square: Int) -> Point {
+  Point { x: (x - 6) * half_square, y: (y - 6) * half_square }
+}
+
+fn scribbled(corners: Scribble, half_square: Int) -> Boundary {
+  boundary_through(corners.map(((x, y)) => on_grid(2 * x, 2 * y, half_square)))
+}
+
+test "any boundary surrounds just the points that it winds round" (corners: Scribble) {
+  for half_square in [1, farthest / 6] {
+    field = scribbled(corners, half_square)
+    for x in -1..=13 {
+      for y in -1..=13 { expect_right_side(field, on_grid(x, y, half_square)) }
+    }
+  }
+}
+
+test "inside is told from outside a millimeter from a slanted fence or a corner" (star: Star) {
+  field = star.boundary()
+  expect field.surrounds(at(0, 0)) and not field.is_tangled()
+  for (a, b) in sides(field.corners) {
+    for (x, y) in [(1, 0), (-1, 0), (0, 1), (0, -1)] {
+      expect_right_side(field, Point { x: a.x + x, y: a.y + y })
+      expect_right_side(field, Point { x: (a.x + b.x) / 2 + x, y: (a.y + b.y) / 2 + y })
+    }
+  }
+}
+
+test "every boundary of up to five corners on a small grid is tangled just if it meets itself" {
+  set_time_limit(120s)
+  for count in 3..=5 {
+    for digits in 0..9.pow(count) {
+      corners = List.filled_by(count, i => at(digits / 9.pow(i) % 3, digits / 9.pow(i) / 3 % 3))
+      expect boundary_through(corners).is_tangled() == meets_itself(corners)
+    }
+  }
+}
+
+test "a corner that is moved tangles a field just if it then meets itself" (
+  star: Star,
+  moved: Size,
+  onto: Size,
+  x: Near,
+  y: Near,
+) {
+  var field = star.boundary()
+  target = field.corners[onto % field.corners.size]
+  field.move_corner(moved % field.corners.size, Point { x: target.x + x, y: target.y + y })
+  expect field.is_tangled() == meets_itself(field.corners)
+}
+
 test "a boundary that crosses or touches itself is tangled" {
   expect not ell.is_tangled() and ell.square_meters() == 64.0
   expect boundary_of([(0, 0), (9, 0), (0, 9), (9, 9)]).is_tangled()
   expect boundary_of([(0, 0), (9, 9), (9, 0), (0, 9)]).is_tangled()
   expect boundary_of([(0, 0), (8, 0), (8, 8), (4, 0), (0, 8)]).is_tangled()
+}
+
+test "a triangle that is squashed flat is tangled" {
+  expect boundary_of([(0, 0), (9, 3), (3, 1)]).is_tangled()
+  expect boundary_of([(0, 0), (0, 0), (3, 1)]).is_tangled()
 }
 
 test "corners can be added and removed, but three always stay" {
