@@ -1,5 +1,6 @@
 // The edge of the field: corners, with a straight fence from each to the next.
 import json { Json }
+import ./crossings { blocks_east, is_clear_of, is_odd_from }
 import ./lengths { Millimeters }
 import ./segment { Point, Segment, are_apart, never_within }
 
@@ -71,14 +72,58 @@ pub fn Boundary.remove_corner(edit self, index: Size) {
   if @can_remove_corner() { _ = @corners.remove(index) }
 }
 
+// What it means to be inside: no walk from the point, however it winds, gets to the north of the
+// whole plan without touching a fence.
+pub spec fn Boundary.shuts_in(self, point: Point) -> Bool {
+  every walk: List<Point> {
+    if walk.size > 0 and walk[0] == point and walk[walk.size - 1].y > farthest {
+      any i in 1..walk.size {
+        not is_clear_of(@fences(), Segment { from: walk[i - 1], to: walk[i] }, 0)
+      }
+    }
+  }
+}
+
 // A point is inside if a walk due east from it crosses an odd number of fences.
 pub fn Boundary.surrounds(self, point: Point) -> Bool {
-  @fences().count(fence => is_east_of(fence, point)) % 2 == 1
+  claim result == is_odd_from(@fences(), point)
+  claim if result { @shuts_in(point) } by { odd_is_shut_in(self, point) }
+
+  fences = @fences()
+  var crossed = 0
+  for i, fence in fences {
+    invariant crossed == fences[..i].count(earlier => blocks_east(earlier, point))
+
+    if is_east_of(fence, point) { crossed += 1 }
+  }
+
+  crossed % 2 == 1
 }
 
 fn is_east_of(fence: Segment, point: Point) -> Bool {
+  claim result == blocks_east(fence, point)
+
   runs_north = fence.to.y > point.y
-  runs_north != (fence.from.y > point.y) and runs_north == (fence.side_of(point) > 0)
+  if runs_north == (fence.from.y > point.y) { return false }
+  if runs_north { fence.side_of(point) > 0 } else { fence.side_of(point) < 0 }
+}
+
+// Counting fences never takes an outside point for an inside one.
+pub proof fn odd_is_shut_in(boundary: Boundary, point: Point) {
+  require is_odd_from(boundary.fences(), point)
+  claim boundary.shuts_in(point)
+
+  fences = boundary.fences()
+  prove every walk: List<Point> {
+    if walk.size > 0 and walk[0] == point and walk[walk.size - 1].y > farthest {
+      any i in 1..walk.size {
+        not is_clear_of(fences, Segment { from: walk[i - 1], to: walk[i] }, 0)
+      }
+    }
+  } by {
+    crossings.walk_keeps_parity(fences, walk)
+    prove every fence in fences { not blocks_east(fence, walk[walk.size - 1]) }
+  }
 }
 
 // Whether two fences meet anywhere but at a corner that they share. Then it has no clear inside.

@@ -26,7 +26,16 @@ pub fn Segment.middle(self) -> Vec { (@from.in_meters() + @to.in_meters()) / 2.0
 fn Segment.left(self) -> Point { Point { x: @from.y - @to.y, y: @to.x - @from.x } }
 
 // This is positive for a point on the segment's left, and zero for one in line with it.
-pub fn Segment.side_of(self, point: Point) -> Int { @left().dot(point.minus(@from)) }
+pub fn Segment.side_of(self, point: Point) -> Int {
+  claim result == side(self, point)
+
+  @left().dot(point.minus(@from))
+}
+
+pub spec fn side(segment: Segment, point: Point) -> Int {
+  (segment.to.x - segment.from.x) * (point.y - segment.from.y)
+    - (segment.to.y - segment.from.y) * (point.x - segment.from.x)
+}
 
 // If two segments are apart, the shortest way from `near` to `far` runs in one of these directions.
 fn directions(near: Segment, far: Segment) -> [Point; 8] {
@@ -64,19 +73,26 @@ pub fn distance_between(near: Segment, far: Segment) -> F64 {
 
 // Whether the point that is i/n of the way along one segment is more than `reach` from the one that
 // is j/n of the way along the other. Everything is multiplied by n, to stay in whole numbers.
-spec fn are_apart_at(near: Segment, far: Segment, reach: Int, i: Int, j: Int, n: Int) -> Bool {
+pub spec fn are_apart_at(near: Segment, far: Segment, reach: Int, i: Int, j: Int, n: Int) -> Bool {
   dx = (n - j) * far.from.x + j * far.to.x - (n - i) * near.from.x - i * near.to.x
   dy = (n - j) * far.from.y + j * far.to.y - (n - i) * near.from.y - i * near.to.y
   dx * dx + dy * dy > (n * reach) * (n * reach)
 }
 
+// Two fractions, i/n and j/n, which may be as fine as you like.
+pub spec data Shares { i: Int, j: Int, n: Int }
+
+pub spec fn Shares.are_proper(self) -> Bool { @n > 0 and 0 <= @i <= @n and 0 <= @j <= @n }
+
 // No point of one segment is within `reach` of any point of the other.
 pub spec fn never_within(near: Segment, far: Segment, reach: Int) -> Bool {
-  every n: Int {
-    every i in 0..=n {
-      every j in 0..=n { n == 0 or are_apart_at(near, far, reach, i, j, n) }
-    }
+  every at: Shares {
+    if at.are_proper() { are_apart_at(near, far, reach, at.i, at.j, at.n) }
   }
+}
+
+pub spec fn is_within(point: Point, segment: Segment, reach: Int) -> Bool {
+  not never_within(segment, Segment { from: point, to: point }, reach)
 }
 
 // Looks for an empty strip between the two segments that is wider than `reach`.
@@ -109,12 +125,10 @@ proof fn strip_keeps_apart(near: Segment, far: Segment, reach: Int, x: Int, y: I
   require is_strip(near, far, reach, x, y, gap)
   claim never_within(near, far, reach)
 
-  prove every n: Int {
-    every i in 0..=n {
-      every j in 0..=n { n == 0 or are_apart_at(near, far, reach, i, j, n) }
-    }
+  prove every at: Shares {
+    if at.are_proper() { are_apart_at(near, far, reach, at.i, at.j, at.n) }
   } by {
-    if n > 0 { strip_parts_points(near, far, reach, x, y, gap, i, j, n) }
+    strip_parts_points(near, far, reach, x, y, gap, at.i, at.j, at.n)
   }
 }
 
