@@ -2,7 +2,7 @@
 //
 // The number of fences due east of a walker can only change between odd and even when the walker
 // touches a fence.
-import ./segment { Point, Segment, Shares, are_apart_at, never_within, side }
+import ./segment { Point, Segment, Shares, are_apart_at, is_within, never_within, side }
 
 // Whether a fence is due east of a point. A corner that is level with the point counts as south.
 pub spec fn blocks_east(fence: Segment, point: Point) -> Bool {
@@ -36,6 +36,94 @@ pub proof fn walk_keeps_parity(fences: [Segment], walk: [Point]) {
     walk_keeps_parity(fences, walk[..walk.size - 1])
     step_keeps_parity(fences, Segment { from: walk[walk.size - 2], to: walk[walk.size - 1] })
   }
+}
+
+// If no fence is within reach of a spine, then all that is within reach is on one side of them.
+pub proof fn reach_keeps_parity(fences: [Segment], spine: Segment, reach: Int, point: Point) {
+  require is_loop(fences), is_clear_of(fences, spine, reach), is_within(point, spine, reach)
+  claim is_odd_from(fences, point) == is_odd_from(fences, spine.from)
+
+  step = Segment { from: spine.from, to: point }
+  prove every near: Shares {
+    if near.are_proper()
+        and not are_apart_at(
+          spine,
+          Segment { from: point, to: point },
+          reach,
+          near.i,
+          near.j,
+          near.n,
+        ) {
+      is_clear_of(fences, step, 0)
+    }
+  } by {
+    prove every fence in fences { never_within(step, fence, 0) } by {
+      prove every at: Shares {
+        if at.are_proper() { are_apart_at(step, fence, 0, at.i, at.j, at.n) }
+      } by {
+        stays_within_reach(spine, fence, reach, point, near, at)
+      }
+    }
+  }
+
+  step_keeps_parity(fences, step)
+}
+
+// On the way from a spine's end to a point that is within reach, a walker never leaves that reach.
+// `near` is the place on the spine that is near the point, and `at` is how far the walker has come.
+proof fn stays_within_reach(
+  spine: Segment,
+  fence: Segment,
+  reach: Int,
+  point: Point,
+  near: Shares,
+  at: Shares,
+) {
+  require never_within(spine, fence, reach), near.are_proper(), at.are_proper()
+  require not are_apart_at(spine, Segment { from: point, to: point }, reach, near.i, near.j, near.n)
+  claim are_apart_at(Segment { from: spine.from, to: point }, fence, 0, at.i, at.j, at.n)
+
+  level = Shares { i: near.i * at.i, j: near.n * at.j, n: near.n * at.n }
+  prove level.are_proper()
+  prove are_apart_at(spine, fence, reach, level.i, level.j, level.n)
+
+  // These are from the spine to the point, from the walker to the fence, and from spine to fence.
+  ux = near.n * point.x - (near.n - near.i) * spine.from.x - near.i * spine.to.x
+  uy = near.n * point.y - (near.n - near.i) * spine.from.y - near.i * spine.to.y
+  vx = (at.n - at.j) * fence.from.x
+    + at.j * fence.to.x
+    - (at.n - at.i) * spine.from.x
+    - at.i * point.x
+  vy = (at.n - at.j) * fence.from.y
+    + at.j * fence.to.y
+    - (at.n - at.i) * spine.from.y
+    - at.i * point.y
+  wx = (level.n - level.j) * fence.from.x
+    + level.j * fence.to.x
+    - (level.n - level.i) * spine.from.x
+    - level.i * spine.to.x
+  wy = (level.n - level.j) * fence.from.y
+    + level.j * fence.to.y
+    - (level.n - level.i) * spine.from.y
+    - level.i * spine.to.y
+  prove wx == at.i * ux + near.n * vx and wy == at.i * uy + near.n * vy
+  prove ux * ux + uy * uy <= (near.n * reach) * (near.n * reach)
+  prove wx * wx + wy * wy > (at.n * (near.n * reach)) * (at.n * (near.n * reach))
+  a_share_is_no_longer(ux, uy, near.n * reach, at.i, at.n)
+  has_a_length(vx, vy)
+}
+
+proof fn has_a_length(x: Int, y: Int) {
+  require x != 0 or y != 0
+  claim x * x + y * y > 0
+}
+
+proof fn a_share_is_no_longer(x: Int, y: Int, length: Int, i: Int, n: Int) {
+  require x * x + y * y <= length * length, 0 <= i <= n
+  claim (i * x) * (i * x) + (i * y) * (i * y) <= (n * length) * (n * length)
+
+  prove i * i <= n * n
+  prove (i * i) * (x * x + y * y) <= (n * n) * (length * length)
 }
 
 // Each corner belongs to two fences, so the corners that a step passes cancel round the loop.

@@ -1,7 +1,9 @@
 // Fields for tests to draw, and plain geometry to judge them by. The judging calls none of the
 // rules, so that one slip can't be in both.
 import ./boundary { Boundary }
+import ./layout { Layout }
 import ./segment { Point }
+import ./vec { Vec }
 
 // These are few enough that corners are often level, in line or on top of each other.
 type Step = Int where 0 <= it <= 6
@@ -9,17 +11,17 @@ type Step = Int where 0 <= it <= 6
 // Any corners at all, which usually make a tangle.
 pub type Scribble = List<(Step, Step)> where 3 <= it.size <= 9
 
-// Corners at equal angles round the origin, each this many meters from it, plus 15. Its fences
+// Corners at equal angles round the origin, each this many meters beyond its core. Its fences
 // slant and its corners point in and out, but it never crosses itself.
 type Ray = Int where 0 <= it <= 150
 type Twist = Int where 0 <= it < 360
 type Rays = List<Ray> where 3 <= it.size <= 60
 pub data Star { rays: Rays, twist: Twist, is_clockwise: Bool }
 
-pub fn Star.boundary(self) -> Boundary {
+pub fn Star.boundary(self, core_meters: Int = 15) -> Boundary {
   corners = List.filled_by(@rays.size, i => {
     angle = (F64(@twist) + 360.0 * F64(i) / F64(@rays.size)).to_radians()
-    length = F64(15 + @rays[i]) * 1e3
+    length = F64(core_meters + @rays[i]) * 1e3
     Point { x: (angle.cos() * length).to_int_clamped(), y: (angle.sin() * length).to_int_clamped() }
   })
 
@@ -67,4 +69,46 @@ pub fn meets_itself(corners: [Point]) -> Bool {
   }
 
   false
+}
+
+pub const true_pi = 3.141592653589793
+
+// Centers A and B on the field, in millimeters, from nothing but the numbers that were entered.
+pub fn true_centers(layout: Layout) -> (Vec, Vec) {
+  (track, place) = (layout.track, layout.place)
+  half = F64(track.lap) / 4.0 - true_pi * F64(track.radius + track.lanes.first_offset) / 2.0
+  angle = F64(place.angle) * true_pi / 1800.0
+  to_a = Vec { x: half * angle.cos(), y: half * angle.sin() }
+  (exactly(place.middle) + to_a, exactly(place.middle) - to_a)
+}
+
+pub fn exactly(point: Point) -> Vec { Vec { x: F64(point.x), y: F64(point.y) } }
+
+pub fn span(from: Vec, to: Vec) -> F64 { (to.x - from.x).hypot(to.y - from.y) }
+
+fn span_to_line(point: Vec, from: Vec, to: Vec) -> F64 {
+  (run, rest) = (to - from, point - from)
+  share = (run.x * rest.x + run.y * rest.y) / (run.x * run.x + run.y * run.y)
+  span(point, from + run * share.clamp(0.0, 1.0))
+}
+
+fn is_left(point: Vec, from: Vec, to: Vec) -> Bool {
+  (to.x - from.x) * (point.y - from.y) > (to.y - from.y) * (point.x - from.x)
+}
+
+// The millimeters between the outer lane and the nearest fence, which are negative on the track.
+pub fn clearance(layout: Layout) -> F64 {
+  (a, b) = true_centers(layout)
+  var nearest = F64.infinity()
+  for (from, to) in sides(layout.boundary.corners) {
+    (c, d) = (exactly(from), exactly(to))
+    if is_left(a, c, d) != is_left(b, c, d) and is_left(c, a, b) != is_left(d, a, b) {
+      nearest = 0.0
+    }
+
+    nearest = min(nearest, min(span_to_line(a, c, d), span_to_line(b, c, d)))
+    nearest = min(nearest, span_to_line(c, a, b))
+  }
+
+  nearest - F64(layout.track.radius + layout.track.lanes.count * layout.track.lanes.width)
 }

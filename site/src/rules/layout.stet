@@ -4,9 +4,12 @@
 // the segment between the bend centers. So it fits if its middle is inside the boundary, and no
 // fence comes within that distance of the spine.
 import json { Json }
-import ./boundary { Boundary, is_on_plan, kept_on_plan }
+import ./boundary { Boundary, is_on_plan, kept_on_plan, odd_is_shut_in }
+import ./crossings { is_clear_of, is_odd_from, reach_keeps_parity }
 import ./lengths { Millimeters, to_meters }
-import ./segment { Point, Segment, are_apart, distance_between, never_within }
+import ./segment {
+  Point, Segment, Shares, are_apart, are_apart_at, distance_between, is_within, never_within,
+}
 import ./tapes
 import ./track { Track }
 import ./vec { Vec }
@@ -44,10 +47,12 @@ pub Layout is Json
 
 // This runs from center B to center A.
 pub fn Layout.spine(self) -> Segment {
-  Segment {
-    from: Point.nearest(@place.on_field(tapes.center_b(@track))),
-    to: Point.nearest(@place.on_field(tapes.center_a(@track))),
-  }
+  // The track's middle is exactly halfway along it.
+  claim result.from.x + result.to.x == 2 * @place.middle.x
+  claim result.from.y + result.to.y == 2 * @place.middle.y
+
+  half = Point.nearest(tapes.center_a(@track).turned(@place.radians()))
+  Segment { from: @place.middle.minus(half), to: @place.middle.plus(half) }
 }
 
 // How far from the spine the safety margin ends.
@@ -56,21 +61,55 @@ pub fn Layout.reach(self) -> Millimeters { @track.outer_radius() + @margin }
 pub type Verdict = fits | overruns | off_field | tangled
 
 pub fn Layout.verdict(self) -> Verdict {
+  spec edge = @track.radius + @track.lanes.count * @track.lanes.width + @margin + 1
+
   // If it fits, the middle is inside, and no point of any fence is on a lane or in the margin.
-  claim if result == :fits { @boundary.surrounds(@place.middle) }
   claim if result == :fits {
-    every fence in @boundary.fences() {
-      never_within(
-        @spine(),
-        fence,
-        @track.radius + @track.lanes.count * @track.lanes.width + @margin + 1,
-      )
+    @boundary.surrounds(@place.middle) and not @boundary.is_tangled()
+  }
+
+  claim if result == :fits {
+    every fence in @boundary.fences() { never_within(@spine(), fence, edge) }
+  }
+
+  // Nobody in the infield, on a lane or in the margin is on the wrong side of the fences.
+  claim if result == :fits {
+    every point: Point {
+      if is_within(point, @spine(), edge) { @boundary.shuts_in(point) }
     }
+  } by {
+    all_within_reach_is_inside(@boundary, @spine(), edge, @place.middle)
   }
 
   if @boundary.is_tangled() { return :tangled }
   if not @boundary.surrounds(@place.middle) { return :off_field }
   if @crossed_fences().is_empty() { :fits } else { :overruns }
+}
+
+proof fn all_within_reach_is_inside(boundary: Boundary, spine: Segment, reach: Int, middle: Point) {
+  require is_clear_of(boundary.fences(), spine, reach), is_odd_from(boundary.fences(), middle)
+  require spine.from.x + spine.to.x == 2 * middle.x, spine.from.y + spine.to.y == 2 * middle.y
+  claim every point: Point {
+    if is_within(point, spine, reach) { boundary.shuts_in(point) }
+  }
+
+  halfway = Shares { i: 1, j: 1, n: 2 }
+  prove halfway.are_proper()
+    and not are_apart_at(
+      spine,
+      Segment { from: middle, to: middle },
+      reach,
+      halfway.i,
+      halfway.j,
+      halfway.n,
+    )
+  reach_keeps_parity(boundary.fences(), spine, reach, middle)
+  prove every point: Point {
+    if is_within(point, spine, reach) { boundary.shuts_in(point) }
+  } by {
+    reach_keeps_parity(boundary.fences(), spine, reach, point)
+    odd_is_shut_in(boundary, point)
+  }
 }
 
 // The fences that the track or its margin reaches.

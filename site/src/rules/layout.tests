@@ -1,4 +1,7 @@
-import ./track { Lanes }
+import ./fields {
+  Star, boundary_through, clearance, exactly, is_between, sides, span, true_centers, winds_round,
+}
+import ./track { Lanes, Lap, Radius }
 
 // With its margin, this is 46 m wide and 88.823 m long.
 const school = Track(200_000, 18_000, Lanes { count: 4, width: 1_000 })
@@ -63,6 +66,73 @@ test "the verdict agrees with a walk round the margin's edge" (x: Shift, y: Shif
   room = rim(layout).map(p => min(min(p.x, 120.0 - p.x), min(p.y, 100.0 - p.y))).min() else 0.0
   expect layout.room().is_near(room, 0.002)
   if room.abs() > 0.004 { expect (layout.verdict() == :fits) == (room > 0.0) }
+}
+
+test "at every angle, the spine's ends are the bend centers, to within what the fit allows" (
+  lap: Lap,
+  radius: Radius,
+  lanes: Lanes,
+  far_east: Bool,
+) {
+  var layout = Layout { ..centered(100_000, 60_000), track: Track(lap, radius, lanes) }
+  if far_east { layout.place.middle.x = 1_999_999 }
+  for angle in 0..3600 {
+    layout.place.angle = angle
+    (spine, (a, b)) = (layout.spine(), true_centers(layout))
+    expect span(exactly(spine.to), a) < 0.71 and span(exactly(spine.from), b) < 0.71
+  }
+}
+
+// The track starts in the middle of a field that is a few times its size, and slides out through
+// the fences. Wherever a fence is near, the margin is set to just miss it, and then to just touch.
+test "any track in a jagged field fits just if it is inside and its margin is clear" (
+  star: Star,
+  lap: Lap,
+  radius: Radius,
+  lanes: Lanes,
+  angle: Angle,
+  heading: Angle,
+) {
+  track = Track(lap, radius, lanes)
+  core = (lap / 4 + track.outer_radius()) / 1000
+  field = star.boundary(core_meters: core)
+  for meters in 0..2 * core + 160 by 7 {
+    middle = Point.nearest(Vec.toward(F64(heading) * 0.1) * F64(meters))
+    layout = Layout { boundary: field, track, place: Place { middle, angle }, margin: 0 }
+    clear = clearance(layout)
+    if sides(field.corners).any(((from, to)) => is_between(middle, from, to)) {
+      expect layout.verdict() is :off_field | :overruns
+    } else if not winds_round(field.corners, middle) {
+      expect layout.verdict() == :off_field
+    } else if clear < 0.0 {
+      expect layout.verdict() == :overruns and layout.room() < 0.00071
+    } else {
+      expect layout.room().is_near(clear / 1e3, 0.00071)
+
+      // The fit allows a millimeter, and rounding moves the spine's ends by up to 0.71 mm.
+      if Margin.of((clear - 1.71).floor().to_int_clamped(high: widest_margin)) is some(margin) {
+        expect Layout { ..layout, margin }.verdict() == :fits
+      }
+
+      if Margin.of((clear - 0.29).ceil().to_int_clamped()) is some(margin) {
+        expect Layout { ..layout, margin }.verdict() == :overruns
+      }
+    }
+  }
+}
+
+test "a track in the notch of a U is off the field, though fences are on three sides of it" {
+  u = [(0, 0), (200, 10), (190, 120), (160, 120), (155, 40), (45, 35), (40, 120), (5, 125)]
+  var layout = centered(200_000, 160_000)
+  layout.boundary = boundary_through(u.map(((x, y)) => Point { x: x * 1000, y: y * 1000 }))
+  expect layout.crossed_fences().is_empty() and layout.verdict() == :off_field
+}
+
+test "a track doesn't fit in a loop of a tangled boundary, however much room it has" {
+  var layout = centered(400_000, 400_000)
+  layout.boundary.move_corner(1, Point { x: -100_000, y: 100_000 })
+  layout.place.middle = Point { x: 120_000, y: 320_000 }
+  expect layout.crossed_fences().is_empty() and layout.verdict() == :tangled
 }
 
 test "the largest track, at the far corner of the largest plan, gets a verdict" {

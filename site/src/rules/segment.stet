@@ -12,7 +12,9 @@ pub fn Point.nearest(meters: Vec) -> Point {
 
 pub fn Point.in_meters(self) -> Vec { Vec { x: to_meters(@x), y: to_meters(@y) } }
 
-fn Point.minus(self, other: Point) -> Point { Point { x: @x - other.x, y: @y - other.y } }
+pub fn Point.plus(self, other: Point) -> Point { Point { x: @x + other.x, y: @y + other.y } }
+
+pub fn Point.minus(self, other: Point) -> Point { Point { x: @x - other.x, y: @y - other.y } }
 
 fn Point.dot(self, other: Point) -> Int { @x * other.x + @y * other.y }
 
