@@ -39,8 +39,20 @@ pub fn fitted(layout: Layout) -> Layout? {
   if found.verdict() == :fits { found } else { none }
 }
 
+// An offer fits and is shorter, in whole tens of meters. Nothing else that was entered is changed.
+spec fn is_fair_offer(asked: Layout, offer: Layout) -> Bool {
+  offer.verdict() == :fits
+    and offer.track.lap < asked.track.lap
+    and offer.track.lap % 10_000 == 0
+    and offer.boundary == asked.boundary
+    and offer.track.lanes == asked.track.lanes
+    and offer.margin == asked.margin
+}
+
 // The longest lap that is found to fit, in tens of meters, among those shorter than the layout's.
 pub fn shortened_to_fit(layout: Layout) -> Layout? {
+  claim if result is some(offer) { is_fair_offer(layout, offer) }
+
   var best: Layout? = none
   var low = shortest_lap / lap_step, high = (layout.track.lap - 1) / lap_step
   while low <= high {

@@ -1,6 +1,8 @@
 import ./boundary { Boundary }
+import ./fields { Star, clearance, winds_round }
+import ./layout { Margin }
 import ./samples { Sample }
-import ./track { Lanes, Track }
+import ./track { Lanes, Lap, Radius, Track }
 
 // With its margin, this track is 46 m wide and 88.823 m long. It starts well off the field.
 fn on_rectangle(length: Int, width: Int) -> Layout {
@@ -45,4 +47,40 @@ test "if the lap is too long, the longest that fits is offered" {
   cramped = on_rectangle(80_000, 40_000)
   expect fitted(cramped) is none and shortened_to_fit(cramped)?.track.lap == 170_000
   expect shortened_to_fit(on_rectangle(15_000, 15_000)) is none
+}
+
+test "a lap that isn't in whole tens is shortened to the ten below, but never below the shortest" {
+  var roomy = on_rectangle(100_000, 50_000)
+  roomy.track = roomy.track.with_lap(200_001)
+  expect shortened_to_fit(roomy)?.track.lap == 200_000
+  roomy.track = roomy.track.with_lap(50_001)
+  expect shortened_to_fit(roomy)?.track.lap == 50_000
+  roomy.track = roomy.track.with_lap(50_000)
+  expect shortened_to_fit(roomy) is none
+}
+
+// The search is slow, and takes longer for each fence.
+type PlainStar = Star where it.rays.size <= 8
+
+// The claims would allow a search that never found anything. Each of these fields has a clear
+// circle 90 m across, which holds a round track of 90 m with the widest lanes and margin.
+test "a jagged field with room for some track is offered one, which plain geometry agrees fits" (
+  star: PlainStar,
+  lap: Lap,
+  radius: Radius,
+  lanes: Lanes,
+  margin: Margin,
+) {
+  set_time_limit(120s)
+  asked = Layout {
+    ..on_rectangle(1, 1),
+    boundary: star.boundary(core_meters: 90),
+    track: Track(lap, radius, lanes),
+    margin,
+  }
+
+  offer = fitted(asked) else shortened_to_fit(asked) else panic("nothing was offered")
+  expect winds_round(asked.boundary.corners, offer.place.middle)
+  expect clearance(offer) > F64(margin)
+  expect offer.track.lap >= min(lap, 90_000)
 }
