@@ -34,7 +34,17 @@ action fit() {
     lap = to_meters(shorter.track.lap)
     title = "No room was found for a {to_meters(asked.track.lap)} m lap"
     detail = "A {lap} m lap fits. Fewer or narrower lanes would leave room for a longer one."
-    if await dialog.confirm(title, detail: detail, accept: "Use {lap} m") { adopt(shorter) }
+    if not await dialog.confirm(title, detail: detail, accept: "Use {lap} m") { return }
+
+    // Another tab may have changed the field or the lanes while the question was open.
+    if document.layout == asked {
+      adopt(shorter)
+    } else {
+      toasts.show(
+        "The design has changed since that was offered. Try fitting it again.",
+        kind: :warning,
+      )
+    }
   } else {
     toasts.show("No room was found for any lap. Try fewer or narrower lanes.", kind: :warning)
   }

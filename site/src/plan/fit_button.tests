@@ -1,5 +1,5 @@
 import json
-import test_tabs { BrowserTab, wait }
+import test_tabs { BrowserTab, open_tab, wait }
 import ../helpers { drag, enter, open_page, place_of, text_of }
 import ../rules/boundary { Boundary }
 import ../rules/samples
@@ -39,6 +39,14 @@ test "a shorter lap is offered, and is used only if it is accepted" {
   wait(1s)
   tab.click("Use 160 m")
   expect text_of(tab, "#verdict").starts_with("Fits") and tab.value("Lap length") == "160"
+}
+
+test "an offer isn't used if the design has changed since it was made" {
+  tab = fit_to_rectangle("80", "45")
+  enter(open_tab("/"), "Lanes", "8")
+  tab.click("Use 160 m")
+  expect tab.value("Lanes") == "8" and tab.value("Lap length") == "200"
+  expect tab.is_visible("The design has changed since that was offered. Try fitting it again.")
 }
 
 test "a field that is too small for any lap says so" {
