@@ -60,6 +60,11 @@ pub fn Event.lines(self) -> List<Line> {
   claim result.size == 2 * @runners - 1 and result[0] == :start
   claim result.count(line => line == :start) == 1
 
+  // Both ends of every zone are there, so none goes unpainted.
+  claim every zone in 1..@runners {
+    result[2 * zone - 1] == :zone_opens(zone) and result[2 * zone] == :zone_closes(zone)
+  }
+
   var lines: List<Line> = [:start]
   for zone in 1..@runners {
     lines.push(:zone_opens(zone))

@@ -27,19 +27,40 @@ pub data Spot { section: Section, along: Micrometers }
 pub data Mark { lane: Lane, line: Line, spot: Spot, full_laps: Int }
 
 // What a measuring wheel would read if it were pushed from a mark to the end of the race.
-spec fn wheeled(track: Track, mark: Mark) -> Int {
-  (bend, straight) = (track.bend(mark.lane), track.straight())
-  to_finish_line = match mark.spot.section {
+pub spec fn wheeled(track: Track, mark: Mark) -> Int {
+  wheeled_from(track, mark.lane, mark.spot.section, mark.spot.along, mark.full_laps)
+}
+
+spec fn wheeled_from(
+  track: Track,
+  lane: Lane,
+  section: Section,
+  along: Int,
+  full_laps: Int,
+) -> Int {
+  (bend, straight) = (track.bend(lane), track.straight())
+  to_finish_line = match section {
     :bend_a => bend + straight + bend + straight
     :back_straight => straight + bend + straight
     :bend_b => bend + straight
     :home_straight => straight
   }
 
-  to_finish_line - mark.spot.along + mark.full_laps * (bend + straight + bend + straight)
+  to_finish_line - along + full_laps * (bend + straight + bend + straight)
 }
 
-spec fn is_on_track(track: Track, mark: Mark) -> Bool {
+// What it would read in another lane, from the place that is level with lane 1's mark. On a bend
+// that is at the same angle, and so is farther along in proportion to the radius.
+pub spec fn wheeled_from_level(track: Track, first: Mark, lane: Lane) -> Int {
+  along = match first.spot.section {
+    :bend_a | :bend_b => first.spot.along * track.measuring_radius(lane) / track.measuring_radius(1)
+    :back_straight | :home_straight => first.spot.along
+  }
+
+  wheeled_from(track, lane, first.spot.section, along, first.full_laps)
+}
+
+pub spec fn is_on_track(track: Track, mark: Mark) -> Bool {
   mark.lane <= track.lanes.count
     and mark.full_laps >= 0
     and 0 <= mark.spot.along < mark.spot.section.length(track, mark.lane)
@@ -101,16 +122,42 @@ pub proof fn races_are_fair(track: Track, event: Event, zones: ZoneRule) {
 // That is what the lane would lose on the bends that lane 1 still has to run.
 pub fn stagger(track: Track, first: Mark, lane: Lane) -> Micrometers {
   require first.lane == 1
+  claim result == wheeled_from_level(track, first, lane) - wheeled(track, first)
+  claim if is_on_track(track, first) { result >= -1 }  // Rounding can take a micrometer.
 
-  bend = track.bend(1)
-  before_finish_line = match first.spot.section {
-    :bend_a => 2 * bend - first.spot.along
-    :back_straight => bend
-    :bend_b => bend - first.spot.along
+  bends_to_finish_line = match first.spot.section {
+    :bend_a => 2
+    :back_straight | :bend_b => 1
     :home_straight => 0
   }
 
-  on_bends = before_finish_line + first.full_laps * 2 * bend
-  inner = track.measuring_radius(1)
-  on_bends * (track.measuring_radius(lane) - inner) / inner
+  // Lane 1 may start partway round the first of those bends.
+  skipped = if first.spot.section.is_bend() { first.spot.along } else { 0 }
+  skipped_in_lane = skipped * track.measuring_radius(lane) / track.measuring_radius(1)
+  bends = bends_to_finish_line + 2 * first.full_laps
+  proof skips_at_most_a_bend(track, lane, skipped)
+  bends * (track.bend(lane) - track.bend(1)) - (skipped_in_lane - skipped)
+}
+
+proof fn skips_at_most_a_bend(track: Track, lane: Lane, skipped: Int) {
+  spec inner = track.measuring_radius(1)
+  spec outer = track.measuring_radius(lane)
+  claim track.bend(lane) >= track.bend(1)
+  claim if 0 <= skipped < track.bend(1) {
+    skipped * outer / inner - skipped <= track.bend(lane) - track.bend(1) + 1
+  }
+
+  if 0 <= skipped < track.bend(1) {
+    prove skipped * 1_000_000 <= inner * 3_141_592_654
+    scales_up(skipped, inner, outer)
+  }
+}
+
+proof fn scales_up(part: Int, inner: Int, outer: Int) {
+  require 0 < inner <= outer, 0 <= part * 1_000_000 <= inner * 3_141_592_654
+  claim (part * outer / inner - part) * 1_000_000 <= (outer - inner) * 3_141_592_654
+
+  gain = part * outer / inner - part
+  prove gain * inner <= part * (outer - inner)
+  prove gain * inner * 1_000_000 <= inner * 3_141_592_654 * (outer - inner)
 }

@@ -1,8 +1,8 @@
 // Marks as they are written down, on the screen and on paper. Every length is in meters.
 import fields
 import ./event { Event, Line, ZoneRule }
-import ./lengths { shown, shown_fine }
-import ./marks { marks_on, stagger }
+import ./lengths { Micrometers, is_rounded_from, read_back, shown, shown_fine }
+import ./marks { Mark, is_on_track, marks_on, stagger, wheeled, wheeled_from_level }
 import ./tapes { Check, reading_for }
 import ./track { Lane, Track }
 
@@ -21,27 +21,62 @@ pub data MarkRow {
 
 pub MarkRow is fields.Fields
 
+// Each number in a row reads back as that of its own tape, to its own end of the mark.
+spec fn is_written_from(row: MarkRow, track: Track, mark: Mark) -> Bool {
+  reading = reading_for(track, mark.lane, mark.spot)
+  row.lane == mark.lane
+    and row.full_laps == mark.full_laps
+    and read_back(row.inside_a) == reading.inside.from_a
+    and read_back(row.inside_b) == reading.inside.from_b
+    and read_back(row.outside_a) == reading.outside.from_a
+    and read_back(row.outside_b) == reading.outside.from_b
+    and row.side == (if reading.side == :home { "home" } else { "back" })
+    and row.check == check_words(reading.check)
+    and row.is_shallow == reading.is_shallow
+}
+
 pub fn mark_rows(track: Track, event: Event, line: Line, zones: ZoneRule) -> List<MarkRow> {
   require event.has_line(line)
   claim result.size == track.lanes.count
   claim every i, row in result { row.lane == i + 1 }
 
+  // What is written down is a mark that leaves its lane just the right distance to run.
+  spec fair = marks_on(track, event, line, zones)
+  claim every i, row in result {
+    is_written_from(row, track, fair[i])
+      and is_on_track(track, fair[i])
+      and wheeled(track, fair[i]) == event.left_at(line, zones)
+  }
+
+  // Its stagger is what a wheel would read up to it, from the place that is level with lane 1's.
+  claim every i, row in result {
+    is_rounded_from(
+      row.stagger,
+      wheeled_from_level(track, fair[0], row.lane) - wheeled(track, fair[i]),
+    )
+  }
+
   marks = marks_on(track, event, line, zones)
-  marks.map(mark => {
-    reading = reading_for(track, mark.lane, mark.spot)
-    MarkRow {
-      lane: mark.lane,
-      stagger: shown_fine(stagger(track, marks[0], mark.lane)),
-      side: reading.side.name,
-      inside_a: shown(reading.inside.from_a),
-      inside_b: shown(reading.inside.from_b),
-      outside_a: shown(reading.outside.from_a),
-      outside_b: shown(reading.outside.from_b),
-      check: check_words(reading.check),
-      is_shallow: reading.is_shallow,
-      full_laps: mark.full_laps,
-    }
-  })
+  marks.map(mark => row_for(track, mark, stagger(track, marks[0], mark.lane)))
+}
+
+fn row_for(track: Track, mark: Mark, ahead: Micrometers) -> MarkRow {
+  claim is_written_from(result, track, mark)
+  claim if ahead >= -500 { is_rounded_from(result.stagger, ahead) }
+
+  reading = reading_for(track, mark.lane, mark.spot)
+  MarkRow {
+    lane: mark.lane,
+    stagger: shown_fine(ahead),
+    side: reading.side.name,
+    inside_a: shown(reading.inside.from_a),
+    inside_b: shown(reading.inside.from_b),
+    outside_a: shown(reading.outside.from_a),
+    outside_b: shown(reading.outside.from_b),
+    check: check_words(reading.check),
+    is_shallow: reading.is_shallow,
+    full_laps: mark.full_laps,
+  }
 }
 
 fn check_words(check: Check) -> Text {
@@ -51,6 +86,10 @@ fn check_words(check: Check) -> Text {
 
 // Where a stagger carries a start over the finish line, whoever counts the laps needs to know.
 pub fn lap_warning(rows: [MarkRow]) -> Text? {
+  claim (result is none) == every a in rows {
+    every b in rows { a.full_laps == b.full_laps }
+  }
+
   first = try rows.first()
   if rows.all(row => row.full_laps == first.full_laps) { return none }
   counts = rows.map(row => "{row.full_laps}").join(", ")

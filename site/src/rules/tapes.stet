@@ -60,10 +60,11 @@ table joints_around(section: Section) -> (Joint, Joint) {
 // Two tapes meet at two points, one on each side of the line through the centers.
 pub type Side = home | back
 
-pub data Tapes { from_a: Millimeters, from_b: Millimeters }
+pub type TapeLength = Millimeters where it >= 0
+pub data Tapes { from_a: TapeLength, from_b: TapeLength }
 
 // A third, straight tape to a mark's inside end, from where the nearer joint crosses that edge.
-pub data Check { joint: Joint, is_past: Bool, length: Millimeters }
+pub data Check { joint: Joint, is_past: Bool, length: TapeLength }
 
 pub data Reading {
   inside: Tapes,

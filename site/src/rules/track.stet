@@ -95,6 +95,7 @@ pub fn Track.bend(self, lane: Lane) -> Micrometers {
 // The length of one straight, which is also the distance between the two bend centers.
 pub fn Track.straight(self) -> Micrometers {
   claim result >= shortest_straight * micrometers_per_millimeter
+  claim 2 * result + 2 * @bend(1) == @lap * 1000
 
   @lap * micrometers_per_millimeter / 2 - @bend(1)
 }
