@@ -1,4 +1,4 @@
-import ./fields { Scribble, Star, boundary_through, is_between, meets_itself, sides, winds_round }
+import ./survey { Scribble, Star, boundary_through, is_between, meets_itself, sides, winds_round }
 
 fn at(x: Int, y: Int) -> Point { Point { x: x * 1000, y: y * 1000 } }
 

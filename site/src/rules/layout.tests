@@ -1,4 +1,4 @@
-import ./fields {
+import ./survey {
   Star, boundary_through, clearance, exactly, is_between, sides, span, true_centers, winds_round,
 }
 import ./track { Lanes, Lap, Radius }

@@ -1,5 +1,5 @@
 import ./boundary { Boundary }
-import ./fields { Star, clearance, winds_round }
+import ./survey { Star, clearance, winds_round }
 import ./layout { Margin }
 import ./samples { Sample }
 import ./track { Lanes, Lap, Radius, Track }

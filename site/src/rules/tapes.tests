@@ -1,4 +1,4 @@
-import ./event { Event }
+import ./event { Event, ZoneRule }
 import ./marks { Mark, marks_on }
 import ./track { Lanes, Lap, Radius }
 
@@ -55,23 +55,25 @@ fn meters_to_finish(track: Track, lane: Lane, point: Vec) -> (F64, F64) {
 
 // How many millimeters a race from this point is off by. A point on the finish line may be taken
 // for either end of the lap, so whole laps are left to the claims.
-fn error_from(track: Track, mark: Mark, point: Vec, meters: Int) -> F64 {
+fn error_from(track: Track, mark: Mark, point: Vec, meters: F64) -> F64 {
   (left, lap) = meters_to_finish(track, mark.lane, point)
-  laps = (F64(meters) - left) / lap
+  laps = (meters - left) / lap
   (laps - laps.round()).abs() * lap * 1e3
 }
 
-test "both ends of every start leave the race's distance, with the true pi" (
+test "both ends of every start and zone line leave the right distance, with the true pi" (
   lap: Lap,
   radius: Radius,
   lanes: Lanes,
   event: Event,
+  zones: ZoneRule,
 ) {
   track = Track(lap, radius, lanes)
-  for mark in marks_on(track, event, :start, :twenty) {
+  for mark in event.lines().flat_map(line => marks_on(track, event, line, zones)) {
+    meters = F64(event.left_at(mark.line, zones)) / 1e6
     (inside, outside) = ends_of(track, mark.lane, mark.spot)
-    expect error_from(track, mark, inside, event.leg * event.runners) < 0.5
-    expect error_from(track, mark, outside, event.leg * event.runners) < 0.5
+    expect error_from(track, mark, inside, meters) < 0.5
+    expect error_from(track, mark, outside, meters) < 0.5
     expect inside.distance_to(outside).is_near(F64(lanes.width) / 1e3, 1e-9)
   }
 }
@@ -81,9 +83,10 @@ test "the readings, rounded as they are printed, lead back to the mark" (
   radius: Radius,
   lanes: Lanes,
   event: Event,
+  zones: ZoneRule,
 ) {
   track = Track(lap, radius, lanes)
-  for mark in marks_on(track, event, :start, :twenty) {
+  for mark in event.lines().flat_map(line => marks_on(track, event, line, zones)) {
     reading = reading_for(track, mark.lane, mark.spot)
     (inside, outside) = ends_of(track, mark.lane, mark.spot)
     if not reading.is_shallow {

@@ -112,3 +112,8 @@ pub fn clearance(layout: Layout) -> F64 {
 
   nearest - F64(layout.track.radius + layout.track.lanes.count * layout.track.lanes.width)
 }
+
+// The millimeters in a length that is printed in meters.
+pub fn printed(text: Str) -> F64 {
+  ((text.to_float() else panic("{text} isn't a length")) * 1e3).round()
+}
