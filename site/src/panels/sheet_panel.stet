@@ -3,7 +3,7 @@ import icons { Icon }
 import extra/data_table { Column, column }
 import ../plan/verdict { verdict_words }
 import ../rules/lengths { shown, shown_fine, to_meters }
-import ../rules/setting_out { Tie, line_rows, pegs }
+import ../rules/setting_out { Tie, has_shallow_ends, line_rows, pegs }
 import ../state/camera
 import ../state/document
 import ../state/selection
@@ -58,10 +58,12 @@ view Summary() {
 fn tie_words(tie: Tie) -> Text { "{shown(tie.length)} m from corner {tie.corner}" }
 
 view Pegs() {
+  live centers = pegs(document.layout)
+
   <section class="together">
     <h2>"1. Peg the bend centers"</h2>
     <dl id="pegs" class="figures">
-      for peg in pegs(document.layout) key peg.name {
+      for peg in @centers key peg.name {
         <div><dt>"Peg {peg.name}"</dt><dd>{peg.ties.map(tie_words).join(", ")}</dd></div>
       }
       <div><dt>"From A to B"</dt><dd>"{shown_fine(document.track.straight())} m"</dd></div>
@@ -69,6 +71,12 @@ view Pegs() {
     <p class="muted">
       "The plan shows where the tapes meet. Then move B until its distance from A is exact, since every lap depends on that."
     </p>
+    if @centers.any(peg => peg.is_shallow) {
+      <p class="alert warning">
+        "▲ A peg’s two tapes almost lie in one line, so a small slip moves it a long way. "
+        "Add a corner to the fence beside the track, and measure from that."
+      </p>
+    }
   </section>
 }
 
@@ -82,6 +90,13 @@ view Lines() {
       "the tape from the other center reads the diagonal. Those ends make lines C, D, E and F."
     </p>
     <data_table.Table table={@table} label="Lane lines" cards={false} id="lines"/>
+    if has_shallow_ends(document.track) {
+      <p class="alert warning">
+        "▲ The straights are so short that a small slip in a diagonal moves a bend’s end a long way. "
+        "Use one diagonal to find F, and run one straight string from there through A for all of F and C. "
+        "Make D and E parallel to that, through B."
+      </p>
+    }
   </section>
 }
 

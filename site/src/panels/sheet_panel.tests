@@ -64,3 +64,27 @@ test "the sheet of a track that doesn't fit says so, on paper too" {
   expect text_of(tab, ".alert.danger").ends_with("over the boundary. Don’t set it out as it is.")
   expect not tab.is_visible("Print")
 }
+
+test "the sheet warns when the track is too round for its diagonals to find the bends' ends" {
+  tab = open_sheet()
+  tab.click("Track")
+  enter(tab, "Lap length", "150")
+  tab.click("Sheet")
+
+  // The straights are 1.8 m, and the bends' radius is still 23 m.
+  expect text_of(tab, ".alert").starts_with("▲ The straights are so short")
+}
+
+test "the sheet warns when no corners fix a peg, and a new corner mends that" {
+  tab = open_page()
+  tab.click("Field")
+  enter(tab, "Length", "1000")
+  enter(tab, "Width", "60")
+  tab.click("Use rectangle")
+  tab.click("Sheet")
+  expect text_of(tab, ".alert").starts_with("▲ A peg’s two tapes almost lie in one line")
+  tab.click("Field")
+  tab.press_in("Add a corner after corner 1", "enter")
+  tab.click("Sheet")
+  expect tab.count(css(".alert")) == 0
+}

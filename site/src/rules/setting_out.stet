@@ -1,40 +1,70 @@
 // What has to be on the ground before any mark: the two center pegs, and the lane lines.
 import fields
+import ./boundary { Boundary }
 import ./layout { Layout }
-import ./lengths { Millimeters, shown, to_meters, to_millimeters }
-import ./segment { Segment }
-import ./tapes { center_a, center_b }
+import ./lengths {
+  Micrometers, Millimeters, micrometers_per_millimeter, read_back, shown, shown_fine, to_meters,
+  to_millimeters,
+}
+import ./tapes { center_a, center_b, hardly_cross, is_shallow }
 import ./track { Track }
 import ./vec { Vec }
 
 // A tape to a peg from a corner of the boundary, whose number counts from 1.
 pub data Tie { corner: Int, from: Vec, length: Millimeters }
 
-pub data Peg { name: Text, at: Vec, ties: List<Tie> }
+// A peg is shallow if no two corners give it tapes that cross well.
+pub data Peg { name: Text, at: Vec, ties: List<Tie>, is_shallow: Bool }
 
 pub fn pegs(layout: Layout) -> List<Peg> {
+  // Each of the two pegs is tied to two different corners, which the boundary has.
+  claim result.size == 2
+  claim every peg in result {
+    peg.ties.size == 2
+      and peg.ties[0].corner != peg.ties[1].corner
+      and every tie in peg.ties { 1 <= tie.corner <= layout.boundary.corners.size }
+  }
+
   [peg_at(layout, "A", center_a(layout.track)), peg_at(layout, "B", center_b(layout.track))]
 }
 
-// Ties a center to the two ends of a fence.
 fn peg_at(layout: Layout, name: Str, center: Vec) -> Peg {
-  (at, fences) = (layout.place.on_field(center), layout.boundary.fences())
-  var best = 0
-  for i, fence in fences {
-    if firmness(at, fence) > firmness(at, fences[best]) { best = i }
-  }
-
-  ties = [best, (best + 1) % fences.size].map(i => {
-    from = fences[i].from.in_meters()
+  at = layout.place.on_field(center)
+  (first, second) = corners_to_tie(layout.boundary, at)
+  ties = [first, second].map(i => {
+    from = layout.boundary.corners[i].in_meters()
     Tie { corner: i + 1, from, length: to_millimeters(from.distance_to(at)) }
   })
 
-  Peg { name, at, ties }
+  Peg { name, at, ties, is_shallow: hardly_cross(ties[0].from, ties[1].from, at) }
+}
+
+// The two ends of a fence are easiest to find. But along a curved edge every fence is too short to
+// fix a peg, and then any two corners may serve.
+fn corners_to_tie(boundary: Boundary, at: Vec) -> (Size, Size) {
+  claim result.0 != result.1 and max(result.0, result.1) < boundary.corners.size
+
+  corners = boundary.corners.map(corner => corner.in_meters())
+  var best: (Size, Size) = (0, 1), best_rank = (false, 0.0)
+  for step in 1..=corners.size / 2 {
+    for first in 0..corners.size {
+      second = (first + step) % corners.size
+      rank = (
+        not hardly_cross(corners[first], corners[second], at),
+        firmness(at, corners[first], corners[second]),
+      )
+      if rank > best_rank { (best, best_rank) = ((first, second), rank) }
+    }
+
+    if step == 1 and best_rank.0 { break }
+  }
+
+  best
 }
 
 // Two tapes fix a point best if they are short, and cross at a right angle.
-fn firmness(point: Vec, fence: Segment) -> F64 {
-  (first, second) = (fence.from.in_meters() - point, fence.to.in_meters() - point)
+fn firmness(point: Vec, from: Vec, to: Vec) -> F64 {
+  (first, second) = (from - point, to - point)
   first.angle_with(second).sin() / (1.0 + first.length() + second.length())
 }
 
@@ -42,14 +72,40 @@ fn firmness(point: Vec, fence: Segment) -> F64 {
 pub data LineRow { line: Text, radius: Text, diagonal: Text }
 pub LineRow is fields.Fields
 
+// Whether a text gives the long side of a right triangle, to the nearest millimeter.
+spec fn is_hypotenuse(text: [u8], a: Micrometers, b: Micrometers) -> Bool {
+  millimeters = read_back(text) else return false
+  (low, high) = (millimeters * 1000 - 500, millimeters * 1000 + 500)
+  low * low <= a * a + b * b < high * high
+}
+
 pub fn line_rows(track: Track) -> List<LineRow> {
-  List.filled_by(track.lanes.count + 1, line => {
-    radius = track.line_radius(line)
-    end = center_a(track) + Vec { x: 0.0, y: to_meters(radius) }
-    LineRow {
-      line: if line == 0 { "Inside of lane 1" } else { "Outside of lane {line}" },
-      radius: shown(radius),
-      diagonal: shown(to_millimeters(center_b(track).distance_to(end))),
-    }
+  // There is a line on each side of every lane, and they are a lane's width apart.
+  claim result.size == track.lanes.count + 1
+  claim every i, row in result {
+    read_back(row.radius) == track.radius + i * track.lanes.width
+  }
+
+  // Each bend ends square to the line through the centers.
+  claim every i, row in result {
+    is_hypotenuse(row.diagonal, track.straight(), (track.radius + i * track.lanes.width) * 1000)
+  }
+
+  List.filled_by(track.lanes.count + 1, line => LineRow {
+    line: if line == 0 { "Inside of lane 1" } else { "Outside of lane {line}" },
+    radius: shown(track.line_radius(line)),
+    diagonal: diagonal(track.straight(), track.line_radius(line) * micrometers_per_millimeter),
   })
+}
+
+fn diagonal(straight: Micrometers, radius: Micrometers) -> Text {
+  require straight >= 500
+  claim is_hypotenuse(result, straight, radius)
+
+  shown_fine((straight * straight + radius * radius).isqrt())
+}
+
+// On a track that is almost round, a radius and its diagonal hardly cross. The outermost are worst.
+pub fn has_shallow_ends(track: Track) -> Bool {
+  is_shallow(track, center_a(track) + Vec { x: 0.0, y: to_meters(track.outer_radius()) })
 }

@@ -94,8 +94,13 @@ fn tapes_to(track: Track, point: Vec) -> Tapes {
   }
 }
 
-fn is_shallow(track: Track, point: Vec) -> Bool {
-  crossing = (point - center_a(track)).angle_with(point - center_b(track)).to_degrees()
+pub fn is_shallow(track: Track, point: Vec) -> Bool {
+  hardly_cross(center_a(track), center_b(track), point)
+}
+
+// Whether the tapes from two places to a point almost lie in one line.
+pub fn hardly_cross(first: Vec, second: Vec, point: Vec) -> Bool {
+  crossing = (point - first).angle_with(point - second).to_degrees()
   min(crossing, 180.0 - crossing) < least_crossing_degrees
 }
 
