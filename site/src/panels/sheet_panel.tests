@@ -1,5 +1,10 @@
+import json
 import test_tabs { BrowserTab, css }
 import ../helpers { enter, open_page, rows_of, text_of }
+import ../rules/event { Event, Program }
+import ../rules/rows { MarkRow, lap_warning, mark_rows }
+import ../rules/samples
+import ../rules/track { Lanes, Track }
 
 with test_tabs
 
@@ -87,4 +92,61 @@ test "the sheet warns when no corners fix a peg, and a new corner mends that" {
   tab.press_in("Add a corner after corner 1", "enter")
   tab.click("Sheet")
   expect tab.count(css(".alert")) == 0
+}
+
+fn cells_of(row: MarkRow) -> List<Text> {
+  check = if row.is_shallow { "▲ {row.check}" } else { row.check }
+  [
+    "{row.lane}",
+    row.stagger,
+    row.side,
+    row.inside_a,
+    row.inside_b,
+    row.outside_a,
+    row.outside_b,
+    check,
+  ]
+}
+
+// The rules' own tests show that the rows are true. The page runs them as JavaScript, whose plain
+// numbers can't hold the products that these tracks need.
+test "the sheet prints just the rules' rows, under the right headings, for the extreme tracks" {
+  set_time_limit(120s)
+  lanes = Lanes { count: 10, width: 2_000, first_offset: 500, other_offset: 1 }
+  track = each(
+    Track(50_000, 5_000, lanes),
+    Track(1_000_000, 5_001, lanes),
+    Track(999_999, 160_000, lanes),
+  )
+  events = [Event { leg: 10_000 }, Event { runners: 3, leg: 333 }]
+  var design = samples.first_design()
+  (design.layout.track, design.program, design.zones) = (track, Program(events), :thirty)
+  tab = open_page()
+  tab.store(:local, "design", json.encode(design))
+  tab.click("Sheet")
+
+  var headings = List<Text>(), cells = List<Text>(), warnings = List<Text>()
+  for race in events {
+    for line in race.lines() {
+      rows = mark_rows(track, race, line, :thirty)
+      headings.push("{race.name()}: {line.name()}")
+      cells.append(rows.flat_map(cells_of))
+      if line == :start and lap_warning(rows) is some(warning) { warnings.push(warning) }
+    }
+  }
+
+  expect tab.texts(css(".sheet-marks h3")) == headings
+  expect tab.texts(css(".sheet-marks th"))[..8] == [
+    "Lane", "Stagger", "Side", "Inside from A", "Inside from B", "Outside from A", "Outside from B",
+    "Check",
+  ]
+  expect tab.texts(css(".sheet-marks td")) == cells
+  expect tab.texts(css(".sheet-marks .alert")) == warnings
+
+  // On the 1,000 m track even lane 10, at 1,110 m a lap, passes the finish nine times in 10 km.
+  expect warnings.is_empty() == (track.lap == 1_000_000)
+
+  expect tab.texts(css("#lines th")) == ["Line", "Radius", "Diagonal"]
+  expect rows_of(tab, "#lines")
+    == line_rows(track).map(row => "{row.line} {row.radius} {row.diagonal}")
 }
