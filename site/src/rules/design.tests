@@ -1,6 +1,21 @@
+import ./event { Event }
+import ./layout { Margin, Place }
 import ./samples { first_design }
+import ./survey { Star }
+import ./track { Lanes, Lap, Radius, Track }
 
-test "any design reads back as it was saved" (design: Design) {
+test "any design reads back as it was saved" (
+  star: Star,
+  lap: Lap,
+  radius: Radius,
+  lanes: Lanes,
+  place: Place,
+  margin: Margin,
+  events: List<Event>,
+  zones: ZoneRule,
+) {
+  layout = Layout { boundary: star.boundary(), track: Track(lap, radius, lanes), place, margin }
+  design = Design { layout, program: Program(events), zones }
   expect json.try_decode<Design>(json.encode(design)) == design
 }
 

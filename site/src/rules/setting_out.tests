@@ -39,6 +39,7 @@ fn expect_true_pegs(layout: Layout) {
     for tie in peg.ties {
       corner = exactly(layout.boundary.corners[tie.corner - 1])
       expect F64(tie.length).is_near(span(corner, center), 0.501)
+      expect span(tie.from * 1e3, corner) < 0.001
     }
 
     if not peg.is_shallow {
