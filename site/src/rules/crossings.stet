@@ -85,9 +85,11 @@ proof fn stays_within_reach(
 
   level = Shares { i: near.i * at.i, j: near.n * at.j, n: near.n * at.n }
   prove level.are_proper()
+
+  // A shadow walks the spine in step, and the fence is out of its reach while the walker isn't.
   prove are_apart_at(spine, fence, reach, level.i, level.j, level.n)
 
-  // These are from the spine to the point, from the walker to the fence, and from spine to fence.
+  // These are from the spine to the point, and from the walker to the fence.
   ux = near.n * point.x - (near.n - near.i) * spine.from.x - near.i * spine.to.x
   uy = near.n * point.y - (near.n - near.i) * spine.from.y - near.i * spine.to.y
   vx = (at.n - at.j) * fence.from.x
@@ -98,17 +100,6 @@ proof fn stays_within_reach(
     + at.j * fence.to.y
     - (at.n - at.i) * spine.from.y
     - at.i * point.y
-  wx = (level.n - level.j) * fence.from.x
-    + level.j * fence.to.x
-    - (level.n - level.i) * spine.from.x
-    - level.i * spine.to.x
-  wy = (level.n - level.j) * fence.from.y
-    + level.j * fence.to.y
-    - (level.n - level.i) * spine.from.y
-    - level.i * spine.to.y
-  prove wx == at.i * ux + near.n * vx and wy == at.i * uy + near.n * vy
-  prove ux * ux + uy * uy <= (near.n * reach) * (near.n * reach)
-  prove wx * wx + wy * wy > (at.n * (near.n * reach)) * (at.n * (near.n * reach))
   a_share_is_no_longer(ux, uy, near.n * reach, at.i, at.n)
   has_a_length(vx, vy)
 }
@@ -121,9 +112,6 @@ proof fn has_a_length(x: Int, y: Int) {
 proof fn a_share_is_no_longer(x: Int, y: Int, length: Int, i: Int, n: Int) {
   require x * x + y * y <= length * length, 0 <= i <= n
   claim (i * x) * (i * x) + (i * y) * (i * y) <= (n * length) * (n * length)
-
-  prove i * i <= n * n
-  prove (i * i) * (x * x + y * y) <= (n * n) * (length * length)
 }
 
 // Each corner belongs to two fences, so the corners that a step passes cancel round the loop.
@@ -149,7 +137,6 @@ proof fn only_end_corners_count(fences: [Segment], step: Segment, n: Int) {
 
   if n > 1 { only_end_corners_count(fences, step, n - 1) }
   changes_at_a_corner(step, fences[n - 1])
-  prove fences[..n] == fences[..n - 1] + [fences[n - 1]]
 }
 
 // A step that doesn't touch a fence can only gain or lose it by passing just one of its ends.
@@ -160,7 +147,6 @@ proof fn changes_at_a_corner(step: Segment, fence: Segment) {
 
   (p, q) = (side(fence, step.from), side(fence, step.to))
   (a, b) = (side(step, fence.from), side(step, fence.to))
-  sides_balance(step, fence)
   apart_do_not_straddle(step, fence)
   signs_agree(p, q, a, b, step.from.y, step.to.y, fence.from.y, fence.to.y)
 }
@@ -193,11 +179,8 @@ proof fn apart_do_not_straddle(step: Segment, fence: Segment) {
   sides_balance(step, fence)
   if straddle(p, q, a, b) {
     at = if p < q { Shares { i: -p, j: a, n: q - p } } else { Shares { i: p, j: -a, n: p - q } }
-    prove at.are_proper()
-    prove (at.n - at.j) * fence.from.x + at.j * fence.to.x
-      == (at.n - at.i) * step.from.x + at.i * step.to.x
-    prove (at.n - at.j) * fence.from.y + at.j * fence.to.y
-      == (at.n - at.i) * step.from.y + at.i * step.to.y
+
+    // That is where they would cross.
     prove not are_apart_at(step, fence, 0, at.i, at.j, at.n)
   }
 }
@@ -212,8 +195,6 @@ proof fn signs_agree(p: Int, q: Int, a: Int, b: Int, py: Int, qy: Int, ay: Int, 
   spec passes_b = (py < by <= qy and b < 0) or (qy < by <= py and b > 0)
   claim (blocks_p != blocks_q) == (passes_a != passes_b)
 
-  prove p * (py - qy) == a * (by - py) - b * (ay - py)
-  prove q * (py - qy) == a * (by - qy) - b * (ay - qy)
   prove q * (py - ay) - p * (qy - ay) == a * (by - ay)
   prove q * (py - by) - p * (qy - by) == b * (by - ay)
 }

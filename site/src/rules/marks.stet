@@ -147,17 +147,10 @@ proof fn skips_at_most_a_bend(track: Track, lane: Lane, skipped: Int) {
     skipped * outer / inner - skipped <= track.bend(lane) - track.bend(1) + 1
   }
 
-  if 0 <= skipped < track.bend(1) {
-    prove skipped * 1_000_000 <= inner * 3_141_592_654
-    scales_up(skipped, inner, outer)
-  }
+  if 0 <= skipped < track.bend(1) { scales_up(skipped, inner, outer) }
 }
 
 proof fn scales_up(part: Int, inner: Int, outer: Int) {
   require 0 < inner <= outer, 0 <= part * 1_000_000 <= inner * 3_141_592_654
   claim (part * outer / inner - part) * 1_000_000 <= (outer - inner) * 3_141_592_654
-
-  gain = part * outer / inner - part
-  prove gain * inner <= part * (outer - inner)
-  prove gain * inner * 1_000_000 <= inner * 3_141_592_654 * (outer - inner)
 }
