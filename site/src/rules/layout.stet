@@ -17,8 +17,11 @@ import ./vec { Vec }
 pub const widest_margin = 10_000
 const tenths_in_a_turn = 3600
 
-// The spine's ends are rounded to the millimeter, so the fit allows this much for it.
-const rounding: Millimeters = 1
+// A margin has to be more than this from every fence.
+const least_room: Millimeters = 1
+
+// Rounding the spine's ends to the millimeter can move them this many hundredths of one.
+const rounding = 71
 
 pub type Margin = Millimeters where 0 <= it <= widest_margin
 
@@ -114,8 +117,8 @@ proof fn all_within_reach_is_inside(boundary: Boundary, spine: Segment, reach: I
 
 // The fences that the track or its margin reaches.
 pub fn Layout.crossed_fences(self) -> List<Segment> {
-  (spine, reach) = (@spine(), @reach() + rounding)
-  @boundary.fences().filter(fence => not are_apart(spine, fence, reach))
+  (spine, reach) = (@spine(), @reach() + least_room)
+  @boundary.fences().filter(fence => not are_apart(spine, fence, reach, hundredths: rounding))
 }
 
 // The meters between the margin and the nearest fence, which are negative where it overruns.

@@ -20,6 +20,16 @@ test "a layout fits with two millimeters to spare, and not if its margin touches
   expect centered(100_000, 45_000).room().is_near(-0.5, 1e-9)
 }
 
+test "a margin within a millimeter of a slanted fence doesn't fit, however the centers round" {
+  var layout = centered(100_000, 100_000)
+  layout.boundary.move_corner(2, Point { x: 92_000, y: 100_000 })
+  for angle in 0..100 {
+    (layout.place.angle, layout.margin) = (angle, 0)
+    layout.margin = (clearance(layout) - 1.0).ceil().to_int_clamped()
+    expect layout.verdict() == :overruns
+  }
+}
+
 test "a track that is too long for a square fits along its diagonal" {
   expect centered(80_000, 80_000).verdict() == :overruns
   expect centered(80_000, 80_000, angle: 450).verdict() == :fits
@@ -109,12 +119,12 @@ test "any track in a jagged field fits just if it is inside and its margin is cl
     } else {
       expect layout.room().is_near(clear / 1e3, 0.00071)
 
-      // The fit allows a millimeter, and rounding moves the spine's ends by up to 0.71 mm.
-      if Margin.of((clear - 1.71).floor().to_int_clamped(high: widest_margin)) is some(margin) {
+      // The fit wants a millimeter, and allows 0.71 mm for rounding, which may go either way.
+      if Margin.of((clear - 2.42).floor().to_int_clamped(high: widest_margin)) is some(margin) {
         expect Layout { ..layout, margin }.verdict() == :fits
       }
 
-      if Margin.of((clear - 0.29).ceil().to_int_clamped()) is some(margin) {
+      if Margin.of((clear - 1.0).ceil().to_int_clamped()) is some(margin) {
         expect Layout { ..layout, margin }.verdict() == :overruns
       }
     }

@@ -97,14 +97,16 @@ pub spec fn is_within(point: Point, segment: Segment, reach: Int) -> Bool {
   not never_within(segment, Segment { from: point, to: point }, reach)
 }
 
-// Looks for an empty strip between the two segments that is wider than `reach`.
-pub fn are_apart(near: Segment, far: Segment, reach: Millimeters) -> Bool {
-  require reach >= 0
+// Looks for an empty strip between the two segments that is wider than `reach`, and some
+// hundredths of a millimeter more.
+pub fn are_apart(near: Segment, far: Segment, reach: Millimeters, hundredths: Int = 0) -> Bool {
+  require reach >= 0, hundredths >= 0
   claim if result { never_within(near, far, reach) }
 
+  wanted = i128(reach) * 100 + hundredths
   for direction in directions(near, far) {
     gap = i128(gap_along(direction, near, far))
-    if gap > 0 and gap * gap > i128(reach) * reach * direction.dot(direction) {
+    if gap > 0 and gap * gap * 10_000 > wanted * wanted * direction.dot(direction) {
       proof strip_keeps_apart(near, far, reach, direction.x, direction.y, gap)
       return true
     }
