@@ -20,15 +20,18 @@ It's written in Stet, whose pages are experimental. It has been tried only in Ch
 
 | Rule | Proved | Only tested |
 |-|-|-|
-| The straights hold the lap | A lap of lane 1's measuring line is exactly the chosen length, at any radius. No drag changes the lap, the lanes or the margin. | That what's dragged follows the pointer. |
-| Every lane's race is the same, to the millimeter | From each start, the bends and straights of that lane's own measuring line add up to the race's distance. A bend's length is within a micrometer of π times its radius, and no race has over 400 bends, so that's less than half a millimeter in all. | Turning a mark into a point, tape readings and a stagger, which uses sines and square roots. |
+| The straights hold the lap | Two straights and two bends of lane 1's measuring line are exactly the chosen length, at any radius. No drag changes the lap, the lanes or the margin. | That what's dragged follows the pointer. |
+| Every lane's race is the same, to the millimeter | From each start, the bends and straights of that lane's own measuring line add up to the race's distance. A bend's length is within a micrometer of π times its radius, and no race has over 400 bends, so that's less than half a millimeter in all. | Turning a mark into a point on the ground, which uses sines. |
 | Each lane gets exactly one start per event | An event has one start line, that line has one mark and one table row for each lane, and no event is chosen twice. | That the page draws and prints each of them. |
-| A layout fits only if the outer lane and its margin stay inside the boundary | If the verdict is "fits", every point of every fence is farther from the segment between the bend centers than the margin's edge is, with a millimeter more for rounding. | Placing that segment on the field, telling inside from outside, noticing a boundary that crosses itself, the meters to spare, and that a layout with room is accepted. |
-| Relay zones are fair | Both ends of a zone leave every lane the same distance to run. A zone is 20 m or 30 m long, closes 10 m after its leg ends, and doesn't reach into the next one. | Their tape readings and their shading. |
+| Relay zones are fair | Both ends of a zone leave every lane the same distance to run, and a relay has a line for each end of each zone. A zone is 20 m or 30 m long, closes 10 m after its leg ends, and doesn't reach into the next one. | Their shading. |
+| The tables give those marks | Each row, for a start or a zone, is written from its own lane's mark, and its four tapes read back as the readings that were worked out for that mark. Its stagger is the distance to the mark from the place that's level with lane 1's, to the nearest millimeter. There's a lap warning just if the rows' counts of laps differ. | Working out the readings: the four tapes, the side, the check and the ▲. The words of the check and of the warning, and that the page shows them. |
+| The pegs and lane lines are true | There's a line on each side of every lane, with its exact radius, and its diagonal to the nearest millimeter. Each peg is tied to two different corners. | Where the pegs are, the lengths of their tapes, and the warnings that tapes hardly cross. |
+| A layout fits only if the outer lane and its margin stay inside the boundary | If the verdict is "fits", every point of every fence is more than a millimeter beyond the margin's edge. Nobody in the infield, on a lane or in the margin can walk off the plan without touching a fence, and only neighboring fences meet. All of that is measured from the segment between the bend centers, as it was computed. | That the segment's ends are within 0.71 mm of the true centers, which is tried at every angle. That a layout with room is accepted, the reason that's given when one isn't, and the meters to spare. |
+| *Fit it for me* offers only what fits | What it finds keeps the boundary, the lanes and the margin. It keeps the lap too, or else offers a shorter one in whole tens of meters. It fits because it's checked against the verdict on every call. | That it finds anything, and it may miss a very tight fit. That an offer is dropped if the design changes before it's accepted. |
 
-What *Fit it for me* finds is checked against the verdict on every call. It may miss a very tight fit.
+The proofs say nothing of a call that panics, or of what a view draws. They rely on the limits below, which are checked at run time whenever a saved design or a link is read.
 
-The proofs say nothing of a call that panics. Page tests read back the tables, the figures and the drawing, and compare them with answers that were worked out separately.
+Tests judge the printed readings, the pegs and the verdict by plain geometry that is written apart from the rules. They generate tracks, events, and fields with slanted fences and inward corners. Page tests read back the tables, the figures and the drawing.
 
 ## What was decided
 
@@ -36,13 +39,14 @@ The brief left these open.
 
 - **Every event is run in lanes all the way,** counterclockwise, to one finish line. There's no break line for the 800 m, no curved start, and no straight extension for sprints, so a sprint that's longer than the straight starts on the bend.
 - **Readings are rounded to the millimeter,** as a tape is read. Where two tapes cross at 12° or more, tests find that this moves a mark by less than 5 mm. Where they cross at less, as near the top of a bend, the mark has a ▲ and is found by its check: a third tape, from where a bend meets a straight. The distance from A to B is rounded too, which can change a lap by up to a millimeter, in every lane alike.
-- **A margin that touches the boundary doesn't fit,** and nor does one within a millimeter of it.
+- **Pegs and the ends of bends get a ▲ warning too,** where their tapes cross at less than 12°, as on a track that's almost round. A peg is taped from the two ends of a fence, or from any two corners if no fence serves. Nothing checks that those tapes stay on the field.
+- **A margin that touches the boundary doesn't fit,** and nor does one within a millimeter of it. To allow for rounding, one within 2.5 mm may be refused too. No track fits in a boundary that crosses or touches itself, even by having two corners in one place.
 - **The bend radius is that of lane 1's inside edge.** Lane 1 has a measuring distance of its own, for a curb. Painted lines are taken to have no width.
 - **Limits.** A lap is 50 to 1,000 m, with up to 10 lanes, a radius of at least 5 m, and straights of at least 1 m, so that there are two centers to measure from. A race is 30 m to 10 km. A boundary has up to 60 corners.
 
 ## The code
 
-In site/src, rules/ has the geometry and its claims, with no vars or views. state/ has what the page remembers, plan/ draws the field, and panels/ has the four steps. saved/ records the saved design's format.
+In site/src, rules/ has the geometry and its claims, with no vars or views. There, crossings.stet has the proof behind counting fences to find the inside, and survey.tests has the tests' own geometry. state/ has what the page remembers, plan/ draws the field, and panels/ has the four steps. saved/ records the saved design's format, and proofs/ keeps proofs that took a long search.
 
 It uses Stet's look, data_table, gestures, undo, dialog, toasts, tabs, shortcuts, tooltips and icons. It leaves out these:
 
