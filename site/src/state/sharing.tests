@@ -73,3 +73,11 @@ test "a link that was cut short opens nothing" {
   expect tab.value("Lanes") == "3"
     and tab.is_visible("That link is damaged, so nothing was opened.")
 }
+
+test "a link that is opened in a new tab, and closed again, leaves one's own design" {
+  tab = open_page()
+  link = link_from(tab)
+  enter(tab, "Lanes", "3")
+  open_tab(link).close()
+  expect tab.value("Lanes") == "3"
+}
