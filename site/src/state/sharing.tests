@@ -1,5 +1,7 @@
+import json
 import test_tabs { BrowserTab, css, open_tab }
 import ../helpers { enter, open_page, place_of, pull }
+import ../rules/samples
 
 with test_tabs
 
@@ -80,4 +82,25 @@ test "a link that is opened in a new tab, and closed again, leaves one's own des
   enter(tab, "Lanes", "3")
   open_tab(link).close()
   expect tab.value("Lanes") == "3"
+}
+
+test "no way of opening a link, short of agreeing to it, changes what was saved" {
+  set_time_limit(120s)
+  tab = open_page()
+  link = link_from(tab)
+  var own = samples.first_design()
+  match each(0..3) {
+    0 => own.layout.boundary.split_fence(0)
+    1 => own.layout.margin = 1_001
+    else => own.zones = :thirty
+  }
+
+  tab.store(:local, "design", json.encode(own))
+  opener = if each(true, false) { open_tab("/") } else { tab }
+  opener.visit(link)
+  opener.press("escape")
+  opener.reload()
+  opener.visit(link)
+  opener.reload()
+  expect tab.stored(:local, "design") == json.encode(own)
 }
