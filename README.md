@@ -7,7 +7,7 @@ Fit a running track to a cramped school field, and get tape measurements for eve
 3. **Marks.** Choose events, and read each mark as two tapes, from the bend centers A and B. *Run it* plays the race, with every runner at one speed.
 4. **Sheet.** Print the pegs, the lane lines and all the marks, in the order that they're set out.
 
-The design is saved in the browser, and *Copy a link* puts all of it in a link. There's no server.
+One design is saved in the browser, and *Copy a link* puts all of it in a link. A link asks before it replaces a design of your own. There's no server.
 
 It's written in Stet, whose pages are experimental. It has been tried only in Chromium, and not on a real field.
 

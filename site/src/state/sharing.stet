@@ -3,8 +3,10 @@ import browser
 import codec
 import json
 import router
+import widgets/dialog
 import widgets/toasts
 import ../rules/design { Design }
+import ../rules/samples
 import ./camera
 import ./document
 
@@ -38,7 +40,26 @@ pub fn open_link() {
     duration: 0s,
   )
 
-  if shared == document.design { return }
+  if shared != document.design { offer(shared) }
+}
+
+// Only one design is saved, and Undo ends with the tab, so someone's own work needs a yes to go.
+action offer(shared: Design) {
+  restart if running
+
+  if document.design != samples.first_design() {
+    title = "Replace the design that is saved here?"
+    detail = "This browser keeps only one. To keep yours too, first copy a link to it."
+    is_agreed = await dialog.confirm(
+      title,
+      detail: detail,
+      accept: "Replace it",
+      decline: "Keep mine",
+      is_destructive: true,
+    )
+    if not is_agreed { return }
+  }
+
   document.change(it => it = shared)
   camera.show_all()
   toasts.show("The link’s design is open. Undo brings back the one that was here.", duration: 10s)

@@ -57,11 +57,15 @@ test "a link opens the same design in another browser, once" {
   expect phone.value("Lane width") == "1"
 }
 
-test "a link that is opened over one's own design can be undone" {
+test "a link replaces one's own design only if that is agreed to, and can then be undone" {
   tab = open_page()
   link = link_from(tab)
   enter(tab, "Lanes", "3")
   tab.visit(link)
+  tab.click("Keep mine")
+  expect tab.value("Lanes") == "3"
+  tab.visit(link)
+  tab.click("Replace it")
   expect tab.value("Lanes") == "6"
   tab.click("Undo")
   expect tab.value("Lanes") == "3"
@@ -80,7 +84,9 @@ test "a link that is opened in a new tab, and closed again, leaves one's own des
   tab = open_page()
   link = link_from(tab)
   enter(tab, "Lanes", "3")
-  open_tab(link).close()
+  other = open_tab(link)
+  expect other.is_visible("Replace the design that is saved here?")
+  other.close()
   expect tab.value("Lanes") == "3"
 }
 
