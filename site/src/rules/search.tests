@@ -31,6 +31,18 @@ test "the bends are tightened for a narrow field, and not much more than they ne
   expect 14_000 <= fit_of(on_rectangle(120_000, 40_000)).track.radius < 15_000
 }
 
+test "bends that are nearly as tight as they can be are found" {
+  // A radius of 7 m needs 24 m by 101.381 m.
+  expect 6_000 < fit_of(on_rectangle(103_000, 25_000)).track.radius < 7_500
+}
+
+test "bends that are far wider than the ones that were asked for are found" {
+  // A radius of 31 m needs 72 m by 173.982 m.
+  var layout = on_rectangle(175_000, 73_000)
+  layout.track = Track(400_000, 5_000, layout.track.lanes)
+  expect 30_000 < fit_of(layout).track.radius < 31_500
+}
+
 test "a fit with only a few centimeters to spare is found" {
   // A radius of 15 m needs 40 m by 92.248 m.
   expect fit_of(on_rectangle(92_300, 40_050)).verdict() == :fits
