@@ -1,6 +1,6 @@
 import ./boundary { Boundary }
-import ./survey { Star, clearance, winds_round }
-import ./layout { Margin }
+import ./survey { Star, boundary_through, clearance, true_pi, winds_round }
+import ./layout { Angle, Margin }
 import ./samples { Sample }
 import ./track { Lanes, Lap, Radius, Track }
 
@@ -69,6 +69,33 @@ test "a lap that isn't in whole tens is shortened to the ten below, but never be
   expect shortened_to_fit(roomy)?.track.lap == 50_000
   roomy.track = roomy.track.with_lap(50_000)
   expect shortened_to_fit(roomy) is none
+}
+
+// A rectangle at any angle, which leaves half a meter on each side of a layout's margin.
+fn rectangle_round(layout: Layout, angle: Angle) -> Boundary {
+  (track, lanes) = (layout.track, layout.track.lanes)
+  across = F64(track.radius + lanes.count * lanes.width + layout.margin + 500)
+  along = across + F64(track.lap) / 4.0 - true_pi * F64(track.radius + lanes.first_offset) / 2.0
+  boundary_through(
+    [(-along, -across), (along, -across), (along, across), (-along, across)].map(
+      ((x, y)) => Point.nearest(Vec { x, y }.turned(F64(angle) * true_pi / 1800.0) / 1e3)
+    )
+  )
+}
+
+test "a lap that fits a rectangle with half a meter to spare is kept, whatever its bends were" (
+  lap: Lap,
+  fitting: Radius,
+  asked: Radius,
+  lanes: Lanes,
+  margin: Margin,
+  angle: Angle,
+) {
+  set_time_limit(120s)
+  known = Layout { ..on_rectangle(1, 1), track: Track(lap, fitting, lanes), margin }
+  boundary = rectangle_round(known, angle)
+  found = fit_of(Layout { ..known, boundary, track: Track(lap, asked, lanes) })
+  expect found.track.lap == lap and clearance(found) > F64(margin)
 }
 
 // The search is slow, and takes longer for each fence.
