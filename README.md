@@ -27,7 +27,7 @@ It's written in Stet, whose pages are experimental. It has been tried only in Ch
 | The tables give those marks | Each row, for a start or a zone, is written from its own lane's mark, and its four tapes read back as the readings that were worked out for that mark. Its stagger is the distance to the mark from the place that's level with lane 1's, to the nearest millimeter. There's a lap warning just if the rows' counts of laps differ. | Working out the readings: the four tapes, the side, the check and the ▲. The words of the check and of the warning, and that the page shows them. |
 | The pegs and lane lines are true | There's a line on each side of every lane, with its exact radius, and its diagonal to the nearest millimeter. Each peg is tied to two different corners. | Where the pegs are, the lengths of their tapes, and the warnings that tapes hardly cross. |
 | A layout fits only if the outer lane and its margin stay inside the boundary | If the verdict is "fits", every point of every fence is more than a millimeter beyond the margin's edge. Nobody in the infield, on a lane or in the margin can get past the plan's north edge, by any route, without touching a fence, and only neighboring fences meet. All of that is measured from the segment between the bend centers, as it was computed. | That the segment's ends are within 0.71 mm of the true centers, which is tried at every angle. That a layout with room is accepted, the reason that's given when one isn't, and the meters to spare. |
-| *Fit it for me* offers only what fits | What it finds keeps the boundary, the lanes and the margin. It keeps the lap too, or else offers a shorter one in whole tens of meters. It fits because it's checked against the verdict on every call. | That it finds anything, and it may miss a very tight fit. That an offer is dropped if the design changes before it's accepted. |
+| *Fit it for me* offers only what fits | What it finds keeps the boundary, the lanes and the margin. It keeps the lap too, or else offers a shorter one in whole tens of meters. It fits because it's checked against the verdict on every call. | That it finds anything. Tests see it keep any lap that fits a rectangle with half a meter to spare, but it may miss a tighter fit or an odder field. That an offer is dropped if the design changes before it's accepted. |
 
 The proofs say nothing of a call that panics, or of what a view draws. They rely on the limits below, which are checked at run time whenever a saved design or a link is read.
 

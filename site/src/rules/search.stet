@@ -5,15 +5,17 @@ import ./layout { Layout, Place }
 import ./lengths { to_meters, to_millimeters }
 import ./segment { Point, Segment, distance_between }
 import ./tapes { center_a }
-import ./track { shortest_lap }
+import ./track { shortest_lap, widest_radius }
 import ./vec { Vec, pi }
 
 const grid_cells = 7
 const angles_tried = 12
 const seeds_climbed = 5
+const round_seeds_climbed = 3
 const first_step = 4.0
 const last_step = 0.008
 const moves_per_step = 30
+const halvings = 5
 const lap_step = 10_000
 
 // A changed radius has to leave this many meters to spare, if any does.
@@ -79,16 +81,26 @@ fn best_pose(layout: Layout) -> Pose {
   same_bends = best_climb(layout, seeds, may_reshape: false)
   if posed(layout, same_bends).verdict() == :fits { return same_bends }
 
-  // The roomiest shape may be far from the one that was asked for, so try those between them.
-  roomiest = best_climb(layout, seeds, may_reshape: true)
+  // A track that is far too long for the field lies badly everywhere, so start from round ones too.
+  round = layout.track.with_radius(widest_radius(layout.track.lap, layout.track.lanes))
+  round_seeds = seeds_for(Layout { ..layout, track: round })
+  roomiest = best_climb(layout, seeds + round_seeds[..round_seeds_climbed], may_reshape: true)
   if score(layout, roomiest, last_step) < comfortable_room { return roomiest }
-  for eighths in 1..8 {
-    radius = same_bends.radius + (roomiest.radius - same_bends.radius) * F64(eighths) / 8.0
-    nearer = climbed(layout, Pose { ..roomiest, radius: radius.round_to(2) }, may_reshape: false)
-    if score(layout, nearer, last_step) >= comfortable_room { return nearer }
+
+  // The roomiest shape may be far from the one that was asked for, so close in between them.
+  var nearest = roomiest, refused_radius = same_bends.radius
+  for _ in 0..halvings {
+    radius = ((nearest.radius + refused_radius) / 2.0).round_to(2)
+    nearer = climbed(layout, Pose { ..nearest, radius }, may_reshape: false)
+    is_comfortable = score(layout, nearer, last_step) >= comfortable_room
+    if is_comfortable and posed(layout, nearer).verdict() == :fits {
+      nearest = nearer
+    } else {
+      refused_radius = radius
+    }
   }
 
-  roomiest
+  nearest
 }
 
 // The present pose, and the most promising of a grid of others, each at a different angle.
@@ -140,7 +152,9 @@ fn neighbors(layout: Layout, pose: Pose, step: F64, may_reshape: Bool) -> List<P
     near.push(Pose { ..pose, middle: pose.middle + along.left() * by })
     near.push(Pose { ..pose, angle: pose.angle + by / lever })
     if may_reshape {
-      near.push(Pose { ..pose, radius: (pose.radius + by).round_to(2) })
+      // Past its limits the radius would make no difference, and smaller steps couldn't come back.
+      reshaped = layout.track.with_radius(to_millimeters((pose.radius + by).round_to(2)))
+      near.push(Pose { ..pose, radius: to_meters(reshaped.radius) })
     }
   }
 
