@@ -86,6 +86,24 @@ test "a field with a curved edge, whose fences are all short, still fixes its pe
   }
 }
 
+// The corner lot's track, on a rectangle from whose north fence a shed juts in. These are meters.
+fn with_shed(length: Int, width: Int, west: Int, east: Int, depth: Int) -> Layout {
+  corners = [
+    (0, 0), (length, 0), (length, width), (east, width), (east, width - depth),
+    (west, width - depth), (west, width), (0, width),
+  ].map(((x, y)) => Point { x: x * 1000, y: y * 1000 })
+  Layout { ..Sample.corner_lot.layout(), boundary: boundary_through(corners) }
+}
+
+test "a peg isn't taped from a corner that is behind a shed" {
+  var layout = with_shed(135, 70, 57, 69, 12)
+  layout.place = Place { middle: Point { x: 82_910, y: 29_010 }, angle: 0 }
+  expect layout.verdict() == :fits
+
+  // B is due south of the shed, which hides corners 4 and 7.
+  expect pegs(layout)[1].ties.all(tie => tie.corner is not 4 | 7)
+}
+
 test "the pegs are flagged in a strip so long that all of its corners are nearly in line" {
   var layout = Sample.corner_lot.layout()
   layout.boundary = Boundary.rectangle(1_000_000, 60_000)
