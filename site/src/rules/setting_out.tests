@@ -2,7 +2,9 @@
 import ./layout { Angle, Place }
 import ./samples { Sample }
 import ./segment { Point }
-import ./survey { Star, boundary_through, exactly, printed, span, true_centers, true_pi }
+import ./survey {
+  Star, boundary_through, crosses_a_fence, exactly, printed, span, true_centers, true_pi,
+}
 import ./track { Lanes, Lap, Radius }
 
 test "every lane line has its true radius and diagonal" (lap: Lap, radius: Radius, lanes: Lanes) {
@@ -40,6 +42,10 @@ fn expect_true_pegs(layout: Layout) {
       corner = exactly(layout.boundary.corners[tie.corner - 1])
       expect F64(tie.length).is_near(span(corner, center), 0.501)
       expect span(tie.from * 1e3, corner) < 0.001
+      if layout.verdict() == :fits {
+        corners = layout.boundary.corners
+        expect not crosses_a_fence(corners, corners[tie.corner - 1], center)
+      }
     }
 
     if not peg.is_shallow {
@@ -102,6 +108,27 @@ test "a peg isn't taped from a corner that is behind a shed" {
 
   // B is due south of the shed, which hides corners 4 and 7.
   expect pegs(layout)[1].ties.all(tie => tie.corner is not 4 | 7)
+}
+
+type ShedMeters = Int where 1 <= it <= 30
+type Position = Int where 1 <= it <= 100
+
+test "no tape goes through a shed, wherever that is and whichever way the fences were drawn" (
+  west: Position,
+  across: ShedMeters,
+  depth: ShedMeters,
+  is_clockwise: Bool,
+) {
+  var layout = with_shed(135, 52 + depth, west, west + across, depth)
+  if is_clockwise {
+    layout.boundary = boundary_through(layout.boundary.corners.reversed())
+  }
+
+  for x in 48_000..87_000 by 3_001 {
+    layout.place = Place { middle: Point { x, y: 26_000 }, angle: 0 }
+    expect layout.verdict() == :fits
+    expect_true_pegs(layout)
+  }
 }
 
 test "the pegs are flagged in a strip so long that all of its corners are nearly in line" {

@@ -96,16 +96,24 @@ fn is_left(point: Vec, from: Vec, to: Vec) -> Bool {
   (to.x - from.x) * (point.y - from.y) > (to.y - from.y) * (point.x - from.x)
 }
 
+// Whether a straight tape from one of the corners to a point goes through a fence on its way.
+pub fn crosses_a_fence(corners: [Point], corner: Point, point: Vec) -> Bool {
+  sides(corners).any(((from, to)) => from != corner
+    and to != corner
+    and are_crossed(exactly(corner), point, exactly(from), exactly(to)))
+}
+
+fn are_crossed(a: Vec, b: Vec, c: Vec, d: Vec) -> Bool {
+  is_left(a, c, d) != is_left(b, c, d) and is_left(c, a, b) != is_left(d, a, b)
+}
+
 // The millimeters between the outer lane and the nearest fence, which are negative on the track.
 pub fn clearance(layout: Layout) -> F64 {
   (a, b) = true_centers(layout)
   var nearest = F64.infinity()
   for (from, to) in sides(layout.boundary.corners) {
     (c, d) = (exactly(from), exactly(to))
-    if is_left(a, c, d) != is_left(b, c, d) and is_left(c, a, b) != is_left(d, a, b) {
-      nearest = 0.0
-    }
-
+    if are_crossed(a, b, c, d) { nearest = 0.0 }
     nearest = min(nearest, min(span_to_line(a, c, d), span_to_line(b, c, d)))
     nearest = min(nearest, span_to_line(c, a, b))
   }
