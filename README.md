@@ -25,7 +25,7 @@ It's written in Stet, whose pages are experimental. It has been tried only in Ch
 | Each lane gets exactly one start per event | An event has one start line, that line has one mark and one table row for each lane, and no event is chosen twice. | That the page draws and prints each of them. |
 | Relay zones are fair | Both ends of a zone leave every lane the same distance to run, and a relay has a line for each end of each zone. A zone is 20 m or 30 m long, closes 10 m after its leg ends, and doesn't reach into the next one. | Their shading. |
 | The tables give those marks | Each row, for a start or a zone, is written from its own lane's mark, and its four tapes read back as the readings that were worked out for that mark. Its stagger is the distance to the mark from the place that's level with lane 1's, to the nearest millimeter. There's a lap warning just if the rows' counts of laps differ. | Working out the readings: the four tapes, the side, the check and the ▲. The words of the check and of the warning, and that the page shows them. |
-| The pegs and lane lines are true | There's a line on each side of every lane, with its exact radius, and its diagonal to the nearest millimeter. Each peg is tied to two different corners. | Where the pegs are, the lengths of their tapes, and the warnings that tapes hardly cross. |
+| The pegs and lane lines are true | There's a line on each side of every lane, with its exact radius, and its diagonal to the nearest millimeter. Each peg is tied to two different corners. | Where the pegs are, the lengths of their tapes, that those stay on the field, and the warnings that tapes hardly cross. |
 | A layout fits only if the outer lane and its margin stay inside the boundary | If the verdict is "fits", every point of every fence is more than a millimeter beyond the margin's edge. Nobody in the infield, on a lane or in the margin can get past the plan's north edge, by any route, without touching a fence, and only neighboring fences meet. All of that is measured from the segment between the bend centers, as it was computed. | That the segment's ends are within 0.71 mm of the true centers, which is tried at every angle. That a layout with room is accepted, the reason that's given when one isn't, and the meters to spare. |
 | *Fit it for me* offers only what fits | What it finds keeps the boundary, the lanes and the margin. It keeps the lap too, or else offers a shorter one in whole tens of meters. It fits because it's checked against the verdict on every call. | That it finds anything. Tests see it keep any lap that fits a rectangle with half a meter to spare, but it may miss a tighter fit or an odder field. That an offer is dropped if the design changes before it's accepted. |
 
@@ -39,7 +39,7 @@ The brief left these open.
 
 - **Every event is run in lanes all the way,** counterclockwise, to one finish line. There's no break line for the 800 m, no curved start, and no straight extension for sprints, so a sprint that's longer than the straight starts on the bend.
 - **Readings are rounded to the millimeter,** as a tape is read. Where two tapes cross at 12° or more, tests find that this moves a mark by less than 5 mm. Where they cross at less, as near the top of a bend, the mark has a ▲ and is found by its check: a third tape, from where a bend meets a straight. The distance from A to B is rounded too, which can change a lap by up to a millimeter, in every lane alike.
-- **Pegs and the ends of bends get a ▲ warning too,** where their tapes cross at less than 12°, as on a track that's almost round. A peg is taped from the two ends of a fence, or from any two corners if no fence serves. Nothing checks that those tapes stay on the field.
+- **Pegs and the ends of bends get a ▲ warning too,** where their tapes cross at less than 12°, as on a track that's almost round. A peg is taped from the two ends of a fence, or from any two corners if no fence serves. On a layout that fits, those tapes never go through a fence.
 - **A margin that touches the boundary doesn't fit,** and nor does one within a millimeter of it. To allow for rounding, one within 2.5 mm may be refused too. No track fits in a boundary that crosses or touches itself, even by having two corners in one place.
 - **The bend radius is that of lane 1's inside edge.** Lane 1 has a measuring distance of its own, for a curb. Painted lines are taken to have no width.
 - **Limits.** A lap is 50 to 1,000 m, with up to 10 lanes, a radius of at least 5 m, and straights of at least 1 m, so that there are two centers to measure from. A race is 30 m to 10 km. A boundary has up to 60 corners.

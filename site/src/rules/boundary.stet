@@ -150,6 +150,14 @@ pub fn Boundary.is_tangled(self) -> Bool {
   false
 }
 
+// Whether a straight tape from a corner to a point touches no fence but that corner's own two.
+pub fn Boundary.is_in_sight(self, corner: Size, point: Point) -> Bool {
+  require corner < @corners.size
+
+  tape = Segment { from: @corners[corner], to: point }
+  @fences().all(fence => fence.from == tape.from or fence.to == tape.from or are_apart(tape, fence, 0))
+}
+
 pub fn Boundary.square_meters(self) -> F64 { @signed_area().abs() }
 
 pub fn Boundary.runs_clockwise(self) -> Bool { @signed_area() < 0.0 }

@@ -6,6 +6,7 @@ import ./lengths {
   Micrometers, Millimeters, micrometers_per_millimeter, read_back, shown, shown_fine, to_meters,
   to_millimeters,
 }
+import ./segment { Point }
 import ./tapes { center_a, center_b, hardly_cross, is_shallow }
 import ./track { Track }
 import ./vec { Vec }
@@ -13,7 +14,7 @@ import ./vec { Vec }
 // A tape to a peg from a corner of the boundary, whose number counts from 1.
 pub data Tie { corner: Int, from: Vec, length: Millimeters }
 
-// A peg is shallow if no two corners give it tapes that cross well.
+// A peg is shallow if no two corners in sight give it tapes that cross well.
 pub data Peg { name: Text, at: Vec, ties: List<Tie>, is_shallow: Bool }
 
 pub fn pegs(layout: Layout) -> List<Peg> {
@@ -39,24 +40,27 @@ fn peg_at(layout: Layout, name: Str, center: Vec) -> Peg {
   Peg { name, at, ties, is_shallow: hardly_cross(ties[0].from, ties[1].from, at) }
 }
 
-// The two ends of a fence are easiest to find. But along a curved edge every fence is too short to
-// fix a peg, and then any two corners may serve.
+// A tape can't go through a fence, and from anywhere on the field at least three corners are in
+// sight. The two ends of a fence are easiest to find. But they may be hidden, or along a curved
+// edge too close together to fix a peg, and then any two corners may serve.
 fn corners_to_tie(boundary: Boundary, at: Vec) -> (Size, Size) {
   claim result.0 != result.1 and max(result.0, result.1) < boundary.corners.size
 
   corners = boundary.corners.map(corner => corner.in_meters())
-  var best: (Size, Size) = (0, 1), best_rank = (false, 0.0)
+  in_sight = List.filled_by(corners.size, i => boundary.is_in_sight(i, Point.nearest(at)))
+  var best: (Size, Size) = (0, 1), best_rank = (false, false, 0.0)
   for step in 1..=corners.size / 2 {
     for first in 0..corners.size {
       second = (first + step) % corners.size
       rank = (
+        in_sight[first] and in_sight[second],
         not hardly_cross(corners[first], corners[second], at),
         firmness(at, corners[first], corners[second]),
       )
       if rank > best_rank { (best, best_rank) = ((first, second), rank) }
     }
 
-    if step == 1 and best_rank.0 { break }
+    if step == 1 and best_rank.0 and best_rank.1 { break }
   }
 
   best
