@@ -105,6 +105,14 @@ test "the arrow keys move a handle, and a click on one changes nothing" {
   expect place_of(tab) == "translate(56.1 37) rotate(16)"
 }
 
+test "an arrow key turns a full-size track that lies on the diagonal" {
+  tab = open_page()
+  tab.click("400 m")
+  enter(tab, "Angle", "45")
+  tab.press_in("Turn the track", "up")
+  expect tab.value("Angle") == "45.1"
+}
+
 test "dragging the grass pans the view, and a button brings everything back" {
   tab = open_page()
   before = pixel_of(tab, 0.0, 0.0)

@@ -39,6 +39,19 @@ test "corners can be dragged, typed, added and removed" {
   expect outline(tab) == "M 0 0 L 90 40 L -2.5 50 Z" and tab.is_disabled("Remove corner 1")
 }
 
+test "a measured corner that is nudged there and back is where it was" {
+  tab = open_page()
+  tab.click("Field")
+  enter(tab, "Corner 6 east", "53.9")
+  enter(tab, "Corner 6 north", "62.96")
+  tab.press_in("Move corner 6", "right")
+  tab.press_in("Move corner 6", "left")
+
+  // It is 2.1 sin 16° + 24.96 cos 16° = 24.572 m from the spine, and the margin ends at 24.6 m.
+  expect text_of(tab, "#verdict") == "Doesn’t fit: 0.028 m over the boundary"
+  expect tab.value("Corner 6 north") == "62.96"
+}
+
 test "a boundary that crosses itself holds no track" {
   tab = open_rectangle()
   enter(tab, "Corner 3 east", "-20")
