@@ -1,4 +1,5 @@
 // What dragging each part of the plan does to a layout.
+import ./boundary { kept_on_plan }
 import ./layout { Layout, Place }
 import ./lengths { to_meters, to_millimeters }
 import ./marks { Section }
@@ -16,6 +17,9 @@ pub fn dragged(take layout: Layout, grip: Grip, from: Vec, to: Vec) -> Layout {
   claim result.track.lap == layout.track.lap and result.track.lanes == layout.track.lanes
   claim result.margin == layout.margin
 
+  // The fences were measured on the ground, so no drag of the track moves one.
+  claim if grip is :whole | :turn | :section(_) { result.boundary == layout.boundary }
+
   (middle, angle, shift) = (layout.place.middle.in_meters(), layout.place.radians(), to - from)
   match grip {
     :whole => Layout { ..layout, place: Place.near(middle + shift, angle) }
@@ -30,6 +34,25 @@ pub fn dragged(take layout: Layout, grip: Grip, from: Vec, to: Vec) -> Layout {
     :corner(index) => corner_moved(layout, index, shift)
     :fence(index) => fence_pulled(layout, index, shift)
   }
+}
+
+// The layout once a key has moved the grip that is drawn at a point by one step.
+pub fn nudged(take layout: Layout, grip: Grip, at: Vec, step: Point) -> Layout {
+  // A corner moves by just that step, and every other measurement of the field stays as it was.
+  claim if grip is :whole | :turn | :section(_) { result.boundary == layout.boundary }
+  claim if grip is :corner(held) {
+    result.boundary.corners.size == layout.boundary.corners.size
+      and every i, corner in layout.boundary.corners {
+        result.boundary.corners[i]
+          == if i == held {
+            kept_on_plan(Point { x: corner.x + step.x, y: corner.y + step.y })
+          } else {
+            corner
+          }
+      }
+  }
+
+  dragged(layout, grip, at, at + step.in_meters())
 }
 
 // The other straight stays where it is, so the bends widen by half of the pull.

@@ -1,3 +1,4 @@
+import ./layout { Angle }
 import ./samples { Sample }
 
 // Its middle is at (60, 34), it lies east to west, and its bends' radius is 23 m.
@@ -46,4 +47,23 @@ test "a corner snaps, and a new one comes out of a fence" {
   expect pulled(soccer, :corner(1), 1.234, 0.06).boundary.corners[1] == Point { x: 121_200, y: 100 }
   corners = pulled(soccer, :fence(3), -5.0, 0.0).boundary.corners
   expect corners == soccer.boundary.corners + [Point { x: -5_000, y: 34_000 }]
+}
+
+// How many meters the turning knob is from the middle, which depends on the track and the zoom.
+type Lever = Int where 10 <= it <= 1_000
+
+test "one arrow turns the track a little each way, however far out its knob is" (
+  angle: Angle,
+  lever: Lever,
+) {
+  layout = Layout { ..soccer, place: Place { ..soccer.place, angle } }
+  knob = layout.place.on_field(Vec { x: F64(lever), y: 0.0 })
+  tenths = [(100, 0), (-100, 0), (0, 100), (0, -100)].map(((x, y)) => {
+    turned = nudged(layout, :turn, knob, Point { x, y })
+    (turned.place.angle - angle + 1800).floor_mod(3600) - 1800
+  })
+
+  // A step of 0.1 m is 0.57° at 10 m.
+  expect tenths.any(turn => turn > 0) and tenths.any(turn => turn < 0)
+  expect tenths.all(turn => turn.abs() <= 60 / lever + 1)
 }

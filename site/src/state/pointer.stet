@@ -1,6 +1,7 @@
 // Turns presses on the plan into drags of a grip, or else into panning and zooming.
 import extra/gestures
-import ../rules/dragging { Grip, dragged }
+import ../rules/dragging { Grip, dragged, nudged }
+import ../rules/segment { Point }
 import ../rules/vec { Vec }
 import ./camera
 import ./document
@@ -70,8 +71,8 @@ pub fn press_key(event: KeyEvent, grip: Grip, from: Vec) {
   }
 
   event.prevent_default()
-  to = from + direction * if event.shift { nudge_with_shift } else { nudge }
-  document.change(it => it.layout = dragged(it.layout, grip, from, to))
+  step = Point.nearest(direction * if event.shift { nudge_with_shift } else { nudge })
+  document.change(it => it.layout = nudged(it.layout, grip, from, step))
 }
 
 table arrow(key: Str) -> Vec? {
