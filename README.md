@@ -3,7 +3,7 @@
 Fit a running track to a cramped school field, and get tape measurements for every lane's staggered start and relay zones.
 
 1. **Field.** Draw the boundary, type a rectangle, or drag and type its corners.
-2. **Track.** Drag a bend, a straight, the infield or the turning knob. The straights adjust to hold the lap. The arrow keys move a handle too, by 0.1 m, or by 1 m with Shift. *Fit it for me* looks for a place, then for other bends, and then for a shorter lap.
+2. **Track.** Drag a bend, a straight, the infield or the turning knob. The straights adjust to hold the lap. The arrow keys move a handle too, by 0.1 m, or by 1 m with Shift, and turn the track by at least 0.1°. *Fit it for me* looks for a place, then for other bends, and then for a shorter lap.
 3. **Marks.** Choose events, and read each mark as two tapes, from the bend centers A and B. *Run it* plays the race, with every runner at one speed.
 4. **Sheet.** Print the pegs, the lane lines and all the marks, in the order that they're set out.
 
@@ -20,7 +20,7 @@ It's written in Stet, whose pages are experimental. It has been tried only in Ch
 
 | Rule | Proved | Only tested |
 |-|-|-|
-| The straights hold the lap | Two straights and two bends of lane 1's measuring line are exactly the chosen length, at any radius. No drag changes the lap, the lanes or the margin. | That what's dragged follows the pointer. |
+| The straights hold the lap | Two straights and two bends of lane 1's measuring line are exactly the chosen length, at any radius. No drag changes the lap, the lanes or the margin, and moving the track never moves a fence. An arrow key moves a corner by just its step. | That what's dragged follows the pointer or the keys. |
 | Every lane's race is the same, to the millimeter | From each start, the bends and straights of that lane's own measuring line add up to the race's distance. A bend's length is within a micrometer of π times its radius, and no race has over 400 bends, so that's less than half a millimeter in all. | Turning a mark into a point on the ground, which uses sines. |
 | Each lane gets exactly one start per event | An event has one start line, that line has one mark and one table row for each lane, and no event is chosen twice. | That the page draws and prints each of them. |
 | Relay zones are fair | Both ends of a zone leave every lane the same distance to run, and a relay has a line for each end of each zone. A zone is 20 m or 30 m long, closes 10 m after its leg ends, and doesn't reach into the next one. | Their shading. |

@@ -52,7 +52,19 @@ pub fn nudged(take layout: Layout, grip: Grip, at: Vec, step: Point) -> Layout {
       }
   }
 
-  dragged(layout, grip, at, at + step.in_meters())
+  shift = step.in_meters()
+  match grip {
+    :corner(index) => {
+      layout.boundary.move_corner(index, layout.boundary.corners[index].plus(step))
+      layout
+    }
+    :turn => {
+      // An angle is rounded to a tenth of a degree, which far from the middle is more than a step.
+      tenth = at.distance_to(layout.place.middle.in_meters()) * 0.1.to_radians()
+      dragged(layout, grip, at, at + shift * max(tenth / shift.length(), 1.0))
+    }
+    else => dragged(layout, grip, at, at + shift)
+  }
 }
 
 // The other straight stays where it is, so the bends widen by half of the pull.
