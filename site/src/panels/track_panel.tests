@@ -41,3 +41,11 @@ test "a lap that is too short for the bends shrinks them, and an angle wraps rou
   enter(tab, "Angle", "-90")
   expect tab.value("Bend radius") == "8.5" and place_of(tab) == "translate(56 38) rotate(270)"
 }
+
+test "a lane width that is refused on the way to the sheet is still said to be refused" {
+  tab = open_page()
+  tab.type("Lane width", "122")
+  tab.click("Sheet")
+  expect text_of(tab, "#summary").starts_with("Lanes are 1.1 m wide.")
+  expect tab.has_text(css("body"), "Enter 0.6 to 2 m.")
+}
