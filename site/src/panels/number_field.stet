@@ -1,5 +1,6 @@
 // A field for a number that has limits. It keeps its last good value, and says why if it refuses
 // one.
+import widgets/toasts
 
 // An amount is a whole number of steps, such as millimeters, and is shown in the unit.
 pub table Unit | suffix: Str | steps: F64 | is_whole: Bool {
@@ -39,7 +40,10 @@ pub view NumberField(
   fn enter(typed: F64) {
     entered = unit.amount_of(typed, low, high)
     @is_refused = entered is none
-    if entered is some(good) { on.set(good) }
+    if entered is some(good) { return on.set(good) }
+
+    // The click that ended the entry may also take this field, and its message, off the screen.
+    toasts.show("{label} wasn’t changed. {unit.limits(low, high)}", kind: :warning)
   }
 
   <label class="number-field">
