@@ -134,6 +134,17 @@ test "every step fits a phone" {
   }
 }
 
+test "whichever step is printed, the paper says if the track doesn't fit" {
+  tab = open_page()
+  tab.click("400 m")
+  for step in ["Marks", "Field", "Track", "Sheet"] {
+    tab.click(step)
+    tab.set_printing(true)
+    expect tab.has_text(css("body"), "Doesn’t fit")
+    tab.set_printing(false)
+  }
+}
+
 test "the page survives random use" {
   set_time_limit(120s)
   open_page().run_random_steps(120)
