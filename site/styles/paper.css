@@ -12,7 +12,11 @@
 
   .app, .app > main, .panel { display: block; height: auto; }
   .top-bar { padding: 0; }
-  .top-bar button, .plan-bar, .panel > [role=tablist], .panel .screen-only { display: none; }
+  .top-bar button, .panel > [role=tablist], .panel .screen-only { display: none; }
+
+  /* Of the plan's bars, only the warning that the track doesn't fit is printed. */
+  .plan-bar > :not(#verdict), #verdict.fits { display: none; }
+  #verdict { background: white; color: #be123c; border: 2px solid; box-shadow: none; }
 
   #plan-frame { height: 13cm; }
   #plan { --words: var(--ink); --halo: white; }
