@@ -59,6 +59,13 @@ test "a boundary that crosses itself holds no track" {
   expect tab.count(css("#area")) == 0
 }
 
+test "a last corner that is typed on top of the first is named" {
+  tab = open_rectangle()
+  tab.press_in("Add a corner after corner 4", "enter")
+  enter(tab, "Corner 5 north", "0")
+  expect text_of(tab, "#verdict") == "Doesn’t fit: corners 1 and 5 are in one place"
+}
+
 test "a sample replaces the field and the track, until it is undone" {
   tab = open_rectangle()
   tab.click("Soccer field")
