@@ -55,7 +55,7 @@ test "a measured corner that is nudged there and back is where it was" {
 test "a boundary that crosses itself holds no track" {
   tab = open_rectangle()
   enter(tab, "Corner 3 east", "-20")
-  expect text_of(tab, "#verdict") == "Doesn’t fit: the boundary crosses itself"
+  expect text_of(tab, "#verdict") == "Doesn’t fit: the boundary crosses or touches itself"
   expect tab.count(css("#area")) == 0
 }
 

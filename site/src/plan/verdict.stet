@@ -11,7 +11,9 @@ pub fn verdict_words(layout: Layout, verdict: Verdict) -> Text {
     :overruns if room >= 0 => "Doesn’t fit: the safety margin touches the boundary"
     :overruns => "Doesn’t fit: {shown(-room)} m over the boundary"
     :off_field => "Doesn’t fit: the track is off the field"
-    :tangled => "Doesn’t fit: the boundary crosses itself"
+    :tangled if layout.boundary.doubled_corners() is some((first, second)) =>
+      "Doesn’t fit: corners {first + 1} and {second + 1} are in one place"
+    :tangled => "Doesn’t fit: the boundary crosses or touches itself"
   }
 }
 

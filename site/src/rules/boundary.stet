@@ -150,6 +150,15 @@ pub fn Boundary.is_tangled(self) -> Bool {
   false
 }
 
+// The first two corners that are in one place. On the plan one of them hides the other.
+pub fn Boundary.doubled_corners(self) -> (Size, Size)? {
+  for later, corner in @corners {
+    if @corners[..later].find(corner) is some(earlier) { return (earlier, later) }
+  }
+
+  none
+}
+
 // Whether a straight tape from a corner to a point touches no fence but that corner's own two.
 pub fn Boundary.is_in_sight(self, corner: Size, point: Point) -> Bool {
   require corner < @corners.size
