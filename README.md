@@ -21,7 +21,7 @@ It's written in Stet, whose pages are experimental. It has been tried only in Ch
 | Rule | Proved | Only tested |
 |-|-|-|
 | The straights hold the lap | Two straights and two bends of lane 1's measuring line are exactly the chosen length, at any radius. No drag changes the lap, the lanes or the margin, and moving the track never moves a fence. An arrow key moves a corner by just its step. | That what's dragged follows the pointer or the keys. |
-| Every lane's race is the same, to the millimeter | From each start, the bends and straights of that lane's own measuring line add up to the race's distance. A bend's length is within a micrometer of π times its radius, and no race has over 400 bends, so that's less than half a millimeter in all. | Turning a mark into a point on the ground, which uses sines. |
+| Every lane's race is the same, to the millimeter | From each start, the bends and straights of that lane's own measuring line add up to the race's distance. A bend's length is within a micrometer of π times its radius, and no race has over 400 bends, so that's less than half a millimeter in all. | Turning a mark into a point on the ground, which uses sines. The printed readings are rounded, so a painted mark can be several millimeters off (see below). |
 | Each lane gets exactly one start per event | An event has one start line, that line has one mark and one table row for each lane, and no event is chosen twice. | That the page draws and prints each of them. |
 | Relay zones are fair | Both ends of a zone leave every lane the same distance to run, and a relay has a line for each end of each zone. A zone is 20 m or 30 m long, closes 10 m after its leg ends, and doesn't reach into the next one. | Their shading. |
 | The tables give those marks | Each row, for a start or a zone, is written from its own lane's mark, and its four tapes read back as the readings that were worked out for that mark. Its stagger is the distance to the mark from the place that's level with lane 1's, to the nearest millimeter. There's a lap warning just if the rows' counts of laps differ. | Working out the readings: the four tapes, the side, the check and the ▲. The words of the check and of the warning, and that the page shows them. |
@@ -38,7 +38,7 @@ Tests judge the printed readings, the pegs and the verdict by plain geometry tha
 The brief left these open.
 
 - **Every event is run in lanes all the way,** counterclockwise, to one finish line. There's no break line for the 800 m, no curved start, and no straight extension for sprints, so a sprint that's longer than the straight starts on the bend.
-- **Readings are rounded to the millimeter,** as a tape is read. Where two tapes cross at 12° or more, tests find that this moves a mark by less than 5 mm. Where they cross at less, as near the top of a bend, the mark has a ▲ and is found by its check: a third tape, from where a bend meets a straight. The distance from A to B is rounded too, which can change a lap by up to a millimeter, in every lane alike.
+- **Readings are rounded to the millimeter,** as a tape is read. Where two tapes cross at 12° or more, tests find that this moves a mark by at most about 7 mm. Where they cross at less, as near the top of a bend, the mark has a ▲ and is found by its check: a third tape, from where a bend meets a straight. The distance from A to B is rounded too, which can change each straight by half a millimeter. In a race of many laps the outer lanes run fewer straights, so that doesn't quite cancel: over 5,000 m on a 200 m track, six lanes can differ by about 4 mm.
 - **Pegs and the ends of bends get a ▲ warning too,** where their tapes cross at less than 12°, as on a track that's almost round. A peg is taped from the two ends of a fence, or from any two corners if no fence serves. On a layout that fits, those tapes never go through a fence.
 - **A margin that touches the boundary doesn't fit,** and nor does one within a millimeter of it. To allow for rounding, one within 2.5 mm may be refused too. No track fits in a boundary that crosses or touches itself, even by having two corners in one place.
 - **The bend radius is that of lane 1's inside edge.** Lane 1 has a measuring distance of its own, for a curb. Painted lines are taken to have no width.

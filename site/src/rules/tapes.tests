@@ -25,12 +25,12 @@ test "a mark near the top of a bend is flagged, since its tapes hardly cross" {
   expect start_reading(standard, 150, 2).side == :back
 }
 
-// Where someone with two tapes would put a point, knowing only the numbers on the sheet.
-fn taped(track: Track, tapes: Tapes, side: Side) -> Vec {
-  (a, b, apart) = (F64(tapes.from_a) / 1e3, F64(tapes.from_b) / 1e3, F64(track.straight()) / 1e6)
-  x = (b * b - a * a) / (2.0 * apart)
-  y = max(a * a - (x - apart / 2.0) * (x - apart / 2.0), 0.0).sqrt()
-  Vec { x, y: if side == :home { -y } else { y } }
+// Where someone with two tapes would put a point, if peg A is true and B is `apart` meters from it.
+fn taped(track: Track, apart: F64, tapes: Tapes, side: Side) -> Vec {
+  (a, b) = (F64(tapes.from_a) / 1e3, F64(tapes.from_b) / 1e3)
+  past_a = (b * b - a * a - apart * apart) / (2.0 * apart)
+  y = max(a * a - past_a * past_a, 0.0).sqrt()
+  Vec { x: F64(track.straight()) / 2e6 + past_a, y: if side == :home { -y } else { y } }
 }
 
 // How far it is round to the finish line from a point, worked out from the coordinates alone.
@@ -90,8 +90,13 @@ test "the readings, rounded as they are printed, lead back to the mark" (
     reading = reading_for(track, mark.lane, mark.spot)
     (inside, outside) = ends_of(track, mark.lane, mark.spot)
     if not reading.is_shallow {
-      expect taped(track, reading.inside, reading.side).distance_to(inside) < 0.005
-      expect taped(track, reading.outside, reading.side).distance_to(outside) < 0.005
+      // Each rounding can move a mark by 0.5 mm / sin 12°. The sheet rounds A to B too, for a
+      // third.
+      exact = F64(track.straight()) / 1e6
+      for (apart, most) in [(exact, 0.005), (exact.round_to(3), 0.0073)] {
+        expect taped(track, apart, reading.inside, reading.side).distance_to(inside) < most
+        expect taped(track, apart, reading.outside, reading.side).distance_to(outside) < most
+      }
     }
 
     // The check is never more than a quarter circle or half a straight away, so it is never
