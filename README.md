@@ -16,6 +16,13 @@ It's written in Stet, whose pages are experimental. It has been tried only in Ch
     stet test           # runs the tests, most of the page's in Chromium
     stet release        # writes the site to site/dist
 
+## Open questions for the owner
+
+- **Is "the same to the millimeter" meant of the painted marks?** It's proved of the marks as they're worked out. The tape readings are rounded to the millimeter, which can move a painted mark by about 7 mm. Tenths of a millimeter would mend that on paper, but no tape reads them.
+- **Should a half-drawn boundary be kept?** Escape, Cancel, another step or a reload drops it, and Undo doesn't bring it back. The page could ask first.
+- **Is one saved design enough?** Undo ends at a reload, or when another tab changes the design. After that, a field that a sample, a rectangle or a link replaced is gone, unless a link to it was copied. A browser that's killed can also lose its last minute of changes. The page could keep a list of designs.
+- **Should the browser's own Print always show the whole plan?** The *Print* button does. Ctrl+P prints the plan as it's zoomed, which can cut off the numbered corners that the pegs are taped from.
+
 ## The rules
 
 | Rule | Proved | Only tested |
