@@ -164,7 +164,8 @@ pub fn Boundary.is_in_sight(self, corner: Size, point: Point) -> Bool {
   require corner < @corners.size
 
   tape = Segment { from: @corners[corner], to: point }
-  @fences().all(fence => fence.from == tape.from or fence.to == tape.from or are_apart(tape, fence, 0))
+  @fences()
+    .all(fence => fence.from == tape.from or fence.to == tape.from or are_apart(tape, fence, 0))
 }
 
 pub fn Boundary.square_meters(self) -> F64 { @signed_area().abs() }

@@ -98,9 +98,11 @@ fn is_left(point: Vec, from: Vec, to: Vec) -> Bool {
 
 // Whether a straight tape from one of the corners to a point goes through a fence on its way.
 pub fn crosses_a_fence(corners: [Point], corner: Point, point: Vec) -> Bool {
-  sides(corners).any(((from, to)) => from != corner
-    and to != corner
-    and are_crossed(exactly(corner), point, exactly(from), exactly(to)))
+  sides(corners).any(
+    ((from, to)) => from != corner
+      and to != corner
+      and are_crossed(exactly(corner), point, exactly(from), exactly(to))
+  )
 }
 
 fn are_crossed(a: Vec, b: Vec, c: Vec, d: Vec) -> Bool {
