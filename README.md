@@ -4,7 +4,7 @@ Fit a running track to a cramped school field, and get tape measurements for eve
 
 1. **Field.** Draw the boundary, type a rectangle, or drag and type its corners.
 2. **Track.** Drag a bend, a straight, the infield or the turning knob. The straights adjust to hold the lap. The arrow keys move a handle too, by 0.1 m, or by 1 m with Shift, and turn the track by at least 0.1°. *Fit it for me* looks for a place, then for other bends, and then for a shorter lap.
-3. **Marks.** Choose events, and read each mark as two tapes, from the bend centers A and B. *Run it* plays the race, with every runner at one speed.
+3. **Marks.** Choose events and how each is run, and read each mark as two tapes, from the bend centers A and B. *Run it* plays the race, with every runner at one speed.
 4. **Sheet.** Print the pegs, the lane lines and all the marks, in the order that they're set out.
 
 One design is saved in the browser, and *Copy a link* puts all of it in a link. A link asks before it replaces a design of your own. There's no server.
@@ -18,10 +18,7 @@ It's written in Stet, whose pages are experimental. It has been tried only in Ch
 
 ## Open questions for the owner
 
-- **Is "the same to the millimeter" meant of the painted marks?** It's proved of the marks as they're worked out. The tape readings are rounded to the millimeter, which can move a painted mark by about 7 mm. Tenths of a millimeter would mend that on paper, but no tape reads them.
-- **Should a half-drawn boundary be kept?** Escape, Cancel, another step or a reload drops it, and Undo doesn't bring it back. The page could ask first.
-- **Is one saved design enough?** Undo ends at a reload, or when another tab changes the design. After that, a field that a sample, a rectangle or a link replaced is gone, unless a link to it was copied. A browser that's killed can also lose its last minute of changes. The page could keep a list of designs.
-- **Should the browser's own Print always show the whole plan?** The *Print* button does. Ctrl+P prints the plan as it's zoomed, which can cut off the numbered corners that the pegs are taped from.
+- **Does a break line "fall inside a relay zone" if only its outer lanes do?** The line curves forward, by 0.44 m on the opening track, so it can reach into a zone that opens just after lane 1 has broken. The page takes any part of the painted line to count, and marks that relay in lanes. Judging by lane 1 alone would allow it, with the two lines crossing.
 
 ## The rules
 
@@ -42,12 +39,20 @@ Tests judge the printed readings, the pegs and the verdict by plain geometry tha
 
 ## What was decided
 
-The brief left these open.
+The brief left these open, or the owner has since settled them.
 
-- **Every event is run in lanes all the way,** counterclockwise, to one finish line. There's no break line for the 800 m, no curved start, and no straight extension for sprints, so a sprint that's longer than the straight starts on the bend.
-- **Readings are rounded to the millimeter,** as a tape is read. Where two tapes cross at 12° or more, tests find that this moves a mark by at most about 7 mm. Where they cross at less, as near the top of a bend, the mark has a ▲ and is found by its check: a third tape, from where a bend meets a straight. The distance from A to B is rounded too, which can change each straight by half a millimeter. In a race of many laps the outer lanes run fewer straights, so that doesn't quite cancel: over 5,000 m on a 200 m track, six lanes can differ by about 4 mm.
-- **Pegs and the ends of bends get a ▲ warning too,** where their tapes cross at less than 12°, as on a track that's almost round. A peg is taped from the two ends of a fence, or from any two corners if no fence serves. On a layout that fits, those tapes never go through a fence.
-- **A margin that touches the boundary doesn't fit,** and nor does one within a millimeter of it. To allow for rounding, one within 2.5 mm may be refused too. No track fits in a boundary that crosses or touches itself, even by having two corners in one place.
+- **Every event is run counterclockwise, to one finish line.** There's no straight extension for sprints, so a sprint that's longer than the straight starts on the bend.
+- **Each event is run in lanes, with a break after 1, 2 or 3 bends, or from a curved start.** In lanes is the default, and older designs and links open so. Lane 1 meets a break line where that bend ends, at C or E, and a bend that it starts partway round is the first. An event is there only once, however it's run. Removing it forgets the choice.
+- **A free runner takes the shortest route** that never goes inside lane 1's measuring line. A break line or curved start is the curve from which that route is equally long everywhere. Inside lane 1's measuring line, it goes square to the edge. Each end of it in a lane has its own side, check and ▲. Its staggers, and the laps in the warning, are counted from where it crosses each measuring line.
+- **Other marks stay square.** Before a break line, they leave every lane as far to run to it as lane 1. After a curve, zone lines go across the whole track, level with lane 1's.
+- **A curve needs a lap left in lane 1, and no part of a break line may be inside a relay zone.** Otherwise the event is marked in lanes, and Marks and the Sheet say why. If both are wrong, they name the lap. The choice is kept, and takes effect once a change allows it.
+- **In *Run it*, an event with a curve is run on the measuring lines,** and one in lanes down their middles. At one speed, free runners merge into one dot.
+- **"To the millimeter" is meant of the marks as they're worked out.** Readings are then rounded to the millimeter, as a tape is read. Where two tapes cross at 12° or more, tests find that this moves a mark by at most about 7 mm. Where they cross at less, as near the top of a bend, the mark has a ▲ and is found by its check: a third tape, from where a bend meets a straight. The distance from A to B is rounded too, which can change each straight by half a millimeter. In a race of many laps the outer lanes run fewer straights, so that doesn't quite cancel: over 5,000 m on a 200 m track, six lanes can differ by about 4 mm.
+- **Pegs and the ends of bends get a ▲ warning too,** where their tapes cross at less than 12°, as on a track that's almost round. A peg is taped from the two ends of a fence, or from any two corners if no fence serves. On a layout that fits, those tapes never go through a fence. The owner has agreed to the advice in both warnings.
+- **A margin that touches the boundary doesn't fit,** and nor does one within a millimeter of it. To allow for rounding, one within 2.5 mm may be refused too. The owner has agreed to both allowances. No track fits in a boundary that crosses or touches itself, even by having two corners in one place.
+- **A half-drawn boundary isn't kept.** Escape, Cancel, another step or a reload drops it, and Undo doesn't bring it back.
+- **One design is saved.** Undo ends at a reload, or when another tab changes the design. After that, what was replaced is gone, unless a link to it was copied. A browser that's killed can lose its last minute of changes.
+- **The browser's own Print keeps the zoom,** which can cut off the numbered corners. The *Print* button shows the whole plan.
 - **The bend radius is that of lane 1's inside edge.** Lane 1 has a measuring distance of its own, for a curb. Painted lines are taken to have no width.
 - **Limits.** A lap is 50 to 1,000 m, with up to 10 lanes, a radius of at least 5 m, and straights of at least 1 m, so that there are two centers to measure from. A race is 30 m to 10 km. A boundary has up to 60 corners.
 
