@@ -1,4 +1,4 @@
-import ./event { Event }
+import ./event { Event, Way }
 import ./layout { Margin, Place }
 import ./samples { first_design }
 import ./survey { Star }
@@ -11,11 +11,13 @@ test "any design reads back as it was saved" (
   lanes: Lanes,
   place: Place,
   margin: Margin,
-  events: List<Event>,
+  events: List<(Event, Way)>,
   zones: ZoneRule,
 ) {
   layout = Layout { boundary: star.boundary(), track: Track(lap, radius, lanes), place, margin }
-  design = Design { layout, program: Program(events), zones }
+  var program = Program(events.map(((event, _)) => event))
+  for (event, way) in events { program.choose_way(event, way) }
+  design = Design { layout, program, zones }
   expect json.try_decode<Design>(json.encode(design)) == design
 }
 
@@ -34,9 +36,17 @@ test "a design that breaks a rule of its types isn't read" {
     (`"leg":60`, `"leg":100`),
     (`"leg":60`, `"leg":29`),
     (`"leg":100,"runners":4`, `"leg":2501,"runners":4`),
+    (`"ways":[]`, `"ways":[[{"leg":400},"break_after_four"]]`),
   )
 
   saved = json.encode(first_design())
   expect saved.contains(good) and json.try_decode<Design>(saved) == first_design()
   expect json.try_decode<Design>(saved.replace(good, bad)) is none
+}
+
+test "a design from before there were ways has every event in lanes" {
+  saved = json.encode(first_design()).replace(`,"ways":[]`, "")
+  expect not saved.contains("ways") and json.try_decode<Design>(saved) == first_design()
+  program = first_design().program
+  expect program.events.all(event => program.way_of(event) == :in_lanes)
 }

@@ -103,8 +103,19 @@ pub proof fn zones_are_sound(event: Event, zone: Zone, zones: ZoneRule) {
   }
 }
 
-// The events that have been chosen.
-pub type Program { pub readonly events: List<Event> }
+// How an event is run. `bends` is how many of them come before a break line.
+pub table Way       | label: Str            | bends: Int? {
+  in_lanes          | "In lanes"            | none
+  break_after_one   | "Break after 1 bend"  | 1
+  break_after_two   | "Break after 2 bends" | 2
+  break_after_three | "Break after 3 bends" | 3
+  curved_start      | "Curved start"        | none
+}
+
+pub Way is Json
+
+// The events that have been chosen. `ways` has those that aren't to be run in lanes.
+pub type Program { pub readonly events: List<Event>, ways: Map<Event, Way> = Map() }
   // No event is there twice, so none is marked twice.
   // allow(slow-guard): a link that is too long to hold a real design is refused before it is read.
   claim every later in 0..@events.size {
@@ -119,8 +130,11 @@ pub fn Program.new(events: [Event]) -> Program {
   program
 }
 
+pub fn Program.way_of(self, event: Event) -> Way { @ways.get(event) else :in_lanes }
+
 pub fn Program.add(edit self, event: Event) {
   claim @events == if old @events.has(event) { old @events } else { old @events + [event] }
+  claim every other: Event { @way_of(other) == old @way_of(other) }
 
   if not @events.has(event) { @events.push(event) }
 }
@@ -130,7 +144,22 @@ pub fn Program.remove(edit self, event: Event) {
     @events.has(other) == (other != event and old @events.has(other))
   }
 
+  claim every other: Event {
+    @way_of(other) == if other == event { :in_lanes } else { old @way_of(other) }
+  }
+
   @events.retain(other => other != event)
+  @ways.swap_remove(event)
+}
+
+pub fn Program.choose_way(edit self, event: Event, way: Way) {
+  // The choice adds no second copy of the event, and changes no other event.
+  claim @events == old @events
+  claim every other: Event {
+    @way_of(other) == if other == event { way } else { old @way_of(other) }
+  }
+
+  if way == :in_lanes { @ways.swap_remove(event) } else { @ways[event] = way }
 }
 
 // Races come before relays, and short ones before long ones.

@@ -15,3 +15,20 @@ test "a program has each event once, and lists races before relays" {
   program.remove(relay)
   expect program.events == [Event { leg: 800 }, Event { leg: 60 }]
 }
+
+test "an event keeps its way when it is added again, and loses it when it is removed" {
+  var program = Program([relay])
+  program.choose_way(relay, :break_after_two)
+  program.add(relay)
+  expect program.events == [relay] and program.way_of(relay) == :break_after_two
+  program.remove(relay)
+  program.add(relay)
+  expect program == Program([relay])
+}
+
+test "going back to lanes leaves no trace of the other choice" {
+  var program = Program([relay])
+  program.choose_way(relay, :curved_start)
+  program.choose_way(relay, :in_lanes)
+  expect program == Program([relay])
+}
