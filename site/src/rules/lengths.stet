@@ -13,6 +13,8 @@ pub fn fine_to_meters(length: Micrometers) -> F64 { F64(length) / 1e6 }
 
 pub fn to_millimeters(meters: F64) -> Millimeters { (meters * 1e3).round().to_int_clamped() }
 
+pub fn to_micrometers(meters: F64) -> Micrometers { (meters * 1e6).round().to_int_clamped() }
+
 expect to_millimeters(1.2206) == 1221 and to_millimeters(-0.0004) == 0
 
 // The millimeters that someone reads in a text such as "7.030".

@@ -26,6 +26,17 @@ pub data Spot { section: Section, along: Micrometers }
 // From its spot, a runner goes to the finish line, and then runs `full_laps` more.
 pub data Mark { lane: Lane, line: Line, spot: Spot, full_laps: Int }
 
+// This counts the bend that the mark is on, if it is on one.
+pub fn Mark.bends_left(self) -> Int {
+  to_finish_line = match @spot.section {
+    :bend_a => 2
+    :back_straight | :bend_b => 1
+    :home_straight => 0
+  }
+
+  to_finish_line + 2 * @full_laps
+}
+
 // What a measuring wheel would read if it were pushed from a mark to the end of the race.
 pub spec fn wheeled(track: Track, mark: Mark) -> Int {
   wheeled_from(track, mark.lane, mark.spot.section, mark.spot.along, mark.full_laps)
@@ -86,6 +97,15 @@ pub fn spot_with_left(track: Track, lane: Lane, left: Micrometers) -> (Spot, Int
   (spot, full_laps)
 }
 
+pub fn mark_with_left(track: Track, lane: Lane, line: Line, left: Micrometers) -> Mark {
+  require left > 0
+  claim result.lane == lane and result.line == line and wheeled(track, result) == left
+  claim if lane <= track.lanes.count { is_on_track(track, result) }
+
+  (spot, full_laps) = spot_with_left(track, lane, left)
+  Mark { lane, line, spot, full_laps }
+}
+
 // One of an event's lines, as a mark in each lane from the inside out.
 pub fn marks_on(track: Track, event: Event, line: Line, zones: ZoneRule) -> List<Mark> {
   require event.has_line(line)
@@ -100,11 +120,7 @@ pub fn marks_on(track: Track, event: Event, line: Line, zones: ZoneRule) -> List
 
   left = event.left_at(line, zones)
   var marks = List<Mark>()
-  for lane in 1..=track.lanes.count {
-    (spot, full_laps) = spot_with_left(track, lane, left)
-    marks.push(Mark { lane, line, spot, full_laps })
-  }
-
+  for lane in 1..=track.lanes.count { marks.push(mark_with_left(track, lane, line, left)) }
   marks
 }
 
@@ -125,18 +141,11 @@ pub fn stagger(track: Track, first: Mark, lane: Lane) -> Micrometers {
   claim result == wheeled_from_level(track, first, lane) - wheeled(track, first)
   claim if is_on_track(track, first) { result >= -1 }  // Rounding can take a micrometer.
 
-  bends_to_finish_line = match first.spot.section {
-    :bend_a => 2
-    :back_straight | :bend_b => 1
-    :home_straight => 0
-  }
-
-  // Lane 1 may start partway round the first of those bends.
+  // Lane 1 may start partway round the first of its bends.
   skipped = if first.spot.section.is_bend() { first.spot.along } else { 0 }
   skipped_in_lane = skipped * track.measuring_radius(lane) / track.measuring_radius(1)
-  bends = bends_to_finish_line + 2 * first.full_laps
   proof skips_at_most_a_bend(track, lane, skipped)
-  bends * (track.bend(lane) - track.bend(1)) - (skipped_in_lane - skipped)
+  first.bends_left() * (track.bend(lane) - track.bend(1)) - (skipped_in_lane - skipped)
 }
 
 proof fn skips_at_most_a_bend(track: Track, lane: Lane, skipped: Int) {

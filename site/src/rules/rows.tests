@@ -1,57 +1,8 @@
-// These read the printed rows, and judge them by a track that is worked out here with the true pi.
+// These read the printed rows, and judge them by a track that is worked out with the true pi.
 // Every length is in millimeters.
-import ./survey { printed, span, true_pi }
+import ./ovals { Oval, oval_of }
+import ./survey { printed, span }
 import ./track { Lanes, Lap, Radius }
-import ./vec { Vec }
-
-// One lane. `radius` is its measuring line's, and `edge` is its inside edge's.
-data Oval { straight: F64, radius: F64, edge: F64 }
-
-fn oval_of(track: Track, lane: Int) -> Oval {
-  lanes = track.lanes
-  edge = F64(track.radius + (lane - 1) * lanes.width)
-  Oval {
-    straight: F64(track.lap) / 2.0 - true_pi * F64(track.radius + lanes.first_offset),
-    radius: edge + F64(if lane == 1 { lanes.first_offset } else { lanes.other_offset }),
-    edge,
-  }
-}
-
-fn Oval.bend(self) -> F64 { true_pi * @radius }
-
-fn Oval.lap(self) -> F64 { 2.0 * (@straight + @bend()) }
-
-fn Oval.a(self) -> Vec { Vec { x: @straight / 2.0, y: 0.0 } }
-
-// The point that is `out` from the centers, beside a runner who has `left` to go. The track looks
-// the same after half a turn, so this walks back over at most one straight and one bend.
-fn Oval.point(self, left: F64, out: F64) -> Vec {
-  rest = left.floor_mod(@lap() / 2.0)
-  angle = max(rest - @straight, 0.0) / @radius
-  point = Vec { x: @a().x - min(rest, @straight) - out * angle.sin(), y: -out * angle.cos() }
-  if ((left - rest) / @lap() * 2.0).round().floor_mod(2.0) == 0.0 { point } else { -point }
-}
-
-// How far a runner turns, in radians, in the last `left` of a race.
-fn Oval.turning(self, left: F64) -> F64 {
-  rest = left.floor_mod(@lap() / 2.0)
-  ((left - rest) / @lap() * 2.0).round() * true_pi + max(rest - @straight, 0.0) / @radius
-}
-
-fn Oval.left_at_joint(self, letter: Str) -> F64 {
-  match letter {
-    "F" => 0.0
-    "E" => @straight
-    "D" => @straight + @bend()
-    "C" => 2.0 * @straight + @bend()
-    else => panic("there is no line {letter}")
-  }
-}
-
-fn Oval.crossing_degrees(self, point: Vec) -> F64 {
-  angle = (point.y.atan2(point.x - @a().x) - point.y.atan2(point.x + @a().x)).abs().to_degrees()
-  min(angle, 180.0 - angle)
-}
 
 fn left_by_the_book(event: Event, line: Line, zones: ZoneRule) -> F64 {
   meters = match line {
