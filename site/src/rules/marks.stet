@@ -148,6 +148,16 @@ pub fn stagger(track: Track, first: Mark, lane: Lane) -> Micrometers {
   first.bends_left() * (track.bend(lane) - track.bend(1)) - (skipped_in_lane - skipped)
 }
 
+// What a wheel would read in a lane, from the place that is level with lane 1's when that has
+// `left` to run.
+pub fn level_with(track: Track, lane: Lane, line: Line, left: Micrometers) -> Micrometers {
+  require left > 0
+  claim result == wheeled_from_level(track, mark_with_left(track, 1, line, left), lane)
+  claim if lane == 1 { result == left } else { result >= left - 1 }
+
+  left + stagger(track, mark_with_left(track, 1, line, left), lane)
+}
+
 proof fn skips_at_most_a_bend(track: Track, lane: Lane, skipped: Int) {
   spec inner = track.measuring_radius(1)
   spec outer = track.measuring_radius(lane)

@@ -64,6 +64,24 @@ pub fn Oval.taut_string(self, from: Vec, left: F64) -> (F64, F64) {
   (span(from, @point(touches, @radius)), touches)
 }
 
+// A string `left` long lies on the measuring line, from the finish back. This is where its end is,
+// once that has been swung `out` from the centers with the string kept tight.
+pub fn Oval.unwound(self, left: F64, out: F64) -> Vec {
+  if out <= @radius { return @point(left, out) }
+  in_air = where_it_turns(0.0, @lap(), tried => {
+    end = @string_end(left, tried)
+    span(end, Vec { x: end.x.clamp(-@a().x, @a().x), y: 0.0 }) < out
+  })
+
+  @string_end(left, in_air)
+}
+
+fn Oval.string_end(self, left: F64, in_air: F64) -> Vec {
+  touches = @point(left - in_air, @radius)
+  outward = (@point(left - in_air, 2.0 * @radius) - touches) / @radius
+  touches + Vec { x: outward.y, y: -outward.x } * in_air
+}
+
 // Where something stops being true, on the way from a number where it is to one where it isn't.
 fn where_it_turns(from: F64, to: F64, is_true: fn(F64) -> Bool) -> F64 {
   var yes = from, no = to

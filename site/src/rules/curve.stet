@@ -1,0 +1,52 @@
+// A break line or a curved start: the curve from which the shortest route to the finish is equally
+// long everywhere.
+//
+// A place on it is given as what a measuring wheel would read from there to the end of the race,
+// if it stayed in its lane.
+import ./event { Line }
+import ./lengths { Micrometers, Millimeters }
+import ./marks { level_with, mark_with_left }
+import ./route { Route, route_from }
+import ./track { Lane, Track }
+
+// `left` is what lane 1 has to run from it. With a lap, every route touches before the finish.
+pub data Curve { track: Track, line: Line, left: Micrometers } where left >= track.lap * 1000
+
+// Where the curve is `radius` out, as a place in a lane.
+pub fn Curve.crossing(self, lane: Lane, radius: Millimeters) -> Micrometers {
+  spec level = level_with(@track, lane, @line, @left)
+  claim 0 < result <= level
+  claim if radius <= @track.measuring_radius(1) { result == level }
+  claim if radius >= @track.measuring_radius(1) {
+    (@route_at(lane, result, radius).length - @left).abs() <= 10
+  }
+
+  // Inside lane 1's measuring line, it goes square to the edge.
+  var ahead = 0, behind = level_with(@track, lane, @line, @left)
+  if radius < @track.measuring_radius(1) { return behind }
+
+  // Outside it no formula gives the place, but the route only gets shorter as one goes forward.
+  while radius > @track.measuring_radius(1) and behind - ahead > 1 {
+    middle = (ahead + behind) / 2
+    if @route_at(lane, middle, radius).length < @left { ahead = middle } else { behind = middle }
+  }
+
+  if (@route_at(lane, behind, radius).length - @left).abs() > 10 {
+    panic("a route's length has no jumps, so some place has the one that is wanted")
+  }
+
+  behind
+}
+
+fn Curve.route_at(self, lane: Lane, place: Micrometers, radius: Millimeters) -> Route {
+  route_from(@track, mark_with_left(@track, lane, @line, place), radius)
+}
+
+// Where it crosses a lane's measuring line, which is where that lane's runner is set free.
+pub fn Curve.place_in(self, lane: Lane) -> Micrometers {
+  @crossing(lane, @track.measuring_radius(lane))
+}
+
+pub fn Curve.route_in(self, lane: Lane) -> Route {
+  @route_at(lane, @place_in(lane), @track.measuring_radius(lane))
+}
