@@ -18,7 +18,7 @@ const columns: List<Column> = [
 
 // With `picks_lane`, a click on a row chooses the mark whose tapes are drawn on the plan.
 pub view MarkTable(race: Event, line: Line, picks_lane: Bool = false) {
-  live marks = mark_rows(document.track, race, line, document.zones)
+  live marks = mark_rows(document.course_of(race), line)
   live table = data_table.table(@marks, row => "{row.lane}", columns)
 
   <data_table.Table

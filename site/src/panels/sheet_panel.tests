@@ -1,5 +1,6 @@
 import json
 import test_tabs { BrowserTab, css }
+import ../rules/course { Course }
 import ../helpers { enter, open_page, rows_of, text_of }
 import ../rules/event { Event, Program }
 import ../rules/rows { MarkRow, lap_warning, mark_rows }
@@ -128,7 +129,7 @@ test "the sheet prints just the rules' rows, under the right headings, for the e
   var headings = List<Text>(), cells = List<Text>(), warnings = List<Text>()
   for race in events {
     for line in race.lines() {
-      rows = mark_rows(track, race, line, :thirty)
+      rows = mark_rows(Course(track, race, :thirty, :in_lanes), line)
       headings.push("{race.name()}: {line.name()}")
       cells.append(rows.flat_map(cells_of))
       if line == :start and lap_warning(rows) is some(warning) { warnings.push(warning) }

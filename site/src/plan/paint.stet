@@ -1,7 +1,7 @@
 // An event's marks on the plan, and the tapes that find one of them.
 import ../rules/event { Event, Zone }
 import ../rules/lengths { micrometers_per_meter, shown, to_meters, to_millimeters }
-import ../rules/marks { Mark, Spot, marks_on }
+import ../rules/marks { Mark, Spot }
 import ../rules/tapes { Joint, center_a, center_b, ends_of, point_at, reading_for, runner_at }
 import ../rules/track { Lane }
 import ../rules/vec { Vec }
@@ -27,7 +27,7 @@ pub view Paint(race: Event) {
   }
 
   for line in race.lines() key line.name() {
-    for mark in marks_on(@track, race, line, document.zones) key mark.lane {
+    for mark in document.course_of(race).marks_on(line) key mark.lane {
       (inside, outside) = ends_of(@track, mark.lane, mark.spot)
       <path
         class={if line == :start { "start-mark" } else { "zone-mark" }}
@@ -84,7 +84,7 @@ pub view Tapes(mark: Mark) {
 
 // Names the finish line from outside the track, and an event's start from inside it.
 pub view Captions(race: Event) {
-  live start = marks_on(document.track, race, :start, document.zones)[0]
+  live start = document.course_of(race).marks_on(:start)[0]
 
   <Pinned at={beside(Joint.finish.spot(), 26.0)} class="caption"><text>"Finish"</text></Pinned>
   <Pinned at={beside(@start.spot, -44.0)} class="caption">

@@ -32,17 +32,20 @@ pub ZoneRule is Json
 // Zone 1 is where the first runner hands over to the second.
 pub type Zone = Int where 1 <= it < most_runners
 
-// A line that is painted across each lane.
-pub type Line = start | zone_opens(Zone) | zone_closes(Zone)
+// A line that is painted across each lane. Whether there is a break line, and where, depends on the
+// track too, so only a Course has one.
+pub type Line = start | break_line | zone_opens(Zone) | zone_closes(Zone)
 
 pub table Line.name(self) -> Text {
   :start             => "Start"
+  :break_line        => "Break line"
   :zone_opens(zone)  => "Zone {zone} opens"
   :zone_closes(zone) => "Zone {zone} closes"
 }
 
 pub table Line.zone(self) -> Zone? {
   :start             => none
+  :break_line        => none
   :zone_opens(zone)  => zone
   :zone_closes(zone) => zone
 }
@@ -50,6 +53,7 @@ pub table Line.zone(self) -> Zone? {
 pub fn Event.has_line(self, line: Line) -> Bool {
   match line {
     :start => true
+    :break_line => false
     :zone_opens(zone) | :zone_closes(zone) => zone < @runners
   }
 }
@@ -83,6 +87,7 @@ pub fn Event.left_at(self, line: Line, zones: ZoneRule) -> Micrometers {
 
   meters_run = match line {
     :start => 0
+    :break_line => panic("an event has no break line of its own")
     :zone_opens(zone) => zone * @leg - zones.before
     :zone_closes(zone) => zone * @leg + zones.after
   }

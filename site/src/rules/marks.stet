@@ -1,8 +1,8 @@
-// Where each of an event's lines falls in each lane.
+// Places in a lane, and how far they are from the end of a race.
 //
 // Every race ends at one finish line, at the end of the home straight. A mark is found by going
-// back from there along the lane's own measuring line, for as far as is left of the race.
-import ./event { Event, Line, ZoneRule }
+// back from there along the lane's own measuring line.
+import ./event { Line }
 import ./lengths { Micrometers }
 import ./track { Lane, Track }
 
@@ -106,35 +106,7 @@ pub fn mark_with_left(track: Track, lane: Lane, line: Line, left: Micrometers) -
   Mark { lane, line, spot, full_laps }
 }
 
-// One of an event's lines, as a mark in each lane from the inside out.
-pub fn marks_on(track: Track, event: Event, line: Line, zones: ZoneRule) -> List<Mark> {
-  require event.has_line(line)
-
-  // Each lane gets exactly one mark.
-  claim result.size == track.lanes.count
-  claim every i, mark in result { mark.lane == i + 1 and mark.line == line }
-
-  // It is on the track, and leaves every lane the same distance to run.
-  claim every mark in result { is_on_track(track, mark) }
-  claim every mark in result { wheeled(track, mark) == event.left_at(line, zones) }
-
-  left = event.left_at(line, zones)
-  var marks = List<Mark>()
-  for lane in 1..=track.lanes.count { marks.push(mark_with_left(track, lane, line, left)) }
-  marks
-}
-
-// No runner is cheated: from each lane's start, the race is as long as its name says.
-pub proof fn races_are_fair(track: Track, event: Event, zones: ZoneRule) {
-  claim every mark in marks_on(track, event, :start, zones) {
-    wheeled(track, mark) == event.runners * event.leg * 1_000_000
-  }
-
-  // A bend's length is off by at most a micrometer, so no race's bends add up to half a millimeter.
-  claim every mark in marks_on(track, event, :start, zones) { 2 * (mark.full_laps + 1) <= 400 }
-}
-
-// How far a lane's mark is ahead of the place that is level with lane 1's, along its own line.
+// In a race in lanes, how far a lane's mark is ahead of the place that is level with lane 1's.
 // That is what the lane would lose on the bends that lane 1 still has to run.
 pub fn stagger(track: Track, first: Mark, lane: Lane) -> Micrometers {
   require first.lane == 1

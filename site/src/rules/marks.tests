@@ -1,10 +1,12 @@
+import ./course { Course }
+import ./event { Event }
 import ./track { Lanes }
 
 const standard = Track(400_000, 36_500, Lanes { count: 8, first_offset: 300 })
 const school = Track(200_000, 18_000, Lanes { count: 4, width: 1_000 })
 
 fn starts(track: Track, meters: Int) -> List<Mark> {
-  marks_on(track, Event { leg: meters }, :start, :twenty)
+  Course(track, Event { leg: meters }, :twenty, :in_lanes).marks_on(:start)
 }
 
 fn staggers_in_millimeters(track: Track, meters: Int) -> List<Int> {

@@ -32,6 +32,22 @@ pub fn Oval.point(self, left: F64, out: F64) -> Vec {
   if ((left - rest) / @lap() * 2.0).round().floor_mod(2.0) == 0.0 { point } else { -point }
 }
 
+// What a runner who is beside a point has left, on the lap that brings that nearest to `near`.
+pub fn Oval.left_beside(self, point: Vec, near: F64) -> F64 {
+  half = @a().x
+  in_lap = if point.x >= half {
+    @lap() - @radius * (point.x - half).atan2(-point.y)
+  } else if point.x <= -half {
+    @straight + @radius * (-half - point.x).atan2(-point.y)
+  } else if point.y > 0.0 {
+    @straight + @bend() + point.x + half
+  } else {
+    half - point.x
+  }
+
+  in_lap + ((near - in_lap) / @lap()).round() * @lap()
+}
+
 // How far a runner turns, in radians, in the last `left` of a race.
 pub fn Oval.turning(self, left: F64) -> F64 {
   rest = left.floor_mod(@lap() / 2.0)

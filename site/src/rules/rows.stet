@@ -1,8 +1,9 @@
 // Marks as they are written down, on the screen and on paper. Every length is in meters.
 import fields
-import ./event { Event, Line, ZoneRule }
+import ./course { Course }
+import ./event { Line }
 import ./lengths { Micrometers, is_rounded_from, read_back, shown, shown_fine }
-import ./marks { Mark, is_on_track, marks_on, stagger, wheeled, wheeled_from_level }
+import ./marks { Mark, is_on_track, level_with, wheeled, wheeled_from_level }
 import ./tapes { Check, reading_for }
 import ./track { Lane, Track }
 
@@ -35,29 +36,31 @@ spec fn is_written_from(row: MarkRow, track: Track, mark: Mark) -> Bool {
     and row.is_shallow == reading.is_shallow
 }
 
-pub fn mark_rows(track: Track, event: Event, line: Line, zones: ZoneRule) -> List<MarkRow> {
-  require event.has_line(line)
-  claim result.size == track.lanes.count
+pub fn mark_rows(course: Course, line: Line) -> List<MarkRow> {
+  require course.has_line(line)
+  claim result.size == course.track.lanes.count
   claim every i, row in result { row.lane == i + 1 }
 
   // What is written down is a mark that leaves its lane just the right distance to run.
-  spec fair = marks_on(track, event, line, zones)
+  spec fair = course.marks_on(line)
   claim every i, row in result {
-    is_written_from(row, track, fair[i])
-      and is_on_track(track, fair[i])
-      and wheeled(track, fair[i]) == event.left_at(line, zones)
+    is_written_from(row, course.track, fair[i])
+      and is_on_track(course.track, fair[i])
+      and wheeled(course.track, fair[i]) == course.place_of(line, row.lane)
   }
 
   // Its stagger is what a wheel would read up to it, from the place that is level with lane 1's.
   claim every i, row in result {
     is_rounded_from(
       row.stagger,
-      wheeled_from_level(track, fair[0], row.lane) - wheeled(track, fair[i]),
+      wheeled_from_level(course.track, fair[0], row.lane) - wheeled(course.track, fair[i]),
     )
   }
 
-  marks = marks_on(track, event, line, zones)
-  marks.map(mark => row_for(track, mark, stagger(track, marks[0], mark.lane)))
+  course.marks_on(line).map(mark => {
+    level = level_with(course.track, mark.lane, line, course.left_at(line))
+    row_for(course.track, mark, level - course.place_of(line, mark.lane))
+  })
 }
 
 fn row_for(track: Track, mark: Mark, ahead: Micrometers) -> MarkRow {

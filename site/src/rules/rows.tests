@@ -1,5 +1,6 @@
 // These read the printed rows, and judge them by a track that is worked out with the true pi.
 // Every length is in millimeters.
+import ./event { Event, ZoneRule }
 import ./ovals { Oval, oval_of }
 import ./survey { printed, span }
 import ./track { Lanes, Lap, Radius }
@@ -7,6 +8,7 @@ import ./track { Lanes, Lap, Radius }
 fn left_by_the_book(event: Event, line: Line, zones: ZoneRule) -> F64 {
   meters = match line {
     :start => event.runners * event.leg
+    :break_line => panic("where a break line is depends on the track")
     :zone_opens(zone) => (event.runners - zone) * event.leg + if zones == :thirty { 20 } else { 10 }
     :zone_closes(zone) => (event.runners - zone) * event.leg - 10
   }
@@ -71,7 +73,7 @@ fn expect_true_stagger(row: MarkRow, track: Track, left: F64) {
 fn expect_true_rows(track: Track, event: Event, zones: ZoneRule) {
   for line in event.lines() {
     left = left_by_the_book(event, line, zones)
-    for row in mark_rows(track, event, line, zones) {
+    for row in mark_rows(Course(track, event, zones, :in_lanes), line) {
       expect_true_tapes(row, track, left)
       expect_true_check(row, track, left)
       expect_true_stagger(row, track, left)
@@ -119,7 +121,7 @@ test "the lap warning counts how often each lane's runner passes the finish line
     counts.push(laps.floor().to_int_clamped())
   }
 
-  warning = lap_warning(mark_rows(track, event, :start, :twenty))
+  warning = lap_warning(mark_rows(Course(track, event, :twenty, :in_lanes), :start))
   if counts.min() == counts.max() {
     expect warning is none
   } else {

@@ -1,11 +1,12 @@
+import ./course { Course }
 import ./event { Event, ZoneRule }
-import ./marks { Mark, marks_on }
+import ./marks { Mark }
 import ./track { Lanes, Lap, Radius }
 
 const standard = Track(400_000, 36_500, Lanes { count: 8, first_offset: 300 })
 
 fn start_reading(track: Track, meters: Int, lane: Lane) -> Reading {
-  mark = marks_on(track, Event { leg: meters }, :start, :twenty)[lane - 1]
+  mark = Course(track, Event { leg: meters }, :twenty, :in_lanes).marks_on(:start)[lane - 1]
   reading_for(track, lane, mark.spot)
 }
 
@@ -69,7 +70,8 @@ test "both ends of every start and zone line leave the right distance, with the 
   zones: ZoneRule,
 ) {
   track = Track(lap, radius, lanes)
-  for mark in event.lines().flat_map(line => marks_on(track, event, line, zones)) {
+  for mark in event.lines()
+      .flat_map(line => Course(track, event, zones, :in_lanes).marks_on(line)) {
     meters = F64(event.left_at(mark.line, zones)) / 1e6
     (inside, outside) = ends_of(track, mark.lane, mark.spot)
     expect error_from(track, mark, inside, meters) < 0.5
@@ -86,7 +88,8 @@ test "the readings, rounded as they are printed, lead back to the mark" (
   zones: ZoneRule,
 ) {
   track = Track(lap, radius, lanes)
-  for mark in event.lines().flat_map(line => marks_on(track, event, line, zones)) {
+  for mark in event.lines()
+      .flat_map(line => Course(track, event, zones, :in_lanes).marks_on(line)) {
     reading = reading_for(track, mark.lane, mark.spot)
     (inside, outside) = ends_of(track, mark.lane, mark.spot)
     if not reading.is_shallow {

@@ -2,7 +2,9 @@
 import storage
 import extra/undo
 import widgets/toasts
+import ../rules/course { Course }
 import ../rules/design { Design }
+import ../rules/event { Event }
 import ../rules/layout { Layout }
 import ../rules/samples
 
@@ -26,6 +28,10 @@ task report_unreadable {
   run while @saved.is_unreadable
 
   toasts.show("The saved design couldn’t be read, so this is a sample.", kind: :error, duration: 0s)
+}
+
+pub fn course_of(event: Event) -> Course {
+  Course(@track, event, @zones, @settled.program.way_of(event))
 }
 
 // Makes a change as one step of Undo.

@@ -1,7 +1,6 @@
 // The event, the line and the lane that are being looked at. If what was chosen has since gone, the
 // nearest thing stands in for it.
 import ../rules/event { Event, Line, in_order }
-import ../rules/marks { marks_on }
 import ../rules/track { Lane }
 import ./document
 
@@ -17,16 +16,13 @@ pub live chosen_event: Event? = if @events.has(@wanted_event) {
   @events.first()
 }
 
-pub live line = if @chosen_event?.has_line(@wanted_line) == true {
-  @wanted_line
-} else {
-  Line.start
-}
+pub live course = @chosen_event.map(race => document.course_of(race))
+
+pub live line = if @course?.has_line(@wanted_line) == true { @wanted_line } else { Line.start }
 
 pub live lane: Lane = min(@wanted_lane, document.track.lanes.count)
 
-pub live mark =
-  @chosen_event.map(race => marks_on(document.track, race, @line, document.zones)[@lane - 1])
+pub live mark = @course.map(chosen => chosen.marks_on(@line)[@lane - 1])
 
 pub fn choose_event(chosen: Event) { (@wanted_event, @wanted_line) = (chosen, :start) }
 

@@ -1,0 +1,99 @@
+import ./ovals { oval_of }
+import ./track { Lanes, Lap, Radius }
+
+const opening = Track(200_000, 17_000, Lanes { width: 1_100 })
+
+fn race(meters: Int, way: Way, track: Track = opening) -> Course {
+  Course(track, Event { leg: meters }, :twenty, way)
+}
+
+fn relay(runners: Int, leg: Int, way: Way, track: Track = opening) -> Course {
+  Course(track, Event { runners, leg }, :twenty, way)
+}
+
+fn names(course: Course) -> Text { course.lines().map(line => line.name()).join(", ") }
+
+test "a break line comes where the runners reach it, and a curved start is the start" {
+  expect names(race(1500, :curved_start)) == "Start"
+  expect names(race(800, :break_after_one)) == "Start, Break line"
+  expect names(relay(2, 200, :break_after_one)) == "Start, Break line, Zone 1 opens, Zone 1 closes"
+  expect names(relay(3, 200, :break_after_three))
+    == "Start, Zone 1 opens, Zone 1 closes, Break line, Zone 2 opens, Zone 2 closes"
+}
+
+test "a curve needs a whole lap left" {
+  expect race(200, :curved_start).way() == :curved_start
+  expect race(200, :curved_start, opening.with_lap(200_001)).obstacle == :less_than_a_lap
+
+  // From 246 m, lane 1 has 35 mm of bend B to run. From 245 m, its first bend is A.
+  expect race(246, :break_after_one).way() == :break_after_one
+  expect race(245, :break_after_one).obstacle == :less_than_a_lap
+
+  // This race has no bend at all.
+  expect race(30, :break_after_three).obstacle == :less_than_a_lap
+}
+
+test "a relay whose break line falls in a zone has the marks of one in lanes" {
+  refused = relay(8, 50, :break_after_one)
+  expect refused.obstacle == :in_zone(1) and refused.way() == :in_lanes
+  expect refused.lines() == refused.event.lines()
+  for line in refused.lines() {
+    expect refused.marks_on(line) == relay(8, 50, :in_lanes).marks_on(line)
+  }
+
+  expect relay(8, 50, :break_after_two).obstacle == :in_zone(3)
+  expect relay(8, 50, :curved_start).obstacle is none
+}
+
+test "a break line is in a zone even if only its outer lanes are" {
+  // Lane 1 breaks after 54.035 m, and the line's tip is 0.440 m on. These zones open at 55 m and
+  // close at 54 m.
+  expect relay(6, 65, :break_after_one, opening.with_lap(195_000)).obstacle is none
+  expect relay(8, 44, :break_after_one, opening.with_lap(176_000)).obstacle is none
+
+  // With these bends it breaks after 54.821 m, and after 54.004 m.
+  expect relay(6, 65, :break_after_one, Track(195_000, 17_250, opening.lanes)).obstacle
+    == :in_zone(1)
+  expect relay(8, 44, :break_after_one, Track(176_000, 16_990, opening.lanes)).obstacle
+    == :in_zone(1)
+}
+
+// What lane 1 has left, in millimeters, found by counting the ends of bends back to its start.
+fn left_at_curve(track: Track, event: Event, way: Way) -> F64 {
+  (oval, distance) = (oval_of(track, 1), F64(event.runners * event.leg) * 1e3)
+  bends = way.bends else return distance
+  var bend_ends = oval.straight - oval.lap()
+  while bend_ends < distance { bend_ends += oval.lap() / 2.0 }
+  bend_ends - F64(bends) * oval.lap() / 2.0
+}
+
+fn expect_fair(track: Track, event: Event, zones: ZoneRule, way: Way) {
+  (course, first) = (Course(track, event, zones, way), oval_of(track, 1))
+  left = left_at_curve(track, event, way)
+  expect (course.obstacle == :less_than_a_lap) == (left < F64(track.lap))
+  curve = course.curve else return
+  expect (F64(curve.left) / 1e3).is_near(left, 0.001)
+  for lane in 1..=track.lanes.count {
+    (oval, freed) = (oval_of(track, lane), F64(curve.place_in(lane)) / 1e3)
+    from = oval.point(freed, oval.radius)
+    (straight, along) = first.taut_string(from, first.left_beside(from, near: left))
+    for line in course.lines().filter(line => course.left_at(line) >= curve.left) {
+      in_lane = F64(course.place_of(line, lane)) / 1e3 - freed
+      expect in_lane >= 0.0
+      expect (in_lane + straight + along).is_near(F64(course.left_at(line)) / 1e3, 0.5)
+    }
+  }
+}
+
+test "in her lane and then along a taut string, every runner has as far to go" (
+  lap: Lap,
+  radius: Radius,
+  lanes: Lanes,
+  event: Event,
+  zones: ZoneRule,
+) {
+  for way in Way.all.filter(way => way != :in_lanes) {
+    expect_fair(Track(lap, radius, lanes), event, zones, way)
+    expect_fair(Track(lap, radius, lanes), Event { leg: 10_000 }, zones, way)
+  }
+}
