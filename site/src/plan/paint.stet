@@ -1,4 +1,5 @@
 // An event's marks on the plan, and the tapes that find one of them.
+import ../rules/course { Course }
 import ../rules/event { Event, Zone }
 import ../rules/lengths { micrometers_per_meter, shown, to_meters, to_millimeters }
 import ../rules/marks { Mark, Spot }
@@ -62,13 +63,14 @@ pub view Joints() {
   }
 }
 
-pub view Tapes(mark: Mark) {
-  live track = document.track
+pub view Tapes(course: Course, mark: Mark) {
+  live track = course.track
   live place = document.layout.place
-  live reading = reading_for(@track, mark.lane, mark.spot).inside
+  live inside = course.ends_of(mark).0
+  live reading = reading_for(@track, @inside).tapes
   live a = @place.on_field(center_a(@track))
   live b = @place.on_field(center_b(@track))
-  live end = @place.on_field(ends_of(@track, mark.lane, mark.spot).0)
+  live end = @place.on_field(@inside.point(@track))
 
   // Each reading goes on the side of its tape that is away from the other tape.
   live lift = if (@a - @b).cross(@end - @b) > 0.0 { 13.0 } else { -13.0 }

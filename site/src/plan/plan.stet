@@ -92,7 +92,9 @@ view Overlay() {
       if playback.left is some(left) {
         <Runners left={left}/>
       } else {
-        if selection.mark is some(mark) { <paint.Tapes mark={mark}/> }
+        if selection.course is some(course) and selection.mark is some(mark) {
+          <paint.Tapes course={course} mark={mark}/>
+        }
         <labels.Centers/>
       }
     }

@@ -4,6 +4,7 @@ import ./curve { Curve }
 import ./event { Event, Line, Way, Zone, ZoneRule }
 import ./lengths { Micrometers }
 import ./marks { Mark, is_on_track, level_with, mark_with_left, wheeled, wheeled_from_level }
+import ./tapes { End, square_ends }
 import ./track { Lane, Track }
 
 // Why an event can't be run as was wanted.
@@ -198,6 +199,21 @@ pub fn Course.marks_on(self, line: Line) -> List<Mark> {
   }
 
   marks
+}
+
+// A mark's inside end and its outside end.
+pub fn Course.ends_of(self, mark: Mark) -> (End, End) {
+  claim result.0.radius == @track.line_radius(mark.lane - 1)
+  claim result.1.radius == @track.line_radius(mark.lane)
+  claim if not @is_curved(mark.line) {
+    every end in [result.0, result.1] { end.lane == mark.lane and end.spot == mark.spot }
+  }
+
+  if @curve is some(curve) and curve.line == mark.line {
+    (curve.end_at(@track.line_radius(mark.lane - 1)), curve.end_at(@track.line_radius(mark.lane)))
+  } else {
+    square_ends(@track, mark.lane, mark.spot)
+  }
 }
 
 // How far it is from a mark to the end: in its lane up to any curve, and then by the shortest

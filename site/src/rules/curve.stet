@@ -7,6 +7,7 @@ import ./event { Line }
 import ./lengths { Micrometers, Millimeters }
 import ./marks { level_with, mark_with_left }
 import ./route { Route, route_from }
+import ./tapes { End }
 import ./track { Lane, Track }
 
 // `left` is what lane 1 has to run from it. With a lap, every route touches before the finish.
@@ -49,4 +50,9 @@ pub fn Curve.place_in(self, lane: Lane) -> Micrometers {
 
 pub fn Curve.route_in(self, lane: Lane) -> Route {
   @route_at(lane, @place_in(lane), @track.measuring_radius(lane))
+}
+
+// Where it is `radius` out. Two lanes that share an edge get the very same point for it.
+pub fn Curve.end_at(self, radius: Millimeters) -> End {
+  End { lane: 1, spot: mark_with_left(@track, 1, @line, @crossing(1, radius)).spot, radius }
 }

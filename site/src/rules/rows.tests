@@ -1,9 +1,10 @@
 // These read the printed rows, and judge them by a track that is worked out with the true pi.
 // Every length is in millimeters.
-import ./event { Event, ZoneRule }
+import ./event { Event, Way, ZoneRule }
 import ./ovals { Oval, oval_of }
+import ./samples { Sample }
 import ./survey { printed, span }
-import ./track { Lanes, Lap, Radius }
+import ./track { Lanes, Lap, Radius, Track }
 
 fn left_by_the_book(event: Event, line: Line, zones: ZoneRule) -> F64 {
   meters = match line {
@@ -37,12 +38,11 @@ fn expect_true_tapes(row: MarkRow, track: Track, left: F64) {
 }
 
 // The check names the nearest joint, the right side of it, and the straight tape from there.
-fn expect_true_check(row: MarkRow, track: Track, left: F64) {
-  (oval, slack) = (oval_of(track, row.lane), drift(track, left))
-  (length, way, letter) = match row.check.words().list()[..] {
+fn expect_true_check(check: Str, oval: Oval, left: F64, slack: F64) {
+  (length, way, letter) = match check.words().list()[..] {
     ["on", letter] => (0.0, "on", letter)
     [length, way, letter] => (printed(length), way, letter)
-    else => panic("{row.check} isn't a check")
+    else => panic("{check} isn't a check")
   }
 
   joint = oval.left_at_joint(letter)
@@ -75,7 +75,7 @@ fn expect_true_rows(track: Track, event: Event, zones: ZoneRule) {
     left = left_by_the_book(event, line, zones)
     for row in mark_rows(Course(track, event, zones, :in_lanes), line) {
       expect_true_tapes(row, track, left)
-      expect_true_check(row, track, left)
+      expect_true_check(row.check, oval_of(track, row.lane), left, drift(track, left))
       expect_true_stagger(row, track, left)
     }
   }
@@ -128,4 +128,139 @@ test "the lap warning counts how often each lane's runner passes the finish line
     expect warning?.ends_with("From lane 1 out: {counts.map(count => "{count}").join(", ")}.")
       == true
   }
+}
+
+fn expect_true_ends(row: MarkRow, track: Track, left: F64) {
+  (lane, slack) = (oval_of(track, row.lane), drift(track, left))
+  outer = lane.edge + F64(track.lanes.width)
+  for (edge, side, from_a, from_b, check, is_shallow) in [
+    (lane.edge, row.side, row.inside_a, row.inside_b, row.check, row.is_shallow),
+    (
+      outer,
+      row.outside_side,
+      row.outside_a,
+      row.outside_b,
+      row.outside_check,
+      row.is_outside_shallow,
+    ),
+  ] {
+    end = oval_of(track, 1).unwound(left, edge)
+    expect printed(from_a).is_near(span(lane.a(), end), 0.5 + slack)
+    expect printed(from_b).is_near(span(-lane.a(), end), 0.5 + slack)
+    if end.y.abs() > slack {
+      expect side == if end.y < 0.0 { "home" } else { "back" }
+    }
+
+    crossing = lane.crossing_degrees(end)
+    if not crossing.is_near(12.0, 0.02) { expect is_shallow == (crossing < 12.0) }
+    expect_true_check(check, Oval { ..lane, edge }, lane.left_beside(end, near: left), slack)
+  }
+}
+
+// What a lane has left, in its lane, from the place that is level with lane 1's.
+fn level_left(track: Track, lane: Lane, left: F64) -> F64 {
+  first = oval_of(track, 1)
+  left + first.turning(left) * (oval_of(track, lane).radius - first.radius)
+}
+
+fn expect_true_curved_rows(course: Course) {
+  (track, freed) = (course.track, F64(course.curve?.left else return) / 1e3)
+  for line in course.lines() {
+    left = if line == :break_line {
+      freed
+    } else {
+      left_by_the_book(course.event, line, course.zones)
+    }
+
+    for row in mark_rows(course, line) {
+      (oval, level) = (oval_of(track, row.lane), level_left(track, row.lane, left))
+      crosses = oval.left_beside(
+        oval_of(track, 1).unwound(freed, oval.radius),
+        near: level_left(track, row.lane, freed),
+      )
+      own = if left < freed { level } else { crosses + left - freed }
+      expect printed(row.stagger).is_near(level - own, 0.5 + drift(track, left))
+      if line == (if course.wanted == :curved_start { Line.start } else { Line.break_line }) {
+        expect_true_ends(row, track, left)
+      } else {
+        expect_true_tapes(row, track, own)
+        expect_true_check(row.check, oval, own, drift(track, left))
+      }
+
+      laps = own / oval.lap()
+      if not laps.is_near(laps.round(), 1e-6) { expect F64(row.full_laps) == laps.floor() }
+    }
+  }
+}
+
+test "every cell is true with a break line or a curved start too, and so are the laps" (
+  lap: Lap,
+  radius: Radius,
+  lanes: Lanes,
+  event: Event,
+  zones: ZoneRule,
+) {
+  for way in Way.all {
+    expect_true_curved_rows(Course(Track(lap, radius, lanes), event, zones, way))
+  }
+}
+
+test "those rows are true for curves all round a track, and for the longest races" {
+  (track, way) = (each(school, tiny, tiny.with_radius(160_000)), each(Way.all[1..]))
+  for leg in 250..350 {
+    expect_true_curved_rows(Course(track, Event { runners: 2, leg }, :twenty, way))
+  }
+
+  for event in [Event { leg: 10_000 }, Event { leg: 9_999 }, Event { runners: 8, leg: 1_250 }] {
+    expect_true_curved_rows(Course(track, event, :thirty, way))
+  }
+}
+
+const opening = Sample.corner_lot.layout().track
+
+fn staggers(course: Course, line: Line) -> Text {
+  mark_rows(course, line).map(row => row.stagger).join(" ")
+}
+
+fn race_on(track: Track, meters: Int, way: Way) -> Course {
+  Course(track, Event { leg: meters }, :twenty, way)
+}
+
+test "an 800 m that breaks after a bend is staggered for that bend, and for cutting in" {
+  course = race_on(opening, 800, :break_after_one)
+  expect staggers(course, :start) == "0.000 3.469 6.964 10.485 14.032 17.604"
+  expect lap_warning(mark_rows(course, :start)) is none
+  expect staggers(course, :break_line) == "0.000 0.013 0.052 0.118 0.209 0.325"
+  last = mark_rows(course, :break_line)[5]
+  expect last.outside_a == "23.604" and last.outside_b == "51.278"
+  expect last.outside_side == "back" and last.outside_check == "0.440 past C"
+}
+
+test "a full-size track gets the standard staggers for its 800 m" {
+  course = race_on(Sample.full_size.layout().track, 800, :break_after_one)
+  expect staggers(course, :start) == "0.000 3.526 7.384 11.259 15.151 19.061 22.988 26.932"
+  expect mark_rows(course, :break_line)[7].stagger == "0.417"
+}
+
+test "a bend that lane 1 starts partway round is the first" {
+  course = race_on(Sample.behind_the_gym.layout().track, 800, :break_after_one)
+  expect mark_rows(course, :break_line)[0].check == "on E"
+  expect staggers(course, :start) == "0.000 0.922 1.869 2.841"
+}
+
+test "a curved start begins where lane 1 did, and leans forward" {
+  course = race_on(opening, 1500, :curved_start)
+  expect staggers(course, :start) == "0.000 0.271 0.792 1.500 2.376 3.411"
+  (first, last) = (mark_rows(course, :start)[0], mark_rows(course, :start)[5])
+  expect first.check == "on D"
+  expect last.inside_a == "53.974" and last.inside_b == "22.500" and last.check == "3.209 past D"
+  expect last.outside_a == "55.402" and last.outside_b == "23.600"
+  expect last.outside_check == "4.366 past D"
+}
+
+test "a curved start that crosses the finish line gets the warning about laps" {
+  // Lane 1 starts a meter before F, and lane 4's stagger is the first that is longer.
+  warning = lap_warning(mark_rows(race_on(opening, 801, :curved_start), :start))
+  expect warning?.ends_with("From lane 1 out: 4, 4, 4, 3, 3, 3.") == true
+  expect lap_warning(mark_rows(race_on(opening, 800, :curved_start), :start)) is none
 }

@@ -26,11 +26,20 @@ pub fn point_at(track: Track, lane: Lane, spot: Spot, radius: Millimeters) -> Ve
   }
 }
 
-// The two ends of a line across a lane: on its inside edge, and on its outside edge.
+// One end of a mark: the point of a painted edge, `radius` out, that is level with a lane's spot.
+pub data End { lane: Lane, spot: Spot, radius: Millimeters }
+
+pub fn End.point(self, track: Track) -> Vec { point_at(track, @lane, @spot, @radius) }
+
+// The two ends of a line that is square across a lane: on its inside edge, and on its outside edge.
+pub fn square_ends(track: Track, lane: Lane, spot: Spot) -> (End, End) {
+  inside = End { lane, spot, radius: track.line_radius(lane - 1) }
+  (inside, End { ..inside, radius: track.line_radius(lane) })
+}
+
 pub fn ends_of(track: Track, lane: Lane, spot: Spot) -> (Vec, Vec) {
-  inside = point_at(track, lane, spot, track.line_radius(lane - 1))
-  outside = point_at(track, lane, spot, track.line_radius(lane))
-  (inside, outside)
+  (inside, outside) = square_ends(track, lane, spot)
+  (inside.point(track), outside.point(track))
 }
 
 // Where a runner in the middle of a lane is, with this much of the race left.
@@ -63,12 +72,11 @@ pub type Side = home | back
 pub type TapeLength = Millimeters where it >= 0
 pub data Tapes { from_a: TapeLength, from_b: TapeLength }
 
-// A third, straight tape to a mark's inside end, from where the nearer joint crosses that edge.
+// A third, straight tape to a mark's end, from where the nearer joint crosses that edge.
 pub data Check { joint: Joint, is_past: Bool, length: TapeLength }
 
 pub data Reading {
-  inside: Tapes,
-  outside: Tapes,
+  tapes: Tapes,
   side: Side,
   check: Check,
 
@@ -76,14 +84,13 @@ pub data Reading {
   is_shallow: Bool,
 }
 
-pub fn reading_for(track: Track, lane: Lane, spot: Spot) -> Reading {
-  (inside, outside) = ends_of(track, lane, spot)
+pub fn reading_for(track: Track, end: End) -> Reading {
+  point = end.point(track)
   Reading {
-    inside: tapes_to(track, inside),
-    outside: tapes_to(track, outside),
-    side: if inside.y < 0.0 { :home } else { :back },
-    check: check_for(track, lane, spot),
-    is_shallow: is_shallow(track, inside) or is_shallow(track, outside),
+    tapes: tapes_to(track, point),
+    side: if point.y < 0.0 { :home } else { :back },
+    check: check_for(track, end),
+    is_shallow: is_shallow(track, point),
   }
 }
 
@@ -104,10 +111,10 @@ pub fn hardly_cross(first: Vec, second: Vec, point: Vec) -> Bool {
   min(crossing, 180.0 - crossing) < least_crossing_degrees
 }
 
-fn check_for(track: Track, lane: Lane, spot: Spot) -> Check {
-  (behind, ahead) = joints_around(spot.section)
-  is_past = 2 * spot.along <= spot.section.length(track, lane)
+fn check_for(track: Track, end: End) -> Check {
+  (behind, ahead) = joints_around(end.spot.section)
+  is_past = 2 * end.spot.along <= end.spot.section.length(track, end.lane)
   joint = if is_past { behind } else { ahead }
-  from = ends_of(track, lane, joint.spot()).0
-  Check { joint, is_past, length: to_millimeters(from.distance_to(ends_of(track, lane, spot).0)) }
+  from = point_at(track, end.lane, joint.spot(), end.radius)
+  Check { joint, is_past, length: to_millimeters(from.distance_to(end.point(track))) }
 }
