@@ -7,6 +7,12 @@ pub fn open_page(address: Str = "/") -> BrowserTab {
   tab
 }
 
+pub fn open_marks() -> BrowserTab {
+  tab = open_page()
+  tab.click("Marks")
+  tab
+}
+
 pub fn text_of(tab: BrowserTab, selector: Str) -> Text { tab.texts(css(selector)).join(" | ") }
 
 pub fn attribute_of(tab: BrowserTab, selector: Str, name: Str) -> Text {
@@ -51,6 +57,22 @@ pub fn enter(tab: BrowserTab, label: Str, text: Str) {
   tab.type(role(:field, label), text)
   tab.press("enter")
 }
+
+pub fn link_from(tab: BrowserTab) -> Text {
+  tab.click("Copy a link")
+  link = tab.copied() else panic("nothing was copied")
+  "/#{link.cut('#').1 else panic("the link has no design")}"
+}
+
+pub fn add_event(tab: BrowserTab, runners: Int, leg: Int) {
+  tab.click("Events…")
+  enter(tab, "Runners", "{runners}")
+  enter(tab, "Each runs", "{leg}")
+  tab.click("Add")
+  tab.click("Done")
+}
+
+pub fn choose_way(tab: BrowserTab, label: Str) { tab.type("How it’s run", label) }
 
 // A table's rows, each with its cells between spaces.
 pub fn rows_of(tab: BrowserTab, table: Str) -> List<Text> {

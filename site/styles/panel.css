@@ -39,11 +39,18 @@
 
 .panel.roomy { width: min(37rem, 55vw); }
 .chips [aria-pressed=true] { background: var(--foreground); color: var(--background); }
+.way-choice { display: flex; align-items: center; gap: 0.7rem; white-space: nowrap; }
+.way-choice select { width: auto; }
 
 .readings th { white-space: normal; vertical-align: bottom; line-height: 1.2; }
 .readings td.from-a { background: color-mix(in srgb, var(--tape-a) 16%, transparent); }
 .readings td.from-b { background: color-mix(in srgb, var(--tape-b) 18%, transparent); }
 .readings tr:has([aria-current]) { font-weight: 700; }
+
+/* A curve's table has two more columns. */
+.panel .readings.curved :is(th, td) { padding-inline: 0.25rem; font-size: 0.78rem; }
+.readings.curved td.check { min-width: 4.4rem; }
+.readings.curved td.check, .readings.curved td.check * { white-space: normal; }
 
 .key { display: grid; grid-template-columns: auto 1fr; gap: 0.4rem 1rem; font-size: 0.82rem; }
 .key dt { color: var(--foreground); font-weight: 600; }

@@ -26,3 +26,12 @@
   .panel .readings td:last-child { min-width: 3.3rem; }
   .panel .readings td:last-child, .panel .readings td:last-child * { white-space: normal; }
 }
+
+/* Where a curve's ten columns don't fit, each row has its outside end below its inside end. */
+@media screen and (width < 68rem) {
+  .readings.curved :is(table, thead, tbody) { display: block; }
+  .readings.curved tr { display: grid; grid-template-columns: 2fr 3fr 3fr 3fr 3fr 7fr; border-bottom: 1px solid var(--border); }
+  .panel .readings.curved :is(th, td) { min-width: 0; width: auto; height: auto; padding: 0.2rem 0.15rem; border: 0; box-shadow: none; font-size: 0.72rem; }
+  .readings.curved tr > :nth-child(-n + 2) { grid-row: span 2; align-content: center; }
+  .readings.curved td::before, .readings.curved td::after { display: none; }
+}

@@ -7,7 +7,7 @@ import ../state/document
 import ../state/selection
 import ./number_field { NumberField }
 
-const usual_races = [50, 60, 80, 100, 150, 200, 300, 400, 600, 800].map(leg => Event { leg })
+const usual_races = [50, 60, 80, 100, 150, 200, 300, 400, 600, 800, 1500].map(leg => Event { leg })
 const usual_relays = [50, 100, 200, 400].map(leg => Event { runners: 4, leg })
 
 pub view EventsDialog(on.close) {
@@ -22,7 +22,7 @@ pub view EventsDialog(on.close) {
 
   <Dialog aria-label="Events" class="events-dialog" on.close={on.close()}>
     <h2>"Events"</h2>
-    <p class="muted">"Every event is marked as run in lanes all the way."</p>
+    <p class="muted">"A new event is run in lanes. Change that above its table."</p>
     <div class="event-choices">
       for race in in_order(@offered.events) key race.name() { <EventChoice race={race}/> }
     </div>

@@ -1,11 +1,11 @@
 // The tape readings for one of an event's lines, with a row for each lane.
 import extra/data_table { Column, column }
-import ../rules/event { Event, Line }
+import ../rules/course { Course }
+import ../rules/event { Line }
 import ../rules/rows { MarkRow, lap_warning, mark_rows }
-import ../state/document
 import ../state/selection
 
-const columns: List<Column> = [
+const square_columns: List<Column> = [
   column("lane", "Lane", sortable: false),
   column("stagger", "Stagger", sortable: false, numeric: true),
   column("side", "Side", sortable: false),
@@ -16,21 +16,37 @@ const columns: List<Column> = [
   column("check", "Check", sortable: false, numeric: true),
 ]
 
+const curve_columns: List<Column> = [
+  column("lane", "Lane", sortable: false),
+  column("stagger", "Stagger", sortable: false, numeric: true),
+  column("side", "Inside side", sortable: false),
+  column("inside_a", "Inside from A", sortable: false, numeric: true, cell_class: "from-a"),
+  column("inside_b", "Inside from B", sortable: false, numeric: true, cell_class: "from-b"),
+  column("check", "Inside check", sortable: false, numeric: true, cell_class: "check"),
+  column("outside_side", "Outside side", sortable: false),
+  column("outside_a", "Outside from A", sortable: false, numeric: true, cell_class: "from-a"),
+  column("outside_b", "Outside from B", sortable: false, numeric: true, cell_class: "from-b"),
+  column("outside_check", "Outside check", sortable: false, numeric: true, cell_class: "check"),
+]
+
 // With `picks_lane`, a click on a row chooses the mark whose tapes are drawn on the plan.
-pub view MarkTable(race: Event, line: Line, picks_lane: Bool = false) {
-  live marks = mark_rows(document.course_of(race), line)
-  live table = data_table.table(@marks, row => "{row.lane}", columns)
+pub view MarkTable(course: Course, line: Line, picks_lane: Bool = false) {
+  live marks = mark_rows(course, line)
+  live columns = if course.is_curved(line) { curve_columns } else { square_columns }
+  live table = data_table.table(@marks, row => "{row.lane}", @columns)
 
   <data_table.Table
     table={@table}
-    label="{race.name()}: {line.name()}"
+    label="{course.event.name()}: {line.name()}"
     cards={false}
     class="readings"
+    class.curved={course.is_curved(line)}
   >
     view cell(row, field) {
       match field {
         "lane" if picks_lane => <LaneButton row={row}/>
         "check" if row.is_shallow => <strong>"▲ {row.check}"</strong>
+        "outside_check" if row.is_outside_shallow => <strong>"▲ {row.outside_check}"</strong>
         else => "{@table.cell_text(row, field)}"
       }
     }
@@ -51,7 +67,7 @@ view LaneButton(row: MarkRow) {
   </button>
 }
 
-pub view ReadingKey() {
+pub view ReadingKey(has_curve: Bool) {
   <dl class="key">
     <dt>"Stagger"</dt>
     <dd>"How far the mark is ahead of lane 1’s, along its own lane’s measuring line."</dd>
@@ -62,11 +78,22 @@ pub view ReadingKey() {
     <dt>"Check"</dt>
     <dd>
       "A straight tape to the inside end, from where line C, D, E or F crosses that same edge."
+      if has_curve { " A curve has one to each end." }
     </dd>
     <dt>"▲"</dt>
     <dd>
       "The two tapes almost lie on each other here, so a small slip moves the mark a long way. "
-      "Find it on the lane’s painted edge by the check, and square the line across from there."
+      "Find it on the lane’s painted edge by the check, and square the line across from there"
+      if has_curve { ", unless it’s a curve." } else { "." }
     </dd>
+    if has_curve {
+      <dt>"Curves"</dt>
+      <dd>
+        "Don’t square a break line or a curved start across. Find each end on its own "
+        "edge, by its own side and tapes, or by its own check if it has a ▲. In lane 1, paint square "
+        "from the inside edge out to the measuring line. From there, paint one smooth curve through "
+        "all the other ends. A stagger is to where the curve crosses the lane’s measuring line."
+      </dd>
+    }
   </dl>
 }

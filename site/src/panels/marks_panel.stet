@@ -1,10 +1,12 @@
 // One event's starts and relay zones, as tape readings.
 import icons { Icon }
+import ../rules/course { Course }
 import ../rules/event { Event }
 import ../state/playback
 import ../state/selection
 import ./events_dialog { EventsDialog }
 import ./mark_table { MarkTable, ReadingKey }
+import ./way { WayChoice, WayNote }
 
 pub view MarksPanel() {
   var is_choosing = false
@@ -25,16 +27,18 @@ pub view MarksPanel() {
     </div>
   </section>
   if @is_choosing { <EventsDialog on.close={@is_choosing = false}/> }
-  if selection.chosen_event is some(race) {
+  if selection.course is some(course) {
     <section>
       <header>
-        <h2>"{race.name()}: {selection.line.name()}"</h2>
-        <RunButton chosen={race}/>
+        <h2>"{course.event.name()}: {selection.line.name()}"</h2>
+        <RunButton chosen={course.event}/>
       </header>
-      if race.is_relay() { <LineButtons race={race}/> }
-      <MarkTable race={race} line={selection.line} picks_lane={true}/>
+      <WayChoice course={course}/>
+      <WayNote course={course}/>
+      if course.lines().size > 1 { <LineButtons course={course}/> }
+      <MarkTable course={course} line={selection.line} picks_lane={true}/>
     </section>
-    <section><ReadingKey/></section>
+    <section><ReadingKey has_curve={course.curve is not none}/></section>
   } else {
     <section>
       <p class="empty">"There are no events yet. Choose some to get their marks."</p>
@@ -42,9 +46,9 @@ pub view MarksPanel() {
   }
 }
 
-view LineButtons(race: Event) {
+view LineButtons(course: Course) {
   <div class="chips" role="group" aria-label="Lines">
-    for line in race.lines() key line.name() {
+    for line in course.lines() key line.name() {
       <button
         class="small"
         aria-pressed={selection.line == line}

@@ -2,16 +2,10 @@
 // radius of 17 m, and six lanes of 1.1 m that are measured 0.2 m out.
 import test_tabs { BrowserTab, becomes_true, css, role, wait }
 import ../helpers {
-  attribute_of, enter, is_pinned_at, numbers_in, open_page, pixel_of, rows_of, text_of,
+  attribute_of, enter, is_pinned_at, numbers_in, open_marks, pixel_of, rows_of, text_of,
 }
 
 with test_tabs
-
-fn open_marks() -> BrowserTab {
-  tab = open_page()
-  tab.click("Marks")
-  tab
-}
 
 test "the 200 m has a start in each lane, in the table and on the plan" {
   tab = open_marks()

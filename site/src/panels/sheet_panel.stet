@@ -8,6 +8,7 @@ import ../state/camera
 import ../state/document
 import ../state/selection
 import ./mark_table { MarkTable, ReadingKey }
+import ./way { WayNote }
 
 const line_columns: List<Column> = [
   column("line", "Line", sortable: false),
@@ -45,7 +46,7 @@ view Summary() {
       "Lanes are {to_meters(@lanes.width)} m wide. Distance is measured "
       "{to_meters(@lanes.first_offset)} m out in lane 1, and {to_meters(@lanes.other_offset)} m out in any other. "
       "Keep {to_meters(document.layout.margin)} m clear round the outside. Every race is run "
-      "counterclockwise, in lanes all the way, and ends at line F."
+      "counterclockwise, and ends at line F."
     </p>
     if document.verdict != :fits {
       <p class="alert danger">
@@ -101,18 +102,21 @@ view Lines() {
 }
 
 view Marks() {
-  if not selection.events.is_empty() {
+  live courses = selection.events.map(race => document.course_of(race))
+
+  if not @courses.is_empty() {
     <section class="together">
       <h2>"3. Paint the marks"</h2>
-      <ReadingKey/>
+      <ReadingKey has_curve={@courses.any(course => course.curve is not none)}/>
     </section>
   }
 
-  for race in selection.events key race.name() {
-    for line in race.lines() key line.name() {
+  for course in @courses key course.event.name() {
+    for line in course.lines() key line.name() {
       <section class="together sheet-marks">
-        <h3>"{race.name()}: {line.name()}"</h3>
-        <MarkTable race={race} line={line}/>
+        <h3>"{course.event.name()}: {line.name()}"</h3>
+        if line == :start { <WayNote course={course}/> }
+        <MarkTable course={course} line={line}/>
       </section>
     }
   }

@@ -1,15 +1,9 @@
 import json
-import test_tabs { BrowserTab, css, open_tab }
-import ../helpers { enter, open_page, place_of, pull }
+import test_tabs { css, open_tab }
+import ../helpers { enter, link_from, open_page, place_of, pull }
 import ../rules/samples
 
 with test_tabs
-
-fn link_from(tab: BrowserTab) -> Text {
-  tab.click("Copy a link")
-  link = tab.copied() else panic("nothing was copied")
-  "/#{link.cut('#').1 else panic("the link has no design")}"
-}
 
 test "the design is still there after a reload, and so is an Undo" {
   tab = open_page()
