@@ -81,7 +81,8 @@
   color: var(--muted-foreground);
 }
 
-.start-mark { stroke: white; stroke-width: 4; }
+.start-mark { fill: none; stroke: white; stroke-width: 4; }
+.break-mark { fill: none; stroke: #7dffa8; stroke-width: 3; }
 .zone { fill: none; stroke: var(--zone); opacity: 0.85; }
 .zone.faded { opacity: 0.2; }
 .zone-color-1 { --zone: #2563c9; }

@@ -2,7 +2,8 @@
 // radius of 17 m, and six lanes of 1.1 m that are measured 0.2 m out.
 import test_tabs { BrowserTab, becomes_true, css, role, wait }
 import ../helpers {
-  attribute_of, enter, is_pinned_at, numbers_in, open_marks, pixel_of, rows_of, text_of,
+  add_event, attribute_of, choose_way, enter, is_pinned_at, numbers_in, open_marks, pixel_of,
+  rows_of, text_of,
 }
 
 with test_tabs
@@ -159,4 +160,67 @@ test "the letters that the readings name are in their places on the plan" {
   for i, (x, y) in [(82.778, 27.994), (73.406, 60.676), (29.222, 48.006), (38.594, 15.324)] {
     expect is_pinned_at(tab, ".joint:nth-child({i + 1} of .joint)", x, y, pixels: 13.0)
   }
+}
+
+test "a curved start is drawn as one curve, and the tapes go to its inside end" {
+  tab = open_marks()
+  choose_way(tab, "Curved start")
+  tab.click("Lane 6")
+  expect tab.count(css(".start-mark")) == 6 and tab.count(css(".break-mark")) == 0
+  for lane in 1..=6 {
+    points = numbers_in(attribute_of(tab, ".start-mark:nth-child({lane} of .start-mark)", "d"))
+    expect points.size == 14
+    for i in 0..7 {
+      (x, y) = unwound_from_f(17.0 + 1.1 * (F64(lane - 1) + F64(i) / 6.0))
+      expect (points[2 * i] - x).hypot(points[2 * i + 1] - y) < 0.002
+    }
+  }
+
+  (x, y) = on_field(unwound_from_f(22.5))
+  expect is_pinned_at(tab, ".tape-end", x, y)
+}
+
+// A curve that begins at F unwinds from the circle round A, which has a formula.
+fn unwound_from_f(out: F64) -> (F64, F64) {
+  turn = max(out * out / (17.2 * 17.2) - 1.0, 0.0).sqrt()
+  angle = turn - turn.atan()
+  (22.9823 + out * angle.sin(), -out * angle.cos())
+}
+
+fn on_field(point: (F64, F64)) -> (F64, F64) {
+  (sine, cosine) = (16.0.to_radians().sin(), 16.0.to_radians().cos())
+  (56.0 + point.0 * cosine - point.1 * sine, 38.0 + point.0 * sine + point.1 * cosine)
+}
+
+test "a break line is drawn, and the zones after it are shaded level across the track" {
+  tab = open_marks()
+  add_event(tab, 4, 200)
+  choose_way(tab, "Break after 3 bends")
+  expect tab.count(css(".start-mark")) == 6 and tab.count(css(".break-mark")) == 6
+  expect attribute_of(tab, ".break-mark:nth-child(1 of .break-mark)", "d")
+    .starts_with("M 22.982 17 L")
+  tip = numbers_in(attribute_of(tab, ".break-mark:nth-child(6 of .break-mark)", "d"))[12..]
+  expect tip[0].is_near(22.9823 - 0.44, 0.001) and tip[1] == 23.6
+
+  // In lane 6, zone 2 runs from 10 m before F to 10 / 17.2 radians round bend A.
+  shaded = attribute_of(tab, ".zone:nth-child(12 of .zone)", "points")
+  expect shaded.starts_with("12.982 -23.05 ") and shaded.ends_with(" 35.641 -19.263")
+}
+
+test "free runners leave the curve, cut in along a straight line, and finish together" {
+  tab = open_marks()
+  choose_way(tab, "Curved start")
+  tab.set_frame_rate(8)
+  tab.click("Run it")
+  from = on_field(unwound_from_f(22.7))
+  expect is_runner_at(tab, 6, from.0, from.1)
+
+  // Lane 6 heads for where she touches lane 1's line, which is 14.814 m round bend A.
+  expect becomes_true(2s, () => text_of(tab, ".race-clock") == "195 m to go")
+  heading = 14.814 / 17.2 + 16.0.to_radians()
+  expect is_runner_at(tab, 6, from.0 + 5.0 * heading.cos(), from.1 + 5.0 * heading.sin())
+
+  expect becomes_true(7s, () => text_of(tab, ".race-clock") == "A dead heat")
+  (x, y) = on_field((22.9823, -17.2))
+  for lane in 1..=6 { expect is_runner_at(tab, lane, x, y) }
 }

@@ -1,6 +1,7 @@
 // An event's marks on the plan, and the tapes that find one of them.
 import ../rules/course { Course }
-import ../rules/event { Event, Zone }
+import ../rules/curve { Curve }
+import ../rules/event { Line, Zone }
 import ../rules/lengths { micrometers_per_meter, shown, to_meters, to_millimeters }
 import ../rules/marks { Mark, Spot }
 import ../rules/tapes { Joint, center_a, center_b, ends_of, point_at, reading_for, runner_at }
@@ -12,40 +13,63 @@ import ../state/selection
 import ./labels { Along, Pinned, Rule }
 import ./shapes
 
-// This goes in a TrackFrame.
-pub view Paint(race: Event) {
-  live track = document.track
+const curve_steps_in_a_lane = 6
 
-  for zone in 1..race.runners {
+// This goes in a TrackFrame.
+pub view Paint(course: Course) {
+  live track = course.track
+
+  for zone in 1..course.event.runners {
     for lane in 1..=@track.lanes.count {
       <polyline
         class="zone zone-color-{zone % 3}"
         class.faded={selection.line.zone() is some(chosen) and chosen != zone}
         stroke-width={to_meters(@track.lanes.width)}
-        points={zone_points(race, zone, lane)}
+        points={zone_points(course, zone, lane)}
       />
     }
   }
 
-  for line in race.lines() key line.name() {
-    for mark in document.course_of(race).marks_on(line) key mark.lane {
-      (inside, outside) = ends_of(@track, mark.lane, mark.spot)
-      <path
-        class={if line == :start { "start-mark" } else { "zone-mark" }}
-        d={shapes.line(inside, outside)}
-      />
+  for line in course.lines() key line.name() {
+    for mark in course.marks_on(line) key mark.lane {
+      <path class={class_of(line)} d={shapes.polyline(points_across(course, mark))}/>
     }
   }
 }
 
-// A point for each meter of a zone, along the middle of its lane.
-fn zone_points(race: Event, zone: Zone, lane: Lane) -> Text {
-  opens = race.left_at(:zone_opens(zone), document.zones)
-  meters = (opens - race.left_at(:zone_closes(zone), document.zones)) / micrometers_per_meter
+table class_of(line: Line) -> Literal {
+  :start                            => "start-mark"
+  :break_line                       => "break-mark"
+  :zone_opens(_) or :zone_closes(_) => "zone-mark"
+}
+
+fn points_across(course: Course, mark: Mark) -> List<Vec> {
+  if course.curve is some(curve) and curve.line == mark.line {
+    return curve_points(curve, mark.lane)
+  }
+
+  (inside, outside) = ends_of(course.track, mark.lane, mark.spot)
+  [inside, outside]
+}
+
+fn curve_points(curve: Curve, lane: Lane) -> List<Vec> {
+  (edge, width) = (curve.track.line_radius(lane - 1), curve.track.lanes.width)
+  List.filled_by(
+    curve_steps_in_a_lane + 1,
+    i => curve.end_at(edge + width * i / curve_steps_in_a_lane).point(curve.track),
+  )
+}
+
+// A point for each meter of a zone, along the middle of its lane. After a curve, a zone on a bend
+// is longer in the outer lanes.
+fn zone_points(course: Course, zone: Zone, lane: Lane) -> Text {
+  opens = course.place_of(:zone_opens(zone), lane)
+  length = opens - course.place_of(:zone_closes(zone), lane)
+  steps = length / micrometers_per_meter
   List
     .filled_by(
-      meters + 1,
-      i => shapes.pair(runner_at(document.track, lane, opens - i * micrometers_per_meter)),
+      steps + 1,
+      i => shapes.pair(runner_at(course.track, lane, opens - length * i / steps)),
     )
     .join(" ")
 }
@@ -85,12 +109,12 @@ pub view Tapes(course: Course, mark: Mark) {
 }
 
 // Names the finish line from outside the track, and an event's start from inside it.
-pub view Captions(race: Event) {
-  live start = document.course_of(race).marks_on(:start)[0]
+pub view Captions(course: Course) {
+  live start = course.marks_on(:start)[0]
 
   <Pinned at={beside(Joint.finish.spot(), 26.0)} class="caption"><text>"Finish"</text></Pinned>
   <Pinned at={beside(@start.spot, -44.0)} class="caption">
-    <text>"{race.name()} start"</text>
+    <text>"{course.event.name()} start"</text>
   </Pinned>
 }
 

@@ -63,8 +63,8 @@ view Ground() {
     <ground.Field/>
     <ground.TrackFrame>
       <ground.Surface/>
-      if steps.step is :track | :marks and selection.chosen_event is some(chosen) {
-        <paint.Paint race={chosen}/>
+      if steps.step is :track | :marks and selection.course is some(course) {
+        <paint.Paint course={course}/>
       }
       if steps.step == :track { <grips.TrackAreas/> }
     </ground.TrackFrame>
@@ -78,7 +78,7 @@ view Overlay() {
     :field => <corners.CornerHandles/>
     :track => {
       <labels.Dimensions/>
-      if selection.chosen_event is some(chosen) { <paint.Captions race={chosen}/> }
+      if selection.course is some(course) { <paint.Captions course={course}/> }
       <labels.Centers/>
       <grips.TrackHandles/>
     }
@@ -89,8 +89,8 @@ view Overlay() {
     }
     :marks => {
       <paint.Joints/>
-      if playback.left is some(left) {
-        <Runners left={left}/>
+      if playback.left is some(left) and selection.course is some(course) {
+        <Runners course={course} left={left}/>
       } else {
         if selection.course is some(course) and selection.mark is some(mark) {
           <paint.Tapes course={course} mark={mark}/>

@@ -1,4 +1,5 @@
 // The runners of a race, and what they have left to run.
+import ../rules/course { Course }
 import ../rules/lengths { Micrometers, fine_to_meters, to_meters }
 import ../rules/tapes { runner_at }
 import ../state/camera
@@ -7,14 +8,15 @@ import ./labels { Pinned }
 
 const least_runner_pixels = 7.0
 
-pub view Runners(left: Micrometers) {
-  live track = document.track
+pub view Runners(course: Course, left: Micrometers) {
+  live track = course.track
   live place = document.layout.place
   live radius =
     max(to_meters(@track.lanes.width) * camera.placement.scale / 2.0, least_runner_pixels)
 
   for lane in 1..=@track.lanes.count {
-    <Pinned at={@place.on_field(runner_at(@track, lane, left))} class="runner">
+    at = course.curve?.runner_at(lane, left) else runner_at(@track, lane, left)
+    <Pinned at={@place.on_field(at)} class="runner">
       <circle r={@radius}/>
       <text>"{lane}"</text>
     </Pinned>

@@ -10,6 +10,8 @@ pub fn pair(point: Vec) -> Text { "{point.x.round_to(3) + 0.0} {point.y.round_to
 
 pub fn line(from: Vec, to: Vec) -> Text { "M {pair(from)} L {pair(to)}" }
 
+pub fn polyline(points: [Vec]) -> Text { "M {points.map(pair).join(" L ")}" }
+
 pub fn polygon(corners: [Point]) -> Text {
   "M {corners.map(corner => pair(corner.in_meters())).join(" L ")} Z"
 }

@@ -7,8 +7,9 @@ import ./event { Line }
 import ./lengths { Micrometers, Millimeters }
 import ./marks { level_with, mark_with_left }
 import ./route { Route, route_from }
-import ./tapes { End }
+import ./tapes { End, point_with_left }
 import ./track { Lane, Track }
+import ./vec { Vec }
 
 // `left` is what lane 1 has to run from it. With a lap, every route touches before the finish.
 pub data Curve { track: Track, line: Line, left: Micrometers } where left >= track.lap * 1000
@@ -55,4 +56,19 @@ pub fn Curve.route_in(self, lane: Lane) -> Route {
 // Where it is `radius` out. Two lanes that share an edge get the very same point for it.
 pub fn Curve.end_at(self, radius: Millimeters) -> End {
   End { lane: 1, spot: mark_with_left(@track, 1, @line, @crossing(1, radius)).spot, radius }
+}
+
+// Where a lane's runner is, with this much of the race left. She keeps to her own measuring line up
+// to the curve, and takes the shortest route from there.
+pub fn Curve.runner_at(self, lane: Lane, left: Micrometers) -> Vec {
+  run_free = @left - left
+  if run_free <= 0 { return @on_measuring_line(lane, @place_in(lane) - run_free) }
+  straight = @route_in(lane).straight
+  if run_free >= straight { return @on_measuring_line(1, left) }
+  from = @on_measuring_line(lane, @place_in(lane))
+  from + (@on_measuring_line(1, @left - straight) - from) * (F64(run_free) / F64(straight))
+}
+
+fn Curve.on_measuring_line(self, lane: Lane, place: Micrometers) -> Vec {
+  point_with_left(@track, lane, place, @track.measuring_radius(lane))
 }

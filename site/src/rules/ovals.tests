@@ -23,6 +23,10 @@ pub fn Oval.lap(self) -> F64 { 2.0 * (@straight + @bend()) }
 
 pub fn Oval.a(self) -> Vec { Vec { x: @straight / 2.0, y: 0.0 } }
 
+pub fn Oval.out_from_centers(self, point: Vec) -> F64 {
+  span(point, Vec { x: point.x.clamp(-@a().x, @a().x), y: 0.0 })
+}
+
 // The point that is `out` from the centers, beside a runner who has `left` to go. The track looks
 // the same after half a turn, so this walks back over at most one straight and one bend.
 pub fn Oval.point(self, left: F64, out: F64) -> Vec {
@@ -84,10 +88,7 @@ pub fn Oval.taut_string(self, from: Vec, left: F64) -> (F64, F64) {
 // once that has been swung `out` from the centers with the string kept tight.
 pub fn Oval.unwound(self, left: F64, out: F64) -> Vec {
   if out <= @radius { return @point(left, out) }
-  in_air = where_it_turns(0.0, @lap(), tried => {
-    end = @string_end(left, tried)
-    span(end, Vec { x: end.x.clamp(-@a().x, @a().x), y: 0.0 }) < out
-  })
+  in_air = where_it_turns(0.0, @lap(), tried => @out_from_centers(@string_end(left, tried)) < out)
 
   @string_end(left, in_air)
 }

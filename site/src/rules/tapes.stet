@@ -42,10 +42,16 @@ pub fn ends_of(track: Track, lane: Lane, spot: Spot) -> (Vec, Vec) {
   (inside.point(track), outside.point(track))
 }
 
+// The point that is `radius` out, beside a runner who has this much left in her lane.
+pub fn point_with_left(track: Track, lane: Lane, left: Micrometers, radius: Millimeters) -> Vec {
+  spot = if left > 0 { spot_with_left(track, lane, left).0 } else { Joint.finish.spot() }
+  point_at(track, lane, spot, radius)
+}
+
 // Where a runner in the middle of a lane is, with this much of the race left.
 pub fn runner_at(track: Track, lane: Lane, left: Micrometers) -> Vec {
-  spot = if left > 0 { spot_with_left(track, lane, left).0 } else { Joint.finish.spot() }
-  (inside, outside) = ends_of(track, lane, spot)
+  inside = point_with_left(track, lane, left, track.line_radius(lane - 1))
+  outside = point_with_left(track, lane, left, track.line_radius(lane))
   (inside + outside) / 2.0
 }
 
