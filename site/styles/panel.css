@@ -47,10 +47,11 @@
 .readings td.from-b { background: color-mix(in srgb, var(--tape-b) 18%, transparent); }
 .readings tr:has([aria-current]) { font-weight: 700; }
 
-/* A curve's table has two more columns. */
+/* A curve's table has two more columns, and a rule before each end. */
 .panel .readings.curved :is(th, td) { padding-inline: 0.25rem; font-size: 0.78rem; }
 .readings.curved td.check { min-width: 4.4rem; }
-.readings.curved td.check, .readings.curved td.check * { white-space: normal; }
+.readings.curved td.check, .readings.curved td.check * { white-space: normal; text-wrap: balance; }
+.readings.curved tr > :is(:nth-child(3), :nth-child(7)) { border-inline-start: 1px solid var(--muted-foreground); }
 
 .key { display: grid; grid-template-columns: auto 1fr; gap: 0.4rem 1rem; font-size: 0.82rem; }
 .key dt { color: var(--foreground); font-weight: 600; }
