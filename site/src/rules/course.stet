@@ -3,7 +3,9 @@
 import ./curve { Curve }
 import ./event { Event, Line, Way, Zone, ZoneRule }
 import ./lengths { Micrometers }
-import ./marks { Mark, is_on_track, level_with, mark_with_left, wheeled, wheeled_from_level }
+import ./marks {
+  Mark, is_on_track, level_with, mark_with_left, staggers_shrink, wheeled, wheeled_from_level,
+}
 import ./tapes { End, square_ends }
 import ./track { Lane, Track }
 
@@ -26,7 +28,9 @@ pub type Course {
       and if @wanted == :curved_start {
         curve.line == :start and curve.left == @event.distance()
       } else {
-        curve.line == :break_line and curve.left < @event.distance()
+        curve.line == :break_line
+          and curve.left < @event.distance()
+          and not mark_with_left(@track, 1, :break_line, curve.left).spot.section.is_bend()
       }
   }
 
@@ -70,20 +74,29 @@ pub fn Course.new(track: Track, event: Event, zones: ZoneRule, wanted: Way) -> C
 
 // What lane 1 has left after some bends, which is negative if the race hasn't that many.
 fn left_after(track: Track, event: Event, bends: Int) -> Micrometers {
-  start = mark_with_left(track, 1, :start, event.distance())
-  (start.bends_left() - bends) * (track.bend(1) + track.straight()) + track.straight()
-}
-
-// Lane 1 meets a break line just where a straight begins, with the chosen number of bends run.
-pub proof fn breaks_where_a_bend_ends(track: Track, event: Event, zones: ZoneRule, wanted: Way) {
-  spec start = mark_with_left(track, 1, :start, event.distance())
-  claim if Course(track, event, zones, wanted).curve is some(curve)
-      and wanted.bends is some(bends) {
-    met = mark_with_left(track, 1, :break_line, curve.place_in(1))
+  // That is just where a straight begins, with so many of the start's bends behind her.
+  claim if result > 0 {
+    met = mark_with_left(track, 1, :break_line, result)
     met.spot.along == 0
       and not met.spot.section.is_bend()
-      and start.bends_left() - met.bends_left() == bends
+      and met.bends_left() + bends
+        == mark_with_left(track, 1, :start, event.distance()).bends_left()
   }
+
+  bends_left = mark_with_left(track, 1, :start, event.distance()).bends_left() - bends
+  left = bends_left * (track.bend(1) + track.straight()) + track.straight()
+  proof if left > 0 {
+    begins_a_straight(track, mark_with_left(track, 1, :break_line, left), bends_left)
+  }
+
+  left
+}
+
+proof fn begins_a_straight(track: Track, mark: Mark, bends: Int) {
+  require mark.lane == 1, is_on_track(track, mark)
+  require wheeled(track, mark) == bends * (track.bend(1) + track.straight()) + track.straight()
+  claim mark.bends_left() == bends
+  claim mark.spot.along == 0 and not mark.spot.section.is_bend()
 }
 
 // The first zone that any part of a break line is inside. The line leans forward as it goes out, so
@@ -147,7 +160,7 @@ pub fn Course.lines(self) -> List<Line> {
   lines
 }
 
-pub fn Course.is_after_curve(self, line: Line) -> Bool {
+fn Course.is_after_curve(self, line: Line) -> Bool {
   require @has_line(line)
 
   @curve is some(curve) and @left_at(line) < curve.left
@@ -156,6 +169,7 @@ pub fn Course.is_after_curve(self, line: Line) -> Bool {
 // Where a line crosses a lane's measuring line, as what a wheel would read from there in that lane.
 pub fn Course.place_of(self, line: Line, lane: Lane) -> Micrometers {
   require @has_line(line)
+  claim result <= 200 * @track.lap_in(lane)
 
   left = @left_at(line)
   curve = @curve else return left
@@ -166,6 +180,23 @@ pub fn Course.place_of(self, line: Line, lane: Lane) -> Micrometers {
   }
 }
 
+// How far a lane's mark is ahead of the place that is level with lane 1's, along its own line.
+pub fn Course.stagger(self, line: Line, lane: Lane) -> Micrometers {
+  require @has_line(line)
+  claim result >= -1  // Rounding can take a micrometer.
+
+  proof if @curve is some(curve) and curve.line == :break_line and @left_at(line) >= curve.left {
+    staggers_shrink(
+      @track,
+      mark_with_left(@track, 1, line, @left_at(line)),
+      mark_with_left(@track, 1, :break_line, curve.left),
+      lane,
+    )
+  }
+
+  level_with(@track, lane, line, @left_at(line)) - @place_of(line, lane)
+}
+
 // One of the lines, as a mark on each lane's measuring line from the inside out.
 pub fn Course.marks_on(self, line: Line) -> List<Mark> {
   require @has_line(line)
@@ -174,15 +205,15 @@ pub fn Course.marks_on(self, line: Line) -> List<Mark> {
   claim result.size == @track.lanes.count
   claim every i, mark in result { mark.lane == i + 1 and mark.line == line }
   claim every mark in result { is_on_track(@track, mark) }
+  claim every mark in result { wheeled(@track, mark) == @place_of(line, mark.lane) }
 
   // In lanes, it leaves every lane the same distance to run.
   claim if @curve is none {
     every mark in result { wheeled(@track, mark) == @event.left_at(line, @zones) }
   }
 
-  // Up to a curve, it leaves every lane as far to run to that. After one, it is level with lane
-  // 1's.
-  claim wheeled(@track, result[0]) == @left_at(line)
+  // Up to a curve, it leaves every lane as far from that. After one, it is level with lane 1's.
+  claim result[0] == mark_with_left(@track, 1, line, @left_at(line))
   claim if @curve is some(curve) {
     every mark in result {
       if @left_at(line) >= curve.left {
@@ -216,8 +247,7 @@ pub fn Course.ends_of(self, mark: Mark) -> (End, End) {
   }
 }
 
-// How far it is from a mark to the end: in its lane up to any curve, and then by the shortest
-// route.
+// The way from a mark to the end: in its lane up to any curve, and then by the shortest route.
 spec fn run_from(course: Course, mark: Mark) -> Int {
   curve = course.curve else return wheeled(course.track, mark)
   wheeled(course.track, mark) - curve.place_in(mark.lane) + curve.route_in(mark.lane).length
@@ -226,10 +256,16 @@ spec fn run_from(course: Course, mark: Mark) -> Int {
 // No runner is cheated: from each lane's start, the race is as long as its name says.
 pub proof fn races_are_fair(course: Course) {
   spec distance = course.event.runners * course.event.leg * 1_000_000
-  claim every mark in course.marks_on(:start) {
-    (run_from(course, mark) - distance).abs() <= if course.curve is none { 0 } else { 10 }
+  claim if course.marks_on(:start) returns starts {
+    every mark in starts {
+      if run_from(course, mark) returns run {
+        (run - distance).abs() <= if course.curve is none { 0 } else { 10 }
+      }
+    }
   }
 
   // A bend's length is off by at most a micrometer, so no race's bends add up to half a millimeter.
-  claim every mark in course.marks_on(:start) { 2 * (mark.full_laps + 1) <= 400 }
+  claim if course.marks_on(:start) returns starts {
+    every mark in starts { 2 * (mark.full_laps + 1) <= 400 }
+  }
 }

@@ -126,8 +126,33 @@ pub fn level_with(track: Track, lane: Lane, line: Line, left: Micrometers) -> Mi
   require left > 0
   claim result == wheeled_from_level(track, mark_with_left(track, 1, line, left), lane)
   claim if lane == 1 { result == left } else { result >= left - 1 }
+  claim if left <= 200 * track.lap_in(1) {
+    result - left <= 400 * (track.bend(lane) - track.bend(1))
+  }
 
   left + stagger(track, mark_with_left(track, 1, line, left), lane)
+}
+
+// A lane's stagger on a straight is no more than it was anywhere before that.
+pub proof fn staggers_shrink(track: Track, earlier: Mark, later: Mark, lane: Lane) {
+  require earlier.lane == 1, later.lane == 1, is_on_track(track, earlier), is_on_track(track, later)
+  require wheeled(track, earlier) >= wheeled(track, later), not later.spot.section.is_bend()
+  claim stagger(track, earlier, lane) >= stagger(track, later, lane) - 1
+
+  skips_at_most_a_bend(track, lane, earlier.spot.along)
+  prove earlier.full_laps >= later.full_laps
+  prove earlier.bends_left()
+    >= later.bends_left() + if earlier.spot.section.is_bend() { 1 } else { 0 }
+  spec gain = track.bend(lane) - track.bend(1)
+  spec whole_bends = earlier.bends_left() - if earlier.spot.section.is_bend() { 1 } else { 0 }
+  multiplies_in_order(later.bends_left(), whole_bends, gain)
+  prove stagger(track, later, lane) == later.bends_left() * gain
+  prove stagger(track, earlier, lane) >= whole_bends * gain - 1
+}
+
+proof fn multiplies_in_order(fewer: Int, more: Int, length: Int) {
+  require fewer <= more, length >= 0
+  claim fewer * length <= more * length
 }
 
 proof fn skips_at_most_a_bend(track: Track, lane: Lane, skipped: Int) {

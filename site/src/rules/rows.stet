@@ -3,7 +3,7 @@ import fields
 import ./course { Course }
 import ./event { Line }
 import ./lengths { Micrometers, is_rounded_from, read_back, shown, shown_fine }
-import ./marks { Mark, is_on_track, level_with, wheeled, wheeled_from_level }
+import ./marks { Mark, is_on_track, wheeled, wheeled_from_level }
 import ./tapes { Check, reading_for }
 import ./track { Lane }
 
@@ -71,10 +71,7 @@ pub fn mark_rows(course: Course, line: Line) -> List<MarkRow> {
     )
   }
 
-  course.marks_on(line).map(mark => {
-    level = level_with(course.track, mark.lane, line, course.left_at(line))
-    row_for(course, mark, level - course.place_of(line, mark.lane))
-  })
+  course.marks_on(line).map(mark => row_for(course, mark, course.stagger(line, mark.lane)))
 }
 
 fn row_for(course: Course, mark: Mark, ahead: Micrometers) -> MarkRow {
