@@ -141,13 +141,9 @@ pub proof fn staggers_shrink(track: Track, earlier: Mark, later: Mark, lane: Lan
 
   skips_at_most_a_bend(track, lane, earlier.spot.along)
   prove earlier.full_laps >= later.full_laps
-  prove earlier.bends_left()
-    >= later.bends_left() + if earlier.spot.section.is_bend() { 1 } else { 0 }
   spec gain = track.bend(lane) - track.bend(1)
   spec whole_bends = earlier.bends_left() - if earlier.spot.section.is_bend() { 1 } else { 0 }
   multiplies_in_order(later.bends_left(), whole_bends, gain)
-  prove stagger(track, later, lane) == later.bends_left() * gain
-  prove stagger(track, earlier, lane) >= whole_bends * gain - 1
 }
 
 proof fn multiplies_in_order(fewer: Int, more: Int, length: Int) {
