@@ -2,7 +2,7 @@ import json
 import test_tabs { BrowserTab, css }
 import ../rules/course { Course }
 import ../helpers { enter, open_page, rows_of, text_of }
-import ../rules/event { Event, Program }
+import ../rules/event { Event, Program, Way }
 import ../rules/rows { MarkRow, lap_warning, mark_rows }
 import ../rules/samples
 import ../rules/track { Lanes, Track }
@@ -150,4 +150,40 @@ test "the sheet prints just the rules' rows, under the right headings, for the e
   expect tab.texts(css("#lines th")) == ["Line", "Radius", "Diagonal"]
   expect rows_of(tab, "#lines")
     == line_rows(track).map(row => "{row.line} {row.radius} {row.diagonal}")
+}
+
+fn curve_cells_of(row: MarkRow) -> List<Text> {
+  check = if row.is_shallow { "▲ {row.check}" } else { row.check }
+  outside = if row.is_outside_shallow { "▲ {row.outside_check}" } else { row.outside_check }
+  [
+    "{row.lane}", row.stagger, row.side, row.inside_a, row.inside_b, check, row.outside_side,
+    row.outside_a, row.outside_b, outside,
+  ]
+}
+
+test "the sheet prints just the rules' rows for the longest events with curves, too" {
+  set_time_limit(120s)
+  lanes = Lanes { count: 10, width: 2_000, first_offset: 500, other_offset: 1 }
+  track = Track(each(50_000, 1_000_000), each(5_000, 160_000), lanes)
+  events = [
+    (Event { leg: 10_000 }, Way.curved_start),
+    (Event { runners: 2, leg: 5_000 }, Way.break_after_three),
+  ]
+
+  var design = samples.first_design(), cells = List<Text>()
+  (design.layout.track, design.program) = (track, Program(events.map(((race, _)) => race)))
+  for (race, way) in events {
+    design.program.choose_way(race, way)
+    course = Course(track, race, :twenty, way)
+    for line in course.lines() {
+      for row in mark_rows(course, line) {
+        cells.append(if course.is_curved(line) { curve_cells_of(row) } else { cells_of(row) })
+      }
+    }
+  }
+
+  tab = open_page()
+  tab.store(:local, "design", json.encode(design))
+  tab.click("Sheet")
+  expect tab.count(css(".readings.curved")) == 2 and tab.texts(css(".sheet-marks td")) == cells
 }

@@ -97,3 +97,37 @@ test "in her lane and then along a taut string, every runner has as far to go" (
     expect_fair(Track(lap, radius, lanes), Event { leg: 10_000 }, zones, way)
   }
 }
+
+// Whether the painted break line and a zone share any ground, judged lane by lane in millimeters.
+fn overlaps(track: Track, left: F64, opens: F64, closes: F64) -> Bool {
+  first = oval_of(track, 1)
+  for lane in 1..=track.lanes.count {
+    oval = oval_of(track, lane)
+    curve = [oval.edge, oval.radius, oval.edge + F64(track.lanes.width)].map(
+      out => oval.left_beside(first.unwound(left, out), near: oval.level_with(first, left))
+    )
+    zone = [opens, closes].map(end => if end >= left {
+      curve[1] + end - left
+    } else {
+      oval.level_with(first, end)
+    })
+
+    if curve[0] > zone[1] and curve[2] < zone[0] { return true }
+  }
+
+  false
+}
+
+test "as a break line slides through a zone, it is refused just while the two overlap" {
+  (event, zones) = (Event { runners: 8, leg: 60 }, each(ZoneRule.all))
+  opens = if zones == :twenty { 430e3 } else { 440e3 }
+
+  // The bend grows from 38 m to 73 m, and by millimeters as its end leaves the zone.
+  for radius in List.filled_by(220, i => 12_000 + 50 * i) + List.filled_by(20, i => 22_078 + i) {
+    track = opening.with_radius(radius)
+    course = Course(track, event, zones, :break_after_one)
+    is_in_zone = overlaps(track, left_at_curve(track, event, :break_after_one), opens, 410e3)
+    expect course.obstacle == if is_in_zone { some(Obstacle.in_zone(1)) } else { none }
+    expect course.lines() == course.lines().sorted_by(line => -course.left_at(line))
+  }
+}

@@ -58,6 +58,11 @@ pub fn Oval.turning(self, left: F64) -> F64 {
   ((left - rest) / @lap() * 2.0).round() * true_pi + max(rest - @straight, 0.0) / @radius
 }
 
+// What this lane has left, from the place that is level with a runner who has `left` in another.
+pub fn Oval.level_with(self, other: Oval, left: F64) -> F64 {
+  left + other.turning(left) * (@radius - other.radius)
+}
+
 pub fn Oval.left_at_joint(self, letter: Str) -> F64 {
   match letter {
     "F" => 0.0

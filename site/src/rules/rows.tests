@@ -157,12 +157,6 @@ fn expect_true_ends(row: MarkRow, track: Track, left: F64) {
   }
 }
 
-// What a lane has left, in its lane, from the place that is level with lane 1's.
-fn level_left(track: Track, lane: Lane, left: F64) -> F64 {
-  first = oval_of(track, 1)
-  left + first.turning(left) * (oval_of(track, lane).radius - first.radius)
-}
-
 fn expect_true_curved_rows(course: Course) {
   (track, freed) = (course.track, F64(course.curve?.left else return) / 1e3)
   for line in course.lines() {
@@ -173,11 +167,10 @@ fn expect_true_curved_rows(course: Course) {
     }
 
     for row in mark_rows(course, line) {
-      (oval, level) = (oval_of(track, row.lane), level_left(track, row.lane, left))
-      crosses = oval.left_beside(
-        oval_of(track, 1).unwound(freed, oval.radius),
-        near: level_left(track, row.lane, freed),
-      )
+      (first, oval) = (oval_of(track, 1), oval_of(track, row.lane))
+      level = oval.level_with(first, left)
+      crosses =
+        oval.left_beside(first.unwound(freed, oval.radius), near: oval.level_with(first, freed))
       own = if left < freed { level } else { crosses + left - freed }
       expect printed(row.stagger).is_near(level - own, 0.5 + drift(track, left))
       if line == (if course.wanted == :curved_start { Line.start } else { Line.break_line }) {
