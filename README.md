@@ -25,17 +25,18 @@ It's written in Stet, whose pages are experimental. It has been tried only in Ch
 | Rule | Proved | Only tested |
 |-|-|-|
 | The straights hold the lap | Two straights and two bends of lane 1's measuring line are exactly the chosen length, at any radius. No drag changes the lap, the lanes or the margin, and moving the track never moves a fence. An arrow key moves a corner by just its step. | That what's dragged follows the pointer or the keys. |
-| Every lane's race is the same, to the millimeter | From each start, the bends and straights of that lane's own measuring line add up to the race's distance. A bend's length is within a micrometer of π times its radius, and no race has over 400 bends, so that's less than half a millimeter in all. | Turning a mark into a point on the ground, which uses sines. The printed readings are rounded, so a painted mark can be several millimeters off (see below). |
-| Each lane gets exactly one start per event | An event has one start line, that line has one mark and one table row for each lane, and no event is chosen twice. | That the page draws and prints each of them. |
-| Relay zones are fair | Both ends of a zone leave every lane the same distance to run, and a relay has a line for each end of each zone. A zone is 20 m or 30 m long, closes 10 m after its leg ends, and doesn't reach into the next one. | Their shading. |
-| The tables give those marks | Each row, for a start or a zone, is written from its own lane's mark, and its four tapes read back as the readings that were worked out for that mark. Its stagger is the distance to the mark from the place that's level with lane 1's, to the nearest millimeter. There's a lap warning just if the rows' counts of laps differ. | Working out the readings: the four tapes, the side, the check and the ▲. The words of the check and of the warning, and that the page shows them. |
+| Every lane's race is the same, to the millimeter | In lanes, the bends and straights of each lane's own measuring line add up to the race's distance from its start. With a curve, every lane runs exactly as far to it as lane 1. The route from there, as it's worked out, is within 0.01 mm of what's left of the race, which is checked on every call. A bend's length is within a micrometer of π times its radius, and no race has over 400 bends, so that's less than half a millimeter in all. | Turning a mark into a point on the ground, and working out the shortest route, which both use sines. That the check on a curve never fails. The printed readings are rounded, so a painted mark can be several millimeters off (see below). |
+| Each lane gets exactly one start per event | However it's run, an event has one start line, and that line has one mark and one table row for each lane. No event is chosen twice, and choosing how one is run changes no other. | That the page draws and prints each of them. That the choice is saved, goes in links and can be undone. |
+| A curve is used only where it can be | Lane 1 has at least a lap left at any curve, and a curved start is refused just if it hasn't. Lane 1 meets a break line just where the chosen bend ends, and never inside a zone. A choice is never set aside without a reason, and the marks are then those of an event in lanes. | That a break line with a lap left is refused just if some part of it is in a zone, and which zone is named. The warning's words, on paper too. |
+| Relay zones are fair | In lanes, both ends of a zone leave every lane the same distance to run. Before a break line, they leave every lane the same distance to that line, and after a curve they're level with lane 1's. A relay has a line for each end of each zone. In lane 1, a zone is 20 m or 30 m long, closes 10 m after its leg ends, and doesn't reach into the next one. | Their shading, and the order of the tables when there's a break line. |
+| The tables give those marks | Each row, for a start, a break line or a zone, is written from its own lane's mark, and its four tapes read back as the readings that were worked out for that mark's two ends. Its stagger is the distance to the mark from the place that's level with lane 1's, to the nearest millimeter. There's a lap warning just if the rows' counts of laps differ. | Where a curve's ends are. Working out the readings: the four tapes, the sides, the checks and the ▲. The words of the check and of the warning, and that the page shows them. The curves on the plan, and the runners' routes. |
 | The pegs and lane lines are true | There's a line on each side of every lane, with its exact radius, and its diagonal to the nearest millimeter. Each peg is tied to two different corners. | Where the pegs are, the lengths of their tapes, that those stay on the field, and the warnings that tapes hardly cross. |
 | A layout fits only if the outer lane and its margin stay inside the boundary | If the verdict is "fits", every point of every fence is more than a millimeter beyond the margin's edge. Nobody in the infield, on a lane or in the margin can get past the plan's north edge, by any route, without touching a fence, and only neighboring fences meet. All of that is measured from the segment between the bend centers, as it was computed. | That the segment's ends are within 0.71 mm of the true centers, which is tried at every angle. That a layout with room is accepted, the reason that's given when one isn't, and the meters to spare. |
 | *Fit it for me* offers only what fits | What it finds keeps the boundary, the lanes and the margin. It keeps the lap too, or else offers a shorter one in whole tens of meters. It fits because it's checked against the verdict on every call. | That it finds anything. Tests see it keep any lap that fits a rectangle with half a meter to spare, but it may miss a tighter fit or an odder field. That an offer is dropped if the design changes before it's accepted. |
 
 The proofs say nothing of a call that panics, or of what a view draws. They rely on the limits below, which are checked at run time whenever a saved design or a link is read.
 
-Tests judge the printed readings, the pegs and the verdict by plain geometry that is written apart from the rules. They generate tracks, events, and fields with slanted fences and inward corners. Page tests read back the tables, the figures and the drawing.
+Tests judge the printed readings, the pegs and the verdict by plain geometry that is written apart from the rules. They judge a curve by unwinding a string from lane 1, and a route by pulling one tight. They generate tracks, events, and fields with slanted fences and inward corners. Page tests read back the tables, the figures and the drawing.
 
 ## What was decided
 
@@ -44,7 +45,7 @@ The brief left these open, or the owner has since settled them.
 - **Every event is run counterclockwise, to one finish line.** There's no straight extension for sprints, so a sprint that's longer than the straight starts on the bend.
 - **Each event is run in lanes, with a break after 1, 2 or 3 bends, or from a curved start.** In lanes is the default, and older designs and links open so. Lane 1 meets a break line where that bend ends, at C or E, and a bend that it starts partway round is the first. An event is there only once, however it's run. Removing it forgets the choice.
 - **A free runner takes the shortest route** that never goes inside lane 1's measuring line. A break line or curved start is the curve from which that route is equally long everywhere. Inside lane 1's measuring line, it goes square to the edge. Each end of it in a lane has its own side, check and ▲. Its staggers, and the laps in the warning, are counted from where it crosses each measuring line.
-- **Other marks stay square.** Before a break line, they leave every lane as far to run to it as lane 1. After a curve, zone lines go across the whole track, level with lane 1's.
+- **Other marks stay square.** Before a break line, they leave every lane as far to run to it as lane 1. After a curve, zone lines go across the whole track, level with lane 1's, so on a bend such a zone is longer in the outer lanes.
 - **A curve needs a lap left in lane 1, and no part of a break line may be inside a relay zone.** Otherwise the event is marked in lanes, and Marks and the Sheet say why. If both are wrong, they name the lap. The choice is kept, and takes effect once a change allows it.
 - **In *Run it*, an event with a curve is run on the measuring lines,** and one in lanes down their middles. At one speed, free runners merge into one dot.
 - **"To the millimeter" is meant of the marks as they're worked out.** Readings are then rounded to the millimeter, as a tape is read. Where two tapes cross at 12° or more, tests find that this moves a mark by at most about 7 mm. Where they cross at less, as near the top of a bend, the mark has a ▲ and is found by its check: a third tape, from where a bend meets a straight. The distance from A to B is rounded too, which can change each straight by half a millimeter. In a race of many laps the outer lanes run fewer straights, so that doesn't quite cancel: over 5,000 m on a 200 m track, six lanes can differ by about 4 mm.
@@ -58,7 +59,7 @@ The brief left these open, or the owner has since settled them.
 
 ## The code
 
-In site/src, rules/ has the geometry and its claims, with no vars or views. There, crossings.stet has the proof behind counting fences to find the inside, and survey.tests has the tests' own geometry. state/ has what the page remembers, plan/ draws the field, and panels/ has the four steps. saved/ records the saved design's format, and proofs/ keeps proofs that took a long search.
+In site/src, rules/ has the geometry and its claims, with no vars or views. There, course.stet lays an event out as it's run, with curve.stet and route.stet. crossings.stet has the proof behind counting fences to find the inside, and survey.tests and ovals.tests have the tests' own geometry. state/ has what the page remembers, plan/ draws the field, and panels/ has the four steps. saved/ records the saved design's format, and proofs/ keeps proofs that took a long search.
 
 It uses Stet's look, data_table, gestures, undo, dialog, toasts, tabs, shortcuts, tooltips and icons. It leaves out these:
 
