@@ -53,7 +53,7 @@ view OwnEvent(on.add: Event) {
 
   live is_too_long = @runners * @leg > longest_race
 
-  <fieldset>
+  <fieldset class="own-event">
     <legend>"Another event"</legend>
     <div class="fields">
       <NumberField

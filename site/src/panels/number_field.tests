@@ -20,3 +20,20 @@ test "wherever a number is refused, that is still said after the click that took
     expect tab.has_text(css("body"), "Enter ")
   }
 }
+
+test "a message in the events dialog doesn't move Done from under the click that brought it" {
+  tab = open_page()
+  tab.click("Marks")
+  for (runners, leg) in [("1", "0.5"), ("8", "9000")] {
+    tab.click("Events…")
+    tab.type(role(:field, "Runners"), runners)
+    tab.type(role(:field, "Each runs"), leg)
+    tab.click("Done")
+    expect tab.count(css(".events-dialog")) == 0
+  }
+
+  tab.click("Events…")
+  tab.type(role(:field, "Runners"), "0.5")
+  tab.click("Done")
+  expect tab.count(css(".events-dialog")) == 0 and tab.has_text(css("body"), "Enter ")
+}
