@@ -1,7 +1,7 @@
 // The tape readings for one of an event's lines, with a row for each lane.
 import extra/data_table { Column, column }
 import ../rules/course { Course }
-import ../rules/event { Line }
+import ../rules/event { Event, Line }
 import ../rules/rows { MarkRow, lap_warning, mark_rows }
 import ../state/selection
 
@@ -51,9 +51,17 @@ pub view MarkTable(course: Course, line: Line, picks_lane: Bool = false) {
       }
     }
   </data_table.Table>
-  if line == :start and lap_warning(@marks) is some(warning) {
-    <p class="alert warning">{warning}</p>
-  }
+  if line == :start { <LapWarning marks={@marks}/> }
+}
+
+// This stands in for a start table whose marks are those of an earlier event.
+pub view SharedStart(course: Course, lender: Event) {
+  <p class="shared-start">"Use the start marks of the {lender.name()}."</p>
+  <LapWarning marks={mark_rows(course, :start)}/>
+}
+
+view LapWarning(marks: [MarkRow]) {
+  if lap_warning(marks) is some(warning) { <p class="alert warning">{warning}</p> }
 }
 
 view LaneButton(row: MarkRow) {

@@ -4,10 +4,11 @@ import extra/data_table { Column, column }
 import ../plan/verdict { verdict_words }
 import ../rules/lengths { shown, shown_fine, to_meters }
 import ../rules/setting_out { Tie, has_shallow_ends, line_rows, pegs }
+import ../rules/starts { start_lender }
 import ../state/camera
 import ../state/document
 import ../state/selection
-import ./mark_table { MarkTable, ReadingKey }
+import ./mark_table { MarkTable, ReadingKey, SharedStart }
 import ./way { WayNote }
 
 const line_columns: List<Column> = [
@@ -111,12 +112,16 @@ view Marks() {
     </section>
   }
 
-  for course in @courses key course.event.name() {
+  for at, course in @courses key course.event.name() {
     for line in course.lines() key line.name() {
       <section class="together sheet-marks">
         <h3>"{course.event.name()}: {line.name()}"</h3>
         if line == :start { <WayNote course={course}/> }
-        <MarkTable course={course} line={line}/>
+        if line == :start and start_lender(@courses, at) is some(lender) {
+          <SharedStart course={course} lender={lender}/>
+        } else {
+          <MarkTable course={course} line={line}/>
+        }
       </section>
     }
   }

@@ -1,7 +1,7 @@
 import json
-import test_tabs { BrowserTab, css }
+import test_tabs { BrowserTab, css, role }
 import ../rules/course { Course }
-import ../helpers { enter, open_page, rows_of, text_of }
+import ../helpers { add_event, choose_way, enter, open_marks, open_page, rows_of, text_of }
 import ../rules/event { Event, Program, Way }
 import ../rules/rows { MarkRow, lap_warning, mark_rows }
 import ../rules/samples
@@ -58,7 +58,8 @@ test "the sheet has one start for each lane of each event, and every zone" {
   expect headings.filter(heading => heading.ends_with("Start"))
     == ["60 m: Start", "100 m: Start", "200 m: Start", "400 m: Start", "4 × 100 m: Start"]
   expect headings.size == 11 and headings[10] == "4 × 100 m: Zone 3 closes"
-  expect tab.texts(css(".readings td:first-child")).join("") == "12".repeat(11)
+  expect tab.texts(css(".readings td:first-child")).join("") == "12".repeat(10)
+  expect text_of(tab, ".shared-start") == "Use the start marks of the 400 m."
 }
 
 test "the sheet of a track that doesn't fit says so, on paper too" {
@@ -186,4 +187,133 @@ test "the sheet prints just the rules' rows for the longest events with curves, 
   tab.store(:local, "design", json.encode(design))
   tab.click("Sheet")
   expect tab.count(css(".readings.curved")) == 2 and tab.texts(css(".sheet-marks td")) == cells
+}
+
+// A selector for what is under one of the headings of marks.
+fn under(tab: BrowserTab, heading: Str) -> Text {
+  at = tab.texts(css(".sheet-marks h3")).find(heading) else panic("there is no {heading}")
+  ":nth-child({at + 1} of .sheet-marks)"
+}
+
+// The last lane's stagger in the table under a heading, or the sentence that is there instead.
+fn given_for(tab: BrowserTab, heading: Str) -> Text {
+  text_of(tab, "{under(tab, heading)} :is(.shared-start, tr:last-child td:nth-child(2))")
+}
+
+fn toggle_event(tab: BrowserTab, name: Str) {
+  tab.click("Marks")
+  tab.click("Events…")
+  tab.click(role(:checkbox, name))
+  tab.click("Done")
+}
+
+test "the opening sheet gives the 400 m's start once, on paper too, and Marks gives it for both" {
+  tab = open_page()
+  tab.click("Sheet")
+  for is_paper in [true, false] {
+    tab.set_printing(is_paper)
+    expect tab.count(css(".readings")) == 10 and given_for(tab, "400 m: Start") == "69.115"
+    expect tab.texts(css("{under(tab, "4 × 100 m: Start")} > *"))
+      == ["4 × 100 m: Start", "Run in lanes all the way.", "Use the start marks of the 400 m."]
+    expect tab.is_visible("Use the start marks of the 400 m.")
+    expect tab.texts(css(".sheet-marks:has(.readings) h3"))[4..]
+      == [1, 2, 3].flat_map(n => ["4 × 100 m: Zone {n} opens", "4 × 100 m: Zone {n} closes"])
+  }
+
+  printed = tab.texts(css("{under(tab, "400 m: Start")} td"))
+  tab.click("Marks")
+  tab.click("4 × 100 m")
+  expect tab.is_visible("4 × 100 m: Start") and tab.texts(css(".readings td")) == printed
+  expect tab.count(css(".shared-start")) == 0
+}
+
+test "a relay gets its start table back when the race goes, and Undo brings back the sentence" {
+  tab = open_page()
+  toggle_event(tab, "400 m")
+  tab.click("Sheet")
+  expect given_for(tab, "4 × 100 m: Start") == "69.115"
+  tab.click("Undo")
+  expect given_for(tab, "4 × 100 m: Start") == "Use the start marks of the 400 m."
+}
+
+test "every sentence names the event that has the table, so nobody is sent on twice" {
+  tab = open_marks()
+  add_event(tab, 8, 50)
+  add_event(tab, 2, 200)
+  starts = ["2 × 200 m: Start", "4 × 100 m: Start", "8 × 50 m: Start"]
+  tab.click("Sheet")
+  for start in starts {
+    expect given_for(tab, start) == "Use the start marks of the 400 m."
+  }
+
+  toggle_event(tab, "400 m")
+  tab.click("Sheet")
+  expect given_for(tab, starts[0]) == "69.115"
+  for start in starts[1..] {
+    expect given_for(tab, start) == "Use the start marks of the 2 × 200 m."
+  }
+}
+
+test "each distance keeps a start table of its own" {
+  tab = open_page()
+  toggle_event(tab, "4 × 50 m")
+  tab.click("Sheet")
+  expect given_for(tab, "4 × 50 m: Start") == "Use the start marks of the 200 m."
+  expect given_for(tab, "200 m: Start") == "34.558" and given_for(tab, "400 m: Start") == "69.115"
+}
+
+test "an event that shares a start keeps its warning about laps" {
+  tab = open_marks()
+  add_event(tab, 1, 1600)
+  toggle_event(tab, "4 × 400 m")
+  tab.click("Sheet")
+  tab.set_printing(true)
+  expect given_for(tab, "4 × 400 m: Start") == "Use the start marks of the 1600 m."
+  for start in ["1600 m: Start", "4 × 400 m: Start"] {
+    expect text_of(tab, "{under(tab, start)} .alert")
+      == "The lanes don’t all pass the finish line equally often before the end. From lane 1 out: 7, 7, 7, 7, 7, 6."
+  }
+}
+
+fn open_800_and_relay(race_way: Str, relay_way: Str) -> BrowserTab {
+  tab = open_marks()
+  add_event(tab, 1, 800)
+  choose_way(tab, race_way)
+  add_event(tab, 4, 200)
+  choose_way(tab, relay_way)
+  tab.click("Sheet")
+  tab
+}
+
+test "events that break after the same bend share a start, and each keeps its break line" {
+  tab = open_800_and_relay("Break after 3 bends", "Break after 3 bends")
+  expect given_for(tab, "800 m: Start") == "52.162"
+  expect given_for(tab, "4 × 200 m: Start") == "Use the start marks of the 800 m."
+  expect given_for(tab, "800 m: Break line") == "0.325"
+  expect given_for(tab, "4 × 200 m: Break line") == "0.325"
+}
+
+test "a relay that is run another way keeps its start table, until that choice is undone" {
+  (way, stagger) = each(("Break after 3 bends", "52.162"), ("Curved start", "3.411"))
+  tab = open_800_and_relay("In lanes", way)
+  expect given_for(tab, "800 m: Start") == "138.230"
+  expect given_for(tab, "4 × 200 m: Start") == stagger
+  tab.click("Undo")
+  expect given_for(tab, "4 × 200 m: Start") == "Use the start marks of the 800 m."
+}
+
+test "a relay whose choice is set aside shares a start and keeps its warning, until the lap allows it" {
+  tab = open_marks()
+  add_event(tab, 4, 50)
+  choose_way(tab, "Curved start")
+  tab.click("Track")
+  enter(tab, "Lap length", "250")
+  tab.click("Sheet")
+  expect tab.texts(css("{under(tab, "4 × 50 m: Start")} p")) == [
+    "Run in lanes all the way.",
+    "“Curved start” was chosen, but lane 1 has less than a lap left at the curve. So the 4 × 50 m is marked in lanes.",
+    "Use the start marks of the 200 m.",
+  ]
+  tab.click("Undo")
+  expect given_for(tab, "4 × 50 m: Start") == "3.411"
 }
