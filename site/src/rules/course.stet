@@ -206,6 +206,9 @@ pub fn Course.marks_on(self, line: Line) -> List<Mark> {
   claim every i, mark in result { mark.lane == i + 1 and mark.line == line }
   claim every mark in result { is_on_track(@track, mark) }
   claim every mark in result { wheeled(@track, mark) == @place_of(line, mark.lane) }
+  claim every i, mark in result {
+    mark == mark_with_left(@track, i + 1, line, @place_of(line, i + 1))
+  }
 
   // In lanes, it leaves every lane the same distance to run.
   claim if @curve is none {
