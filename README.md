@@ -26,7 +26,8 @@ It's written in Stet, whose pages are experimental. It has been tried only in Ch
 |-|-|-|
 | The straights hold the lap | Two straights and two bends of lane 1's measuring line are exactly the chosen length, at any radius. No drag changes the lap, the lanes or the margin, and moving the track never moves a fence. An arrow key moves a corner by just its step. | That what's dragged follows the pointer or the keys. |
 | Every lane's race is the same, to the millimeter | In lanes, the bends and straights of each lane's own measuring line add up to the race's distance from its start. With a curve, every lane runs exactly as far to it as lane 1. The route from there, as it's worked out, is within 0.01 mm of what's left of the race, which is checked on every call. A bend's length is within a micrometer of π times its radius, and no race has over 400 bends, so that's less than half a millimeter in all. | Turning a mark into a point on the ground, and working out the shortest route, which both use sines. That the check on a curve never fails. The printed readings are rounded, so a painted mark can be several millimeters off (see below). |
-| Each lane gets exactly one start per event | However it's run, an event has one start line, and that line has one mark and one table row for each lane. No event is chosen twice, and choosing how one is run changes no other. | That the page draws and prints each of them. That the choice is saved, goes in links and can be undone. |
+| Each lane gets exactly one start per event | However it's run, an event has one start line, and that line has one mark and one table row for each lane. No event is chosen twice, and choosing how one is run changes no other. | That the page draws each of them, and prints it or says whose marks to use. That the choice is saved, goes in links and can be undone. |
+| A shared start is printed once | An event is only ever sent to an earlier one of the same distance, which is sent nowhere itself. In every lane, that one's start has the same mark, ends and stagger as its own. Of events that have the same distance and are marked the same way, only the first can keep its table. | That the two tables would read the same. That the Sheet prints the table or the sentence accordingly, and keeps the headings, the warnings and the other tables. |
 | A curve is used only where it can be | Lane 1 has at least a lap left at any curve, and a curved start is refused just if it hasn't. Lane 1 meets a break line just where the chosen bend ends, and never inside a zone. A choice is never set aside without a reason, and the marks are then those of an event in lanes. | That a break line with a lap left is refused just if some part of it is in a zone, and which zone is named. The warning's words, on paper too. |
 | Relay zones are fair | In lanes, both ends of a zone leave every lane the same distance to run. Before a break line, they leave every lane the same distance to that line, and after a curve they're level with lane 1's. A relay has a line for each end of each zone. In lane 1, a zone is 20 m or 30 m long, closes 10 m after its leg ends, and doesn't reach into the next one. | Their shading, and the order of the tables when there's a break line. |
 | The tables give those marks | Each row, for a start, a break line or a zone, is written from its own lane's mark, and its four tapes read back as the readings that were worked out for that mark's two ends. Its stagger is the distance to the mark from the place that's level with lane 1's, to the nearest millimeter. There's a lap warning just if the rows' counts of laps differ. | Where a curve's ends are. Working out the readings: the four tapes, the sides, the checks and the ▲. The words of the check and of the warning, and that the page shows them. The curves on the plan, and the runners' routes. |
@@ -60,7 +61,7 @@ The brief left these open, or the owner has since settled them.
 
 ## The code
 
-In site/src, rules/ has the geometry and its claims, with no vars or views. There, course.stet lays an event out as it's run, with curve.stet and route.stet. crossings.stet has the proof behind counting fences to find the inside, and survey.tests and ovals.tests have the tests' own geometry. state/ has what the page remembers, plan/ draws the field, and panels/ has the four steps. saved/ records the saved design's format, and proofs/ keeps proofs that took a long search.
+In site/src, rules/ has the geometry and its claims, with no vars or views. There, course.stet lays an event out as it's run, with curve.stet and route.stet, and starts.stet finds the starts that are shared. crossings.stet has the proof behind counting fences to find the inside, and survey.tests and ovals.tests have the tests' own geometry. state/ has what the page remembers, plan/ draws the field, and panels/ has the four steps. saved/ records the saved design's format, and proofs/ keeps proofs that took a long search.
 
 It uses Stet's look, data_table, gestures, undo, dialog, toasts, tabs, shortcuts, tooltips and icons. It leaves out these:
 
