@@ -22,20 +22,26 @@ It's written in Stet, whose pages are experimental. It has been tried only in Ch
 
 ## The rules
 
-| Rule | Proved | Only tested |
-|-|-|-|
-| The straights hold the lap | Two straights and two bends of lane 1's measuring line are exactly the chosen length, at any radius. No drag changes the lap, the lanes or the margin, and moving the track never moves a fence. An arrow key moves a corner by just its step. | That what's dragged follows the pointer or the keys. |
-| Every lane's race is the same, to the millimeter | In lanes, the bends and straights of each lane's own measuring line add up to the race's distance from its start. With a curve, every lane runs exactly as far to it as lane 1. The route from there, as it's worked out, is within 0.01 mm of what's left of the race, which is checked on every call. A bend's length is within a micrometer of π times its radius, and no race has over 400 bends, so that's less than half a millimeter in all. | Turning a mark into a point on the ground, and working out the shortest route, which both use sines. That the check on a curve never fails. The printed readings are rounded, so a painted mark can be several millimeters off (see below). |
-| Each lane gets exactly one start per event | However it's run, an event has one start line, and that line has one mark and one table row for each lane. No event is chosen twice, and choosing how one is run changes no other. | That the page draws each of them, and prints it or says whose marks to use. That the choice is saved, goes in links and can be undone. |
-| A shared start is printed once | An event is only ever sent to an earlier one of the same distance, which is sent nowhere itself. In every lane, that one's start has the same mark, ends and stagger as its own. Of events that have the same distance and are marked the same way, only the first can keep its table. | That the two tables would read the same. That the Sheet prints the table or the sentence accordingly, and keeps the headings, the warnings and the other tables. |
-| A curve is used only where it can be | Lane 1 has at least a lap left at any curve, and a curved start is refused just if it hasn't. Lane 1 meets a break line just where the chosen bend ends, and never inside a zone. A choice is never set aside without a reason, and the marks are then those of an event in lanes. | That a break line with a lap left is refused just if some part of it is in a zone, and which zone is named. The warning's words, on paper too. |
-| Relay zones are fair | In lanes, both ends of a zone leave every lane the same distance to run. Before a break line, they leave every lane the same distance to that line, and after a curve they're level with lane 1's. A relay has a line for each end of each zone. In lane 1, a zone is 20 m or 30 m long, closes 10 m after its leg ends, and doesn't reach into the next one. | Their shading, and the order of the tables when there's a break line. |
-| The tables give those marks | Each row, for a start, a break line or a zone, is written from its own lane's mark, and its four tapes read back as the readings that were worked out for that mark's two ends. Its stagger is the distance to the mark from the place that's level with lane 1's, to the nearest millimeter. There's a lap warning just if the rows' counts of laps differ. | Where a curve's ends are. Working out the readings: the four tapes, the sides, the checks and the ▲. The words of the check and of the warning, and that the page shows them. The curves on the plan, and the runners' routes. |
-| The pegs and lane lines are true | There's a line on each side of every lane, with its exact radius, and its diagonal to the nearest millimeter. Each peg is tied to two different corners. | Where the pegs are, the lengths of their tapes, that those stay on the field, and the warnings that tapes hardly cross. |
-| A layout fits only if the outer lane and its margin stay inside the boundary | If the verdict is "fits", every point of every fence is more than a millimeter beyond the margin's edge. Nobody in the infield, on a lane or in the margin can get past the plan's north edge, by any route, without touching a fence, and only neighboring fences meet. All of that is measured from the segment between the bend centers, as it was computed. | That the segment's ends are within 0.71 mm of the true centers, which is tried at every angle. That a layout with room is accepted, the reason that's given when one isn't, and the meters to spare. |
-| *Fit it for me* offers only what fits | What it finds keeps the boundary, the lanes and the margin. It keeps the lap too, or else offers a shorter one in whole tens of meters. It fits because it's checked against the verdict on every call. | That it finds anything. Tests see it keep any lap that fits a rectangle with half a meter to spare, but it may miss a tighter fit or an odder field. That an offer is dropped if the design changes before it's accepted. |
+Three things are only tested, whichever rule they touch:
 
-The proofs say nothing of a call that panics, or of what a view draws. They rely on the limits below, which are checked at run time whenever a saved design or a link is read.
+- **The tape readings.** How far a mark is along its lane is proved. Working out its tapes, side, check and ▲ isn't, and nor is where a curve meets each painted edge. Readings are also rounded, so a painted mark can be several millimeters off (see below).
+- **What the page does with the answers:** the tables, the warnings, the plan and *Run it*, on screen and on paper. So are saving, links and Undo.
+- **That there's an answer at all.** A proof says nothing of a calculation that stops with an error.
+
+| Rule | Proved | Also only tested |
+|-|-|-|
+| The straights hold the lap | Lane 1's lap is exactly the chosen length, at any radius. No drag changes the lap, the lanes or the margin, and moving the track never moves a fence. An arrow key moves a corner by just its step. | How the track and its corners follow the pointer, and how the track follows the keys. |
+| Every lane's race is the same, to the millimeter | In lanes, each lane's measuring line is the race's distance from start to finish, to half a millimeter. With a break line, every lane runs as far to it as lane 1. | The shortest route from a break line or a curved start. Each time one is worked out, its length is checked against what's left of the race, to 0.01 mm. |
+| Each lane gets exactly one start per event | However an event is run, each lane has one start mark, and one row for it. No event is there twice, and choosing how one is run doesn't change how any other is. | |
+| A shared start is printed once | "Use the start marks of…" always names an earlier event of the same distance, which keeps its own table and has the same start in every lane. Events of one distance that are marked the same way always share. | That the two tables would read the same. |
+| A curve is used only where it can be | Lane 1 has at least a lap left at any curve, and that's all that a curved start needs. Lane 1 meets a break line where the chosen bend ends, and never inside a relay zone. An event that can't have its curve is given a reason, and is marked in lanes. | That the rest of a break line stays out of the zones. That a zone which is given as the reason really is in the way. |
+| Relay zones are fair | Every zone has both its lines. In lanes, each line leaves every lane the same distance to the finish, and before a break line, the same distance to that. In lane 1, a zone is 20 m or 30 m long, closes 10 m after its leg ends, and doesn't reach into the next. After a curve, its lines are level with lane 1's, so on a bend it's longer in the outer lanes. | The order of the tables when there's a break line. |
+| The tables give those marks | Each row has the readings that were worked out for its own lane's mark, with none swapped or miscopied. Its stagger is right to the nearest millimeter. There's a warning about laps just when the lanes' counts of laps differ. | |
+| The pegs and lane lines are true | Every lane has a line on each side, with its exact radius, and its diagonal to the nearest millimeter. Each peg is taped from two different corners. | Where the pegs are, the lengths of their tapes, and that those don't go through a fence. |
+| A layout fits only if the outer lane and its margin stay inside the boundary | If it "fits", the infield, the lanes and the margin are all inside the boundary, with more than a millimeter to spare, and the boundary doesn't cross itself. All of that is measured from where the two bend centers were worked out to be. | That those centers are right, to 0.71 mm at every angle. That a layout with room is accepted. The reason when one isn't, and the meters to spare. |
+| *Fit it for me* offers only what fits | It keeps the boundary, the lanes and the margin. It keeps the lap too, or else offers a shorter one in whole tens of meters. What it finds is checked by the rule above, every time. | That it finds anything. Tests see it keep any lap that fits a rectangle with half a meter to spare, but it may miss a tighter fit or an odder field. That an offer is dropped if the design changes before it's accepted. |
+
+The proofs rely on the limits below, which are checked whenever a saved design or a link is read.
 
 Tests judge the printed readings, the pegs and the verdict by plain geometry that is written apart from the rules. They judge a curve by unwinding a string from lane 1, and a route by pulling one tight. They generate tracks, events, and fields with slanted fences and inward corners. Page tests read back the tables, the figures and the drawing.
 
