@@ -45,3 +45,42 @@ README.md names each of these as a decision. Each was tried, and could still hur
 - **Painted races differ by more than a millimeter.** Marks were set out exactly as printed, on the opening track with eight radii from 17 to 17.07 m. The lanes differed by up to 3.9 mm over 400 m, and 7.6 mm over 10,000 m.
 - **The browser's own Print keeps the zoom.** After two presses of *Zoom in*, six of the opening field's seven corners were off the printed plan.
 - **Escape drops a half-drawn boundary,** and Undo can't bring it back.
+
+## 2027-01-09, second review, of 9a3e346
+
+This one looked where the first didn't, so the readings weren't worked out again. There are four more bugs. The first can make a race unfair. The code hasn't changed, so the five above still stand.
+
+### What was tried
+
+All of it was on the built page, in Chromium.
+
+- **The words round the numbers.** The Sheet's instructions were followed lane by lane, and compared with *Run it*. The meters "over the boundary" were compared with a walk round the margin's edge.
+- **Fit.** *Fit it for me* kept the lap on all of 240 fields that had 0.5 to 2 m to spare, each in under half a second. They were triangles, ovals of up to 60 corners, long strips and fields with a bent driveway, at random angles.
+- **Two things at once.** A half-typed number followed by a drag, Undo, a reload, or another tab's removing that corner. Ctrl+Z in a field, in a drawing and under a link's question. Back after a link, a shaky tap on a measured corner, and an unreadable saved design.
+- **Paper and small screens.** Printing in dark mode, on Letter with wide margins, with a message showing, from a phone, and for an almost round track. Phones held sideways.
+
+### Bugs, worst first
+
+1. **"Run in lanes for 3 bends" is false for a lane that starts beyond the break line, and nothing warns of it.**
+   - Input: choose the *Behind the gym* sample. On Marks, add the 800 m, and choose *Break after 3 bends*.
+   - Right: runners who do as the Sheet says all run 800 m, since every lane's race must be the same. Where lanes don't pass the break line equally often, it says so, as it does of the finish line.
+   - Seen: Marks and the Sheet say "Run in lanes for 3 bends, up to the break line, and then with no lanes", with no warning. The break line is at E. Lanes 1 and 2 start before it, and must break the second time that they reach it. Lanes 3 and 4 start 2.431 and 8.776 m past E, and their marks are fair only if they break the first time, after 2 bends, as they do in *Run it*. If they break at the second passing too, they run 12.6 and 18.8 m too far. If they count 3 bends, they break at C, where there's no break line, and run about 6 and 9 m too far.
+2. **The meters "over the boundary" can be far too few.**
+   - Input: choose *Behind the gym*, and on Track click *400 m*.
+   - Right: 59.4 m, which is how far the margin reaches beyond the fence. She goes by that figure to judge how much has to change.
+   - Seen: "Doesn't fit: 34.000 m over the boundary". It says the very same at 300 m, though that track is 50 m shorter from end to end.
+   - Also: from the opening design, click *400 m*, and then *Use rectangle*. It rightly says 47.582 m. Click the + on the east fence and on the west one, which moves no fence. Now it says 24.600 m, on the Sheet too.
+3. **On a small phone, the pegs hide the letters C, D, E and F, on paper too.**
+   - Input: in a 375 × 553 window, choose *Behind the gym*, open the Sheet and print to A4.
+   - Right: the four letters can be read. Every check is taped from one of them, and only the plan says which line is C, D or E.
+   - Seen: A's disc covers C and F, and B's covers D and E, so none can be read.
+4. **On a small phone held sideways, the plan's controls cover the track.**
+   - Input: open the page in a 667 × 375 window.
+   - Right: the track can be seen and its handles dragged, as they can be at 844 × 340.
+   - Seen: the verdict and the hint wrap to a word or two a line, and the hint covers bend B. The middle of the home straight's handle is under *Zoom out*. At 667 × 331 the hint covers the end of the verdict too.
+
+### For the owner to decide
+
+- **A peg can be taped from a corner that isn't on the ground.** Use the 100 × 60 m rectangle, and click the + on its south fence. Both pegs are now "37.791 m from corner 2", a spot partway along a straight fence, though real corners served before. The Sheet gives no fence lengths or corner positions to find it by. The agreed advice for a ▲ peg leads to such a corner too. Should the Sheet say where it is?
+- **Undo also ends after 1,000 steps,** which README.md doesn't say, and each press of an arrow key is one. After a sample and 1,500 presses, the field that the sample replaced couldn't be brought back.
+- **In a German browser, a length such as 17,125 m is refused,** and so is 17.125, as the page itself writes it. Each "could be two numbers". The message says to write 17,1250, which works, but most measured corners would need that.
