@@ -166,3 +166,52 @@ test "no column of a curve's table is cut off, on a screen or on paper" {
     expect last.x + last.width <= F64(width) and not tab.overflows_horizontally(css(".readings"))
   }
 }
+
+const uncounted = "Run in lanes up to the break line, and then with no lanes."
+const take_care = "Take care which time each lane breaks at the line. From lane 1 out: "
+
+fn break_warnings(tab: BrowserTab) -> List<Text> {
+  tab.texts(css(".alert")).filter_map(warning => warning.strip_prefix(take_care))
+}
+
+test "where lanes start past the break line, no bends are counted, and each is told when to break" {
+  tab = open_page()
+  tab.click("Field")
+  tab.click("Behind the gym")
+  tab.click("Marks")
+  for (runners, leg) in [(2, 400), (1, 800)] {
+    add_event(tab, runners, leg)
+    choose_way(tab, "Break after 3 bends")
+    expect text_of(tab, ".way") == uncounted and staggers(tab)[3] == "21.690"
+    expect break_warnings(tab) == ["second, second, first, first."]
+  }
+
+  tab.click("Sheet")
+  for is_paper in [true, false] {
+    tab.set_printing(is_paper)
+    expect tab.texts(css(".way"))[4..6] == [uncounted, "Run in lanes all the way."]
+    expect tab.texts(css(".way"))[6] == uncounted
+    expect break_warnings(tab) == List.filled(2, "second, second, first, first.")
+    expect tab.is_visible("Use the start marks of the 800 m.")
+  }
+
+  tab.click("Marks")
+  choose_way(tab, "Break after 2 bends")
+  expect text_of(tab, ".way")
+    == "Run in lanes for 2 bends, up to the break line, and then with no lanes."
+  expect break_warnings(tab).is_empty()
+}
+
+test "there is a warning about the break line only if some lane has to run over it" {
+  tab = open_marks()
+  add_event(tab, 1, 650)
+  choose_way(tab, "Break after 1 bend")
+  expect text_of(tab, ".way")
+    == "Run in lanes for 1 bend, up to the break line, and then with no lanes."
+  expect break_warnings(tab).is_empty()
+  choose_way(tab, "Break after 2 bends")
+  expect text_of(tab, ".way") == uncounted and break_warnings(tab).is_empty()
+  choose_way(tab, "Break after 3 bends")
+  expect text_of(tab, ".way") == uncounted
+  expect break_warnings(tab) == ["second, first, first, first, first, first."]
+}
