@@ -1,5 +1,6 @@
 // How an event is run: the choice, and what came of it.
-import ../rules/course { Course, Obstacle }
+import ../rules/briefing { briefing_for }
+import ../rules/course { Course }
 import ../rules/event { Way }
 import ../state/document
 
@@ -16,26 +17,8 @@ pub view WayChoice(course: Course) {
 }
 
 pub view WayNote(course: Course) {
-  <p class="way muted">{way_words(course.way())}</p>
-  if course.obstacle is some(obstacle) {
-    <p class="alert warning">
-      "“{course.wanted.label}” was chosen, but {obstacle_words(obstacle)}. "
-      "So the {course.event.name()} is marked in lanes."
-    </p>
-  }
-}
+  live briefing = briefing_for(course)
 
-fn way_words(way: Way) -> Text {
-  if way.bends is some(bends) {
-    "Run in lanes for {bends.with_noun("bend", "bends")}, up to the break line, and then with no lanes."
-  } else if way == :curved_start {
-    "Run from a curved start, with no lanes."
-  } else {
-    "Run in lanes all the way."
-  }
-}
-
-table obstacle_words(obstacle: Obstacle) -> Text {
-  :less_than_a_lap => "lane 1 has less than a lap left at the curve"
-  :in_zone(zone)   => "the break line falls in zone {zone}"
+  <p class="way muted">{@briefing.words}</p>
+  if @briefing.warning is some(warning) { <p class="alert warning">{warning}</p> }
 }
