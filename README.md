@@ -35,6 +35,7 @@ Three things are only tested, whichever rule they touch:
 | Each lane gets exactly one start per event | However an event is run, each lane has one start mark, and one row for it. No event is there twice, and choosing how one is run doesn't change how any other is. | |
 | A shared start is printed once | "Use the start marks of…" always names an earlier event of the same distance, which keeps its own table and has the same start in every lane. Events of one distance that are marked the same way always share. | That the two tables would read the same. |
 | A curve is used only where it can be | Lane 1 has at least a lap left at any curve, and that's all that a curved start needs. Lane 1 meets a break line where the chosen bend ends, and never inside a relay zone. An event that can't have its curve is given a reason, and is marked in lanes. | That the rest of a break line stays out of the zones. That a zone which is given as the reason really is in the way. |
+| Runners who do as the Sheet says all run the same distance | The time that's worked out for a lane to break, the first or the second, is the one that its marks were laid out for. | The sentences: when they count bends, when they warn, and that they give those times. A test follows them lane by lane. |
 | Relay zones are fair | Every zone has both its lines. In lanes, each line leaves every lane the same distance to the finish, and before a break line, the same distance to that. In lane 1, a zone is 20 m or 30 m long, closes 10 m after its leg ends, and doesn't reach into the next. After a curve, its lines are level with lane 1's, so on a bend it's longer in the outer lanes. | The order of the tables when there's a break line. |
 | The tables give those marks | Each row has the readings that were worked out for its own lane's mark, with none swapped or miscopied. Its stagger is right to the nearest millimeter. There's a warning about laps just when the lanes' counts of laps differ. | |
 | The pegs and lane lines are true | Every lane has a line on each side, with its exact radius, and its diagonal to the nearest millimeter. Each peg is taped from two different corners. | Where the pegs are, the lengths of their tapes, and that those don't go through a fence. |
@@ -51,6 +52,7 @@ The brief left these open, or the owner has since settled them.
 
 - **Every event is run counterclockwise, to one finish line.** There's no straight extension for sprints, so a sprint that's longer than the straight starts on the bend.
 - **Each event is run in lanes, with a break after 1, 2 or 3 bends, or from a curved start.** In lanes is the default, and older designs and links open so. Lane 1 meets a break line where that bend ends, at C or E, and a bend that it starts partway round is the first. An event is there only once, however it's run. Removing it forgets the choice.
+- **The words for a break line count bends only if every lane has the same first bend.** If any lane starts at or past the end of lane 1's, they say just to run up to the break line. If some lane must then run over the line before breaking, a warning says which time each lane breaks, the first or the second. Starting on the line isn't reaching it. All of that is judged on each lane's measuring line.
 - **A free runner takes the shortest route** that never goes inside lane 1's measuring line. A break line or curved start is the curve from which that route is equally long everywhere. Inside lane 1's measuring line, it goes square to the edge. Each end of it in a lane has its own side, check and ▲. Its staggers, and the laps in the warning, are counted from where it crosses each measuring line.
 - **Other marks stay square.** Before a break line, they leave every lane as far to run to it as lane 1. After a curve, zone lines go across the whole track, level with lane 1's, so on a bend such a zone is longer in the outer lanes.
 - **A curve needs a lap left in lane 1, and no part of a break line may be inside a relay zone.** Otherwise the event is marked in lanes, and Marks and the Sheet say why. Any part of the painted line counts, even if only its outer lanes reach the zone. If both are wrong, they name the lap. The choice is kept, and takes effect once a change allows it.
@@ -67,7 +69,7 @@ The brief left these open, or the owner has since settled them.
 
 ## The code
 
-In site/src, rules/ has the geometry and its claims, with no vars or views. There, course.stet lays an event out as it's run, with curve.stet and route.stet, and starts.stet finds the starts that are shared. crossings.stet has the proof behind counting fences to find the inside, and survey.tests and ovals.tests have the tests' own geometry. state/ has what the page remembers, plan/ draws the field, and panels/ has the four steps. saved/ records the saved design's format, and proofs/ keeps proofs that took a long search.
+In site/src, rules/ has the geometry and its claims, with no vars or views. There, course.stet lays an event out as it's run, with curve.stet and route.stet, briefing.stet says what its runners are told, and starts.stet finds the starts that are shared. crossings.stet has the proof behind counting fences to find the inside, and survey.tests and ovals.tests have the tests' own geometry. state/ has what the page remembers, plan/ draws the field, and panels/ has the four steps. saved/ records the saved design's format, and proofs/ keeps proofs that took a long search.
 
 It uses Stet's look, data_table, gestures, undo, dialog, toasts, tabs, shortcuts, tooltips and icons. It leaves out these:
 

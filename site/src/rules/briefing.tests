@@ -30,6 +30,7 @@ fn time_told(briefing: Briefing, lane: Lane) -> Int {
 fn expect_fair_if_obeyed(course: Course) {
   curve = course.curve else return
   (track, briefing) = (course.track, briefing_for(course))
+  expect_no_more_said_than_needed(course, briefing)
   for lane in 1..=track.lanes.count {
     (start, line) = (course.place_of(:start, lane), course.place_of(:break_line, lane))
     var place = start
@@ -44,6 +45,20 @@ fn expect_fair_if_obeyed(course: Course) {
 
     expect (start - place + curve.route_in(lane).length - course.event.distance()).abs() <= 10
   }
+}
+
+// Bends are counted wherever all lanes share the first, and nobody is warned for nothing.
+fn expect_no_more_said_than_needed(course: Course, briefing: Briefing) {
+  track = course.track
+  first_bend_ends = after_a_bend(track, 1, course.event.distance())
+  bends_after = first_bend_ends / (track.straight() + track.bend(1))
+  is_shared = course.marks_on(:start).all(
+    start => course.place_of(:start, start.lane)
+      > bends_after * (track.straight() + track.bend(start.lane)) + track.straight()
+  )
+
+  expect bends_told(briefing) == if is_shared { course.wanted.bends } else { none }
+  if briefing.warning is some(warning) { expect not is_shared and warning.contains("second") }
 }
 
 const breaks: List<Way> = [:break_after_one, :break_after_two, :break_after_three]
@@ -65,5 +80,17 @@ test "they do so wherever on the lap the race starts" {
     for way in breaks {
       expect_fair_if_obeyed(Course(track, Event { leg }, :twenty, way))
     }
+  }
+}
+
+test "starting on the break line isn't reaching it" {
+  // Lane 2 starts just a lap before its break. A lap 1 mm shorter puts it behind the line.
+  for (lap, times) in [(199_049, "second, first, first."), (199_048, "second, second, first.")] {
+    track = Track(lap, 16_856, Lanes { count: 3, width: 1_100 })
+    course = Course(track, Event { leg: 650 }, :twenty, :break_after_three)
+    run = course.place_of(:start, 2) - course.place_of(:break_line, 2)
+    expect (run == track.lap_in(2)) == (lap == 199_049)
+    expect briefing_for(course).warning?.ends_with("out: {times}") == true
+    expect_fair_if_obeyed(course)
   }
 }

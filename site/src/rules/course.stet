@@ -29,7 +29,7 @@ pub type Course {
         curve.line == :start and curve.left == @event.distance()
       } else {
         curve.line == :break_line
-          and curve.left < @event.distance()
+          and 0 < @event.distance() - curve.left <= 2 * @track.lap * 1000
           and not mark_with_left(@track, 1, :break_line, curve.left).spot.section.is_bend()
       }
   }
