@@ -1,4 +1,10 @@
+import json
 import test_tabs { BrowserTab, css, open_blank_tab, role }
+import ./rules/design { Design }
+import ./rules/layout { Layout, Place }
+import ./rules/samples { Sample, first_design }
+import ./rules/segment { Point }
+import ./rules/survey { boundary_through }
 
 pub fn open_page(address: Str = "/") -> BrowserTab {
   tab = open_blank_tab()
@@ -11,6 +17,20 @@ pub fn open_marks() -> BrowserTab {
   tab = open_page()
   tab.click("Marks")
   tab
+}
+
+// The opening track, at (50, 30) and 0°, on a field whose corners are given in meters.
+pub fn opening_track_on(corners: [(Int, Int)]) -> Layout {
+  Layout {
+    ..Sample.corner_lot.layout(),
+    boundary: boundary_through(corners.map(((x, y)) => Point { x: x * 1000, y: y * 1000 })),
+    place: Place { middle: Point { x: 50_000, y: 30_000 }, angle: 0 },
+  }
+}
+
+pub fn load(tab: BrowserTab, layout: Layout) {
+  tab.store(:local, "design", json.encode(Design { ..first_design(), layout }))
+  tab.reload()
 }
 
 pub fn text_of(tab: BrowserTab, selector: Str) -> Text { tab.texts(css(selector)).join(" | ") }
