@@ -1,8 +1,14 @@
 import test_tabs
 import ../helpers { load, open_page, opening_track_on, text_of }
+import ../rules/layout { Angle, Margin, Place }
 import ../rules/samples { Sample }
 import ../rules/segment { Point }
-import ../rules/survey { Scribble, boundary_through, meets_itself }
+import ../rules/survey {
+  Scribble, Star, boundary_through, clearance, is_fenced_off, meets_itself, printed,
+  span_to_a_fence, winds_round,
+}
+import ../rules/track { Lanes, Lap, Radius, Track }
+import ../rules/vec { Vec }
 
 test "a boundary's fault is named truly, and corners that hide each other by their numbers" (
   scribble: Scribble,
@@ -16,6 +22,62 @@ test "a boundary's fault is named truly, and corners that hide each other by the
     named = words.words().list().filter_map(word => word.to_int())
     expect named.size == 2 and named[0] < named[1]
     expect corners[named[0] - 1] == corners[named[1] - 1]
+  }
+}
+
+fn expect_true_overrun(layout: Layout) {
+  if layout.verdict() != :overruns { return }
+  (corners, spine, track) = (layout.boundary.corners, layout.spine(), layout.track)
+  words = verdict_words(layout, :overruns)
+  outside = [spine.from, spine.to]
+    .filter(center => not winds_round(corners, center) or span_to_a_fence(corners, center) == 0.0)
+    .map(center => span_to_a_fence(corners, center))
+  if outside.is_empty() and is_fenced_off(corners, spine.from, spine.to) {
+    expect words == "Doesn’t fit: a fence cuts across the track"
+    return
+  }
+
+  over = if outside.max() is some(farthest) {
+    farthest + F64(track.radius + track.lanes.count * track.lanes.width + layout.margin)
+  } else {
+    F64(layout.margin) - clearance(layout)
+  }
+
+  if words.ends_with("touches the boundary") {
+    expect over < 1.21
+  } else {
+    // Rounding the centers can move them 0.71 mm, and the figure is rounded too.
+    expect words.ends_with(" m over the boundary")
+    expect printed(words.words().list()[2]).is_near(over, 1.21)
+  }
+}
+
+test "a track that slides out of a jagged field is said to be as far over as it is" (
+  star: Star,
+  lap: Lap,
+  radius: Radius,
+  lanes: Lanes,
+  margin: Margin,
+  angle: Angle,
+  heading: Angle,
+) {
+  (boundary, track) = (star.boundary(), Track(lap, radius, lanes))
+  for meters in 0..165 by 7 {
+    middle = Point.nearest(Vec.toward(F64(heading) * 0.1) * F64(meters))
+    expect_true_overrun(Layout { boundary, track, place: Place { middle, angle }, margin })
+  }
+}
+
+// The north fence has a corner every 10 m, which may be on the line between the centers.
+type Height = Int where 1 <= it <= 4
+type Skyline = List<Height> where it.size == 11
+
+test "a fence cuts across just if it goes right through, whichever corner is the first" (
+  skyline: Skyline,
+) {
+  corners = [(0, 0), (100, 0)] + List.filled_by(11, i => (100 - 10 * i, 15 * skyline[i]))
+  for first in 0..corners.size {
+    expect_true_overrun(opening_track_on(corners[first..] + corners[..first]))
   }
 }
 

@@ -109,6 +109,20 @@ fn are_crossed(a: Vec, b: Vec, c: Vec, d: Vec) -> Bool {
   is_left(a, c, d) != is_left(b, c, d) and is_left(c, a, b) != is_left(d, a, b)
 }
 
+pub fn span_to_a_fence(corners: [Point], point: Point) -> F64 {
+  spans = sides(corners).map(((a, b)) => span_to_line(exactly(point), exactly(a), exactly(b)))
+  spans.min() else panic("a boundary has fences")
+}
+
+// Whether a string between two points goes through a fence, to whichever side it is laid by a hair.
+pub fn is_fenced_off(corners: [Point], from: Point, to: Point) -> Bool {
+  (a, b) = (exactly(from), exactly(to))
+  hair = Vec { x: a.y - b.y, y: b.x - a.x } / span(a, b) * 1e-6
+  [hair, -hair].all(
+    aside => sides(corners).any(((c, d)) => are_crossed(a + aside, b + aside, exactly(c), exactly(d)))
+  )
+}
+
 // The millimeters between the outer lane and the nearest fence, which are negative on the track.
 pub fn clearance(layout: Layout) -> F64 {
   (a, b) = true_centers(layout)
