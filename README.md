@@ -16,10 +16,6 @@ It's written in Stet, whose pages are experimental. It has been tried only in Ch
     stet test           # runs the tests, most of the page's in Chromium
     stet release        # writes the site to site/dist
 
-## Open questions for the owner
-
-- **Should events of one distance keep their own start tables when they're run differently?** The ticket shares a start by distance alone, but that can make a race unfair. On the opening track, lane 6's stagger for 800 m is 138.230 in lanes and 17.604 with a break after 1 bend. A 4 × 200 m in lanes that used the second would have lane 6 run 120.626 m too far. Every lane's race must be the same, so the Sheet shares a start only if its marks are the same too.
-
 ## The rules
 
 Three things are only tested, whichever rule they touch:
@@ -56,7 +52,7 @@ The brief left these open, or the owner has since settled them.
 - **A free runner takes the shortest route** that never goes inside lane 1's measuring line. A break line or curved start is the curve from which that route is equally long everywhere. Inside lane 1's measuring line, it goes square to the edge. Each end of it in a lane has its own side, check and ▲. Its staggers, and the laps in the warning, are counted from where it crosses each measuring line.
 - **Other marks stay square.** Before a break line, they leave every lane as far to run to it as lane 1. After a curve, zone lines go across the whole track, level with lane 1's, so on a bend such a zone is longer in the outer lanes.
 - **A curve needs a lap left in lane 1, and no part of a break line may be inside a relay zone.** Otherwise the event is marked in lanes, and Marks and the Sheet say why. Any part of the painted line counts, even if only its outer lanes reach the zone. If both are wrong, they name the lap. The choice is kept, and takes effect once a change allows it.
-- **The Sheet prints a shared start once.** Of the events that have the same distance in all and the same start marks, the first keeps its table. Each later one names that event in a sentence, and keeps its heading, its words, its warnings and its other tables. What counts is how an event is marked, and not what was chosen, so one whose choice is set aside shares with those in lanes. On a track of one lane, a break doesn't move the start, so that's shared too, but a curved start is never shared with a square one. Marks, the plan and *Run it* show each event in full.
+- **The Sheet prints a shared start once.** Of the events that have the same distance in all and the same start marks, the first keeps its table. Each later one names that event in a sentence, and keeps its heading, its words, its warnings and its other tables. What counts is how an event is marked, and not what was chosen, so one whose choice is set aside shares with those in lanes. Events of one distance keep their own tables when their marks differ: on the opening track, lane 6's stagger for 800 m is 138.230 in lanes, and 17.604 with a break after 1 bend. On a track of one lane, a break doesn't move the start, so that's shared too, but a curved start is never shared with a square one. Marks, the plan and *Run it* show each event in full.
 - **In *Run it*, an event with a curve is run on the measuring lines,** and one in lanes down their middles. At one speed, free runners merge into one dot.
 - **"To the millimeter" is meant of the marks as they're worked out.** Readings are then rounded to the millimeter, as a tape is read. Where two tapes cross at 12° or more, tests find that this moves a mark by at most about 7 mm. Where they cross at less, as near the top of a bend, the mark has a ▲ and is found by its check: a third tape, from where a bend meets a straight. The distance from A to B is rounded too, which can change each straight by half a millimeter. In a race of many laps the outer lanes run fewer straights, so that doesn't quite cancel: over 5,000 m on a 200 m track, six lanes can differ by about 4 mm.
 - **Pegs and the ends of bends get a ▲ warning too,** where their tapes cross at less than 12°, as on a track that's almost round. A peg is taped from the two ends of a fence, or from any two corners if no fence serves. On a layout that fits, those tapes never go through a fence. The owner has agreed to the advice in both warnings.
