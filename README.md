@@ -16,6 +16,10 @@ It's written in Stet, whose pages are experimental. It has been tried only in Ch
     stet test           # runs the tests, most of the page's in Chromium
     stet release        # writes the site to site/dist
 
+## Open questions for the owner
+
+- **What should a track be told whose very middle is in a notch, with both bend centers on the field?** A fence crosses between the centers, but the ticket also leaves the other reasons as they are. So it's still "the track is off the field", and "a fence cuts across the track" only once the middle is on the field.
+
 ## The rules
 
 Three things are only tested, whichever rule they touch:
@@ -35,7 +39,7 @@ Three things are only tested, whichever rule they touch:
 | Relay zones are fair | Every zone has both its lines. In lanes, each line leaves every lane the same distance to the finish, and before a break line, the same distance to that. In lane 1, a zone is 20 m or 30 m long, closes 10 m after its leg ends, and doesn't reach into the next. After a curve, its lines are level with lane 1's, so on a bend it's longer in the outer lanes. | The order of the tables when there's a break line. |
 | The tables give those marks | Each row has the readings that were worked out for its own lane's mark, with none swapped or miscopied. Its stagger is right to the nearest millimeter. There's a warning about laps just when the lanes' counts of laps differ. | |
 | The pegs and lane lines are true | Every lane has a line on each side, with its exact radius, and its diagonal to the nearest millimeter. Each peg is taped from two different corners. | Where the pegs are, the lengths of their tapes, and that those don't go through a fence. |
-| A layout fits only if the outer lane and its margin stay inside the boundary | If it "fits", the infield, the lanes and the margin are all inside the boundary, with more than a millimeter to spare, and the boundary doesn't cross itself. All of that is measured from where the two bend centers were worked out to be. | That those centers are right, to 0.71 mm at every angle. That a layout with room is accepted. The reason when one isn't, and the meters to spare. |
+| A layout fits only if the outer lane and its margin stay inside the boundary | If it "fits", the infield, the lanes and the margin are all inside the boundary, with more than a millimeter to spare, and the boundary doesn't cross itself. All of that is measured from where the two bend centers were worked out to be. | That those centers are right, to 0.71 mm at every angle. That a layout with room is accepted. The reason when one isn't, and the meters to spare or over. |
 | *Fit it for me* offers only what fits | It keeps the boundary, the lanes and the margin. It keeps the lap too, or else offers a shorter one in whole tens of meters. What it finds is checked by the rule above, every time. | That it finds anything. Tests see it keep any lap that fits a rectangle with half a meter to spare, but it may miss a tighter fit or an odder field. That an offer is dropped if the design changes before it's accepted. |
 
 The proofs rely on the limits below, which are checked whenever a saved design or a link is read.
@@ -57,6 +61,7 @@ The brief left these open, or the owner has since settled them.
 - **"To the millimeter" is meant of the marks as they're worked out.** Readings are then rounded to the millimeter, as a tape is read. Where two tapes cross at 12° or more, tests find that this moves a mark by at most about 7 mm. Where they cross at less, as near the top of a bend, the mark has a ▲ and is found by its check: a third tape, from where a bend meets a straight. The distance from A to B is rounded too, which can change each straight by half a millimeter. In a race of many laps the outer lanes run fewer straights, so that doesn't quite cancel: over 5,000 m on a 200 m track, six lanes can differ by about 4 mm.
 - **Pegs and the ends of bends get a ▲ warning too,** where their tapes cross at less than 12°, as on a track that's almost round. A peg is taped from the two ends of a fence, or from any two corners if no fence serves. On a layout that fits, those tapes never go through a fence. The owner has agreed to the advice in both warnings.
 - **A margin that touches the boundary doesn't fit,** and nor does one within a millimeter of it. To allow for rounding, one within 2.5 mm may be refused too. The owner has agreed to both allowances. No track fits in a boundary that crosses or touches itself, even by having two corners in one place.
+- **The meters "over the boundary"** are the radius, the lanes and the margin, less the distance from the nearest fence to the line between the bend centers. If a center is off the field, or right on a fence, its distance from the nearest fence is added to them instead, and of two such centers the farther counts. If both are on the field and a fence passes between them, there's no figure: "a fence cuts across the track". Nor is there one if the boundary is tangled, or the track's middle is off the field, and those reasons come first.
 - **A half-drawn boundary isn't kept.** Escape, Cancel, another step or a reload drops it, and Undo doesn't bring it back.
 - **One design is saved.** Undo ends at a reload, or when another tab changes the design. After that, what was replaced is gone, unless a link to it was copied. A browser that's killed can lose its last minute of changes.
 - **The browser's own Print keeps the zoom,** which can cut off the numbered corners. The *Print* button shows the whole plan.

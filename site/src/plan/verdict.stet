@@ -8,6 +8,7 @@ pub fn verdict_words(layout: Layout, verdict: Verdict) -> Text {
   room = to_millimeters(layout.room())
   match verdict {
     :fits => "Fits, with {shown(room)} m to spare"
+    :overruns if layout.is_cut_across() => "Doesn’t fit: a fence cuts across the track"
     :overruns if room >= 0 => "Doesn’t fit: the safety margin touches the boundary"
     :overruns => "Doesn’t fit: {shown(-room)} m over the boundary"
     :off_field => "Doesn’t fit: the track is off the field"

@@ -81,6 +81,12 @@ test "a fence cuts across just if it goes right through, whichever corner is the
   }
 }
 
+test "a track whose middle is in a notch is off the field, though both its centers are on it" {
+  corners = [(0, 0), (100, 0), (100, 60), (52, 60), (52, 20), (48, 20), (48, 60), (0, 60)]
+  layout = opening_track_on(corners)
+  expect verdict_words(layout, layout.verdict()) == "Doesn’t fit: the track is off the field"
+}
+
 test "the meters over the boundary grow with the lap" with test_tabs {
   tab = open_page()
   tab.click("Field")

@@ -2,7 +2,7 @@
 import json { Json }
 import ./crossings { blocks_east, is_clear_of, is_odd_from }
 import ./lengths { Millimeters }
-import ./segment { Point, Segment, are_apart, never_within }
+import ./segment { Point, Segment, are_apart, distance_between, never_within }
 
 pub const most_corners = 60
 
@@ -166,6 +166,32 @@ pub fn Boundary.is_in_sight(self, corner: Size, point: Point) -> Bool {
   tape = Segment { from: @corners[corner], to: point }
   @fences()
     .all(fence => fence.from == tape.from or fence.to == tape.from or are_apart(tape, fence, 0))
+}
+
+// The meters from a segment to the nearest fence, if none crosses it.
+pub fn Boundary.distance_to(self, segment: Segment) -> F64 {
+  distances = @fences().map(fence => distance_between(segment, fence))
+  distances.min() else panic("a boundary has fences")
+}
+
+// The meters from a point to the nearest fence, unless it is inside and on none of them.
+pub fn Boundary.meters_outside(self, point: Point) -> F64? {
+  distance = @distance_to(Segment { from: point, to: point })
+  if @surrounds(point) and distance > 0.0 { none } else { distance }
+}
+
+// Whether the fences pass through a segment, from one side of it to the other. They may do that by
+// way of corners that are on it, even the first, so this goes round twice.
+pub fn Boundary.passes_through(self, segment: Segment) -> Bool {
+  meeting = @fences().filter(fence => not are_apart(segment, fence, 0))
+  var came_from = 0
+  for fence in meeting + meeting {
+    (from, to) = (segment.side_of(fence.from), segment.side_of(fence.to))
+    if from != 0 { came_from = from }
+    if (came_from < 0 and to > 0) or (came_from > 0 and to < 0) { return true }
+  }
+
+  false
 }
 
 pub fn Boundary.square_meters(self) -> F64 { @signed_area().abs() }

@@ -8,7 +8,7 @@ import ./boundary { Boundary, is_on_plan, kept_on_plan, odd_is_shut_in }
 import ./crossings { is_clear_of, is_odd_from, reach_keeps_parity }
 import ./lengths { Millimeters, to_meters }
 import ./segment {
-  Point, Segment, Shares, are_apart, are_apart_at, distance_between, is_within, never_within,
+  Point, Segment, Shares, are_apart, are_apart_at, is_within, never_within,
 }
 import ./tapes
 import ./track { Track }
@@ -121,10 +121,20 @@ pub fn Layout.crossed_fences(self) -> List<Segment> {
   @boundary.fences().filter(fence => not are_apart(spine, fence, reach, hundredths: rounding))
 }
 
-// The meters between the margin and the nearest fence, which are negative where it overruns.
+// The meters between the margin and the nearest fence, which are negative where it overruns. No
+// figure would be fair to a track that a fence cuts across.
 pub fn Layout.room(self) -> F64 {
+  inside = if @center_outside() is some(meters) { -meters } else { @boundary.distance_to(@spine()) }
+  inside - to_meters(@reach())
+}
+
+// Whether both bend centers are on the field, but a fence crosses between them.
+pub fn Layout.is_cut_across(self) -> Bool {
+  @center_outside() is none and @boundary.passes_through(@spine())
+}
+
+// How many meters a bend center is off the field. If both are, this is the larger.
+fn Layout.center_outside(self) -> F64? {
   spine = @spine()
-  var nearest = F64.infinity()
-  for fence in @boundary.fences() { nearest = min(nearest, distance_between(spine, fence)) }
-  nearest - to_meters(@reach())
+  [spine.from, spine.to].filter_map(center => @boundary.meters_outside(center)).max()
 }
