@@ -25,7 +25,7 @@ It's written in Stet, whose pages are experimental. It has been tried only in Ch
 Three things are only tested, whichever rule they touch:
 
 - **The tape readings.** How far a mark is along its lane is proved. Working out its tapes, side, check and ▲ isn't, and nor is where a curve meets each painted edge. Readings are also rounded, so a painted mark can be several millimeters off (see below).
-- **What the page does with the answers:** the tables, the warnings, the plan and *Run it*, on screen and on paper. So are saving, links and Undo.
+- **What the page does with the answers:** the tables, the warnings, the plan and *Run it*, on screen and on paper. So are typed numbers, saving, links and Undo.
 - **That there's an answer at all.** A proof says nothing of a calculation that stops with an error.
 
 | Rule | Proved | Also only tested |
@@ -62,6 +62,7 @@ The brief left these open, or the owner has since settled them.
 - **Pegs and the ends of bends get a ▲ warning too,** where their tapes cross at less than 12°, as on a track that's almost round. A peg is taped from the two ends of a fence, or from any two corners if no fence serves. On a layout that fits, those tapes never go through a fence. The owner has agreed to the advice in both warnings.
 - **A margin that touches the boundary doesn't fit,** and nor does one within a millimeter of it. To allow for rounding, one within 2.5 mm may be refused too. The owner has agreed to both allowances. No track fits in a boundary that crosses or touches itself, even by having two corners in one place.
 - **The meters "over the boundary"** are the radius, the lanes and the margin, less the distance from the nearest fence to the line between the bend centers. If a center is off the field, or right on a fence, its distance from the nearest fence is added to them instead, and of two such centers the farther counts. If both are on the field and a fence passes between them, there's no figure: "a fence cuts across the track". Nor is there one if the boundary is tangled, or the track's middle is off the field, and those reasons come first.
+- **A refused number changes nothing, and costs no click.** A box that changes the design at once goes back to the design's number. The boxes for *Use rectangle* and *Add* keep what was typed, and the button does nothing until that's mended. No message moves a control, and those that float come up over the plan and let clicks through.
 - **A half-drawn boundary isn't kept.** Escape, Cancel, another step or a reload drops it, and Undo doesn't bring it back.
 - **One design is saved.** Undo ends at a reload, or when another tab changes the design. After that, what was replaced is gone, unless a link to it was copied. A browser that's killed can lose its last minute of changes.
 - **The browser's own Print keeps the zoom,** which can cut off the numbered corners. The *Print* button shows the whole plan.

@@ -3,6 +3,7 @@
 @import "./styles/plan.css";
 @import "./styles/overlay.css";
 @import "./styles/panel.css";
+@import "./styles/messages.css";
 @import "./styles/phone.css";
 @import "./styles/paper.css";
 

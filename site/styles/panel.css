@@ -63,10 +63,4 @@
 .event-choices { display: grid; grid-template-columns: repeat(auto-fill, minmax(6.5rem, 1fr)); gap: 0.5rem; }
 .panel .sheet-marks h3 { color: var(--foreground); font-size: 0.95rem; font-weight: 600; }
 
-/* These messages appear as a field loses the focus. Their room is kept, so that nothing moves under the click. */
-.events-dialog .own-event { position: relative; padding-bottom: 3.2rem; }
-.own-event .number-field { position: relative; }
-.own-event small { position: absolute; top: 100%; margin: 0.25rem 0 0; line-height: 1.2; }
-.own-event > small { top: calc(100% - 3.2rem); inset-inline-end: 0; width: calc((100% - 1.4rem) / 3); }
-
 .panel-body > footer { display: flex; justify-content: end; padding: 0.25rem 1.25rem 1.25rem; }

@@ -3,6 +3,7 @@
   .app > main { flex-direction: column; }
   #plan-frame { flex: none; height: 48dvh; }
   .panel, .panel.roomy { flex: 1; width: auto; min-height: 0; border: 0; }
+  #notices { bottom: 52dvh; }
 }
 
 @media screen and (width < 40rem) {

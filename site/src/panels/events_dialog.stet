@@ -5,7 +5,7 @@ import ../rules/event {
 }
 import ../state/document
 import ../state/selection
-import ./number_field { NumberField }
+import ./number_field { Entry, EntryField }
 
 const usual_races = [50, 60, 80, 100, 150, 200, 300, 400, 600, 800, 1500].map(leg => Event { leg })
 const usual_relays = [50, 100, 200, 400].map(leg => Event { runners: 4, leg })
@@ -48,33 +48,23 @@ view EventChoice(race: Event) {
 }
 
 view OwnEvent(on.add: Event) {
-  var runners = 1
-  var leg = 75
+  var runners = Entry("Runners", 1, 1, most_runners, unit: :count)
+  var leg = Entry("Each runs", 75, shortest_leg, longest_race, unit: :whole_meters)
 
-  live is_too_long = @runners * @leg > longest_race
+  live is_too_long = (@runners.amount(), @leg.amount()) is (some(count), some(meters))
+    and count * meters > longest_race
+
+  fn add() {
+    (some(count), some(meters)) = (@runners.check(), @leg.check()) else return
+    on.add(Event { runners: count, leg: meters })
+  }
 
   <fieldset class="own-event">
     <legend>"Another event"</legend>
     <div class="fields">
-      <NumberField
-        label="Runners"
-        unit={:count}
-        amount={@runners}
-        low={1}
-        high={most_runners}
-        on.set={@runners = value}
-      />
-      <NumberField
-        label="Each runs"
-        unit={:whole_meters}
-        amount={@leg}
-        low={shortest_leg}
-        high={longest_race}
-        on.set={@leg = value}
-      />
-      <button disabled={@is_too_long} on.click={on.add(Event { runners: @runners, leg: @leg })}>
-        "Add"
-      </button>
+      <EntryField entry={edit @runners}/>
+      <EntryField entry={edit @leg}/>
+      <button disabled={@is_too_long} on.click={add()}>"Add"</button>
     </div>
     if @is_too_long {
       <small class="danger" role="alert">"A race can be up to {longest_race} m in all."</small>

@@ -9,7 +9,7 @@ import ../rules/segment { Point }
 import ../state/camera
 import ../state/document
 import ../state/sketch
-import ./number_field { NumberField }
+import ./number_field { Entry, EntryField, NumberField }
 
 const shortest_side = 10_000
 
@@ -51,34 +51,23 @@ fn use_sample(sample: Sample) {
 }
 
 view Rectangle() {
-  var length = 100_000
-  var width = 60_000
+  var length = Entry("Length", 100_000, shortest_side, farthest)
+  var width = Entry("Width", 60_000, shortest_side, farthest)
 
   fn use_rectangle() {
+    (some(east), some(north)) = (@length.check(), @width.check()) else return
     document.change(it => {
-      it.layout.boundary = Boundary.rectangle(@length, @width)
-      middle = Point { x: @length / 2, y: @width / 2 }
-      it.layout.place = Place { middle, angle: if @length >= @width { 0 } else { 900 } }
+      it.layout.boundary = Boundary.rectangle(east, north)
+      middle = Point { x: east / 2, y: north / 2 }
+      it.layout.place = Place { middle, angle: if east >= north { 0 } else { 900 } }
     })
 
     camera.show_all()
   }
 
   <div class="fields">
-    <NumberField
-      label="Length"
-      amount={@length}
-      low={shortest_side}
-      high={farthest}
-      on.set={@length = value}
-    />
-    <NumberField
-      label="Width"
-      amount={@width}
-      low={shortest_side}
-      high={farthest}
-      on.set={@width = value}
-    />
+    <EntryField entry={edit @length}/>
+    <EntryField entry={edit @width}/>
     <button on.click={use_rectangle()}>"Use rectangle"</button>
   </div>
 }
