@@ -1,0 +1,54 @@
+// What the plan shows on paper. A CSS pixel is printed as 0.75 pt.
+import test_tabs { BrowserTab, css }
+import ../helpers { load, open_page }
+import ../rules/samples { Sample }
+import ../rules/vec { Vec }
+
+with test_tabs
+
+const windows = [(375, 553), (1360, 820), (2560, 1300)]
+
+// A number or a letter, and its box from the plan's top left corner.
+data Printed { text: Text, middle: Vec, size: Vec }
+
+fn print(tab: BrowserTab) -> List<Printed> {
+  tab.set_printing(false)
+  tab.click("Sheet")
+  tab.click("Print")
+  tab.set_printing(true)
+  plan = tab.bounding_box(css("#plan-frame > svg[viewBox]"))
+  (texts, boxes) = (tab.texts(css("#plan-frame text")), tab.bounding_boxes(css("#plan-frame text")))
+  List.filled_by(texts.size, i => Printed {
+    text: texts[i],
+    middle: Vec {
+      x: boxes[i].x + boxes[i].width / 2.0 - plan.x,
+      y: boxes[i].y + boxes[i].height / 2.0 - plan.y,
+    },
+    size: Vec { x: boxes[i].width, y: boxes[i].height },
+  })
+}
+
+fn expect_same(first: [Printed], second: [Printed]) {
+  expect first.map(it => it.text) == second.map(it => it.text)
+  for i, it in first {
+    expect it.middle.distance_to(second[i].middle) < 0.1
+      and it.size.distance_to(second[i].size) < 0.1
+  }
+}
+
+// A line of text is less than 1.3 times as high as its type.
+fn is_eight_points(it: Printed) -> Bool { it.size.y * 0.75 >= 8.0 * 1.3 }
+
+test "Behind the gym is printed the same from a phone, a laptop and a wide screen" {
+  tab = open_page()
+  load(tab, Sample.behind_the_gym.layout())
+  first = print(tab)
+  for text in "A B C D E F 1 2 3 6".words() {
+    expect first.count(it => it.text == text and is_eight_points(it)) == 1
+  }
+
+  for (width, height) in windows {
+    tab.resize(width, height)
+    expect_same(first, print(tab))
+  }
+}
