@@ -52,3 +52,22 @@ test "Behind the gym is printed the same from a phone, a laptop and a wide scree
     expect_same(first, print(tab))
   }
 }
+
+test "whatever the field, the window and the zoom, Print gives one plan that can be read on A4" {
+  set_time_limit(120s)
+  var layout = each(Sample.all).layout()
+  if each(true, false) { layout.track = layout.track.with_lap(1_000_000) }
+  tab = open_page()
+  load(tab, layout)
+  first = print(tab)
+  expect first.size >= 10 and first.all(is_eight_points)
+
+  // Inside a browser's usual margins, A4 is 718 pixels wide.
+  expect tab.bounding_box(css("#plan-frame > svg[viewBox]")).width <= 718.0
+  for (width, height) in [(667, 375), (3440, 1300)] {
+    tab.set_printing(false)
+    tab.resize(width, height)
+    tab.click("Zoom in")
+    expect_same(first, print(tab))
+  }
+}
