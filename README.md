@@ -65,7 +65,7 @@ The brief left these open, or the owner has since settled them.
 - **A refused number changes nothing, and costs no click.** A box that changes the design at once goes back to the design's number. The boxes for *Use rectangle* and *Add* keep what was typed, and the button does nothing until that's mended. No message moves a control, and those that float come up over the plan and let clicks through.
 - **A half-drawn boundary isn't kept.** Escape, Cancel, another step or a reload drops it, and Undo doesn't bring it back.
 - **One design is saved.** Undo ends at a reload, or when another tab changes the design. After that, what was replaced is gone, unless a link to it was copied. A browser that's killed can lose its last minute of changes.
-- **The browser's own Print keeps the zoom,** which can cut off the numbered corners. The *Print* button shows the whole plan.
+- **The *Print* button gives the same whole plan from any window.** It's 18 × 13 cm, and on A4 its numbers and letters are over 9 pt, or over 8 pt with margins of an inch. The browser's own Print keeps the zoom, which can cut off the numbered corners.
 - **The bend radius is that of lane 1's inside edge.** Lane 1 has a measuring distance of its own, for a curb. Painted lines are taken to have no width.
 - **Limits.** A lap is 50 to 1,000 m, with up to 10 lanes, a radius of at least 5 m, and straights of at least 1 m, so that there are two centers to measure from. A race is 30 m to 10 km. A boundary has up to 60 corners.
 

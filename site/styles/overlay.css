@@ -1,5 +1,5 @@
 /* What is drawn over the ground: words, pegs and handles. */
-#plan text {
+.plan text {
   fill: var(--words, white);
   stroke: var(--halo, #2c4f27);
   stroke-width: 3px;

@@ -19,9 +19,16 @@
   #verdict { background: white; color: #be123c; border: 2px solid; box-shadow: none; }
 
   #plan-frame { height: 13cm; }
-  #plan { --words: var(--ink); --halo: white; }
+  .plan { --words: var(--ink); --halo: white; }
   .margin, .rule { stroke: #555; }
   .tape { filter: none; }
+
+  /* The Sheet has a plan that is drawn for paper. A warning goes above it, where it hides no label. */
+  #paper-plan { display: block; max-width: none; margin-inline: auto; }
+  #plan-frame:has(#paper-plan) { height: auto; overflow: visible; }
+  #plan-frame:has(#paper-plan) #plan { display: none; }
+  #plan-frame:has(#paper-plan) .plan-bar { position: static; }
+  #plan-frame:has(#paper-plan) #verdict { margin-top: 0.5rem; }
 
   .panel, .panel.roomy { width: auto; border: 0; }
   .panel-body { overflow: visible; }

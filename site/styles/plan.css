@@ -15,7 +15,10 @@
   user-select: none;
 }
 
-#ground path { vector-effect: non-scaling-stroke; }
+#paper-plan { display: none; }
+.definitions { position: absolute; }
+
+.ground path { vector-effect: non-scaling-stroke; }
 
 .grass { fill: var(--grass); }
 .grass-stripe { fill: var(--grass-stripe); }

@@ -1,11 +1,9 @@
 // The boundary's corners and fences, as handles and labels.
-import ../rules/lengths { shown }
 import ../rules/segment { Segment }
-import ../rules/setting_out { pegs }
 import ../state/camera
 import ../state/document
 import ./grips { Handle }
-import ./labels { Along, Pinned, Rule }
+import ./labels { Along }
 
 // A fence that is drawn shorter than this has no room for its length and its +.
 const least_fence_pixels = 56.0
@@ -48,28 +46,6 @@ view AddCorner(index: Size, fence: Segment) {
     <circle class="knob" r="8"/>
     <path d="M -4 0 H 4 M 0 -4 V 4"/>
   </Handle>
-}
-
-// The tapes that find the bend centers, and the numbers of the corners.
-pub view Ties() {
-  for peg in pegs(document.layout) key peg.name {
-    <g class="tapes">
-      for tie in peg.ties key tie.corner {
-        <Rule
-          from={tie.from}
-          to={peg.at}
-          class="tape"
-          class.a={peg.name == "A"}
-          class.b={peg.name == "B"}
-        />
-        <Along from={peg.at} to={tie.from} words="{shown(tie.length)} m" share={0.4}/>
-      }
-    </g>
-  }
-
-  for i, corner in document.layout.boundary.corners key i {
-    <Pinned at={corner.in_meters()} class="corner"><CornerNumber index={i}/></Pinned>
-  }
 }
 
 pub view CornerNumber(index: Size) {

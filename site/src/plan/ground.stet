@@ -1,14 +1,23 @@
 // What is on the ground: the field and the track. These are drawn in meters, with y pointing north.
+import extra/gestures { Placement }
 import ../rules/lengths { to_meters }
 import ../rules/tapes { Joint, center_a, center_b, ends_of }
 import ../rules/track { Track }
 import ../state/document
 import ./shapes
 
-pub view Field() {
+// Its children are drawn in meters.
+pub view Frame(at: Placement, children: view(), ...g) {
+  <g class="ground" transform="translate({at.x} {at.y}) scale({at.scale} {-at.scale})" ...>
+    children()
+  </g>
+}
+
+// The screen's plan and the paper's both use these, so they are in neither. One is always hidden.
+pub view Definitions() {
   live outline = shapes.polygon(document.layout.boundary.corners)
 
-  <defs>
+  <svg class="definitions" width="0" height="0" aria-hidden="true">
     <pattern id="mown" width="10" height="10" patternUnits="userSpaceOnUse">
       <rect class="grass" width="10" height="10"/>
       <rect class="grass-stripe" width="5" height="10"/>
@@ -16,8 +25,11 @@ pub view Field() {
     <clipPath id="beyond-fence">
       <path clip-rule="evenodd" d="M -3000 -3000 H 3000 V 3000 H -3000 Z {@outline}"/>
     </clipPath>
-  </defs>
-  <path class="field" d={@outline}/>
+  </svg>
+}
+
+pub view Field() {
+  <path class="field" d={shapes.polygon(document.layout.boundary.corners)}/>
 }
 
 // Draws the fences, and shows in red where the track or its margin is on the wrong side of them.
@@ -36,13 +48,10 @@ pub view Fences() {
 }
 
 // Its children are drawn in the track's own frame, so they don't change as the track is moved.
-pub view TrackFrame(children: view()) {
+pub view TrackFrame(children: view(), ...g) {
   live place = document.layout.place
 
-  <g
-    id="track"
-    transform="translate({shapes.pair(@place.middle.in_meters())}) rotate({@place.degrees()})"
-  >
+  <g transform="translate({shapes.pair(@place.middle.in_meters())}) rotate({@place.degrees()})" ...>
     children()
   </g>
 }

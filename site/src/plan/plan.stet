@@ -15,6 +15,7 @@ import ./ground
 import ./labels
 import ./paint
 import ./runners { Runners }
+import ./sheet_plan { PaperPlan, SheetOverlay }
 import ./sketching { Sketch, SketchButtons }
 import ./verdict { VerdictBanner }
 
@@ -29,8 +30,10 @@ pub view Plan() {
   }
 
   <section id="plan-frame" aria-label="Plan">
+    <ground.Definitions/>
     <svg
       id="plan"
+      class="plan"
       class.drawing={sketch.is_drawing}
       viewBox="0 0 {camera.size.x} {camera.size.y}"
       role="group"
@@ -53,15 +56,14 @@ pub view Plan() {
       }
     </div>
     <div class="plan-bar bottom"><p class="hint">{steps.hint}</p><ZoomButtons/></div>
+    if steps.step == :sheet { <PaperPlan/> }
   </section>
 }
 
 view Ground() {
-  live at = camera.placement
-
-  <g id="ground" transform="translate({@at.x} {@at.y}) scale({@at.scale} {-@at.scale})">
+  <ground.Frame at={camera.placement} id="ground">
     <ground.Field/>
-    <ground.TrackFrame>
+    <ground.TrackFrame id="track">
       <ground.Surface/>
       if steps.step is :track | :marks and selection.course is some(course) {
         <paint.Paint course={course}/>
@@ -69,7 +71,7 @@ view Ground() {
       if steps.step == :track { <grips.TrackAreas/> }
     </ground.TrackFrame>
     <ground.Fences/>
-  </g>
+  </ground.Frame>
 }
 
 view Overlay() {
@@ -82,11 +84,7 @@ view Overlay() {
       <labels.Centers/>
       <grips.TrackHandles/>
     }
-    :sheet => {
-      <corners.Ties/>
-      <paint.Joints/>
-      <labels.Centers/>
-    }
+    :sheet => <SheetOverlay viewport={camera.on_screen}/>
     :marks => {
       <paint.Joints/>
       if playback.left is some(left) and selection.course is some(course) {

@@ -1,6 +1,6 @@
 // What the plan shows on paper. A CSS pixel is printed as 0.75 pt.
 import test_tabs { BrowserTab, css }
-import ../helpers { load, open_page }
+import ../helpers { attribute_of, load, numbers_in, open_page }
 import ../rules/samples { Sample }
 import ../rules/vec { Vec }
 
@@ -70,4 +70,16 @@ test "whatever the field, the window and the zoom, Print gives one plan that can
     tab.click("Zoom in")
     expect_same(first, print(tab))
   }
+}
+
+fn paper_scale(tab: BrowserTab) -> F64 {
+  numbers_in(attribute_of(tab, "#paper-plan .ground", "transform"))[2]
+}
+
+test "the browser's own Print keeps the zoom" {
+  tab = open_page()
+  tab.click("Sheet")
+  whole = paper_scale(tab)
+  tab.click("Zoom in")
+  expect paper_scale(tab).is_near(whole * 1.5, 1e-9)
 }

@@ -1,22 +1,30 @@
 // Which part of the field is in view. Pixels count from the plan's top left corner.
 import extra/gestures { Motion, Placement }
-import ../rules/lengths { to_meters }
 import ../rules/vec { Vec }
 import ./document
+import ./viewport { Viewport, fewest_pixels_per_meter, most_pixels_per_meter }
 
-const fewest_pixels_per_meter = 0.05
-const most_pixels_per_meter = 200.0
-
-// These leave room round the field for its labels, and for the bars above and below it.
-const side_padding = 44.0
-const end_padding = 76.0
+// This leaves room round the field for its labels, and for the bars above and below it.
+const padding = Vec { x: 44.0, y: 76.0 }
 
 pub var size = Vec { x: 800.0, y: 600.0 }
 pub var placement = Placement {}
 
-pub fn to_screen(point: Vec) -> Vec {
-  Vec { x: @placement.x + point.x * @placement.scale, y: @placement.y - point.y * @placement.scale }
+pub live on_screen = Viewport { size: @size, placement: @placement }
+
+// While everything is in view, nothing about the window reaches the paper. Otherwise the paper is
+// zoomed and panned as the screen is, for the browser's own Print.
+pub live on_paper = {
+  (paper, whole) = (Viewport.paper(document.layout), showing_all())
+  if @placement == whole {
+    paper
+  } else {
+    scale = paper.placement.scale * @placement.scale / whole.scale
+    Viewport.centered(paper.size, to_field(@size.x / 2.0, @size.y / 2.0), scale)
+  }
 }
+
+pub fn to_screen(point: Vec) -> Vec { @on_screen.pixel_of(point) }
 
 pub fn to_field(x: F64, y: F64) -> Vec {
   (east, south) = @placement.point_under(x, y)
@@ -37,26 +45,6 @@ pub fn resize(width: F64, height: F64) {
 }
 
 // Brings the whole field and the whole track into view.
-pub fn show_all() {
-  (low, high) = bounds()
-  scale = min(
-    (@size.x - 2.0 * side_padding) / (high.x - low.x),
-    (@size.y - 2.0 * end_padding) / (high.y - low.y),
-  ).clamp(fewest_pixels_per_meter, most_pixels_per_meter)
-  middle = (low + high) / 2.0
-  @placement = Placement {
-    x: @size.x / 2.0 - middle.x * scale,
-    y: @size.y / 2.0 + middle.y * scale,
-    scale,
-  }
-}
+pub fn show_all() { @placement = showing_all() }
 
-fn bounds() -> (Vec, Vec) {
-  (spine, reach) = (document.layout.spine(), to_meters(document.layout.reach()))
-  var points = document.layout.boundary.corners.map(corner => corner.in_meters())
-  for center in [spine.from, spine.to] {
-    points.extend([center.in_meters() - reach, center.in_meters() + reach])
-  }
-
-  Vec.bounds(points)
-}
+fn showing_all() -> Placement { Viewport.whole(document.layout, @size, padding).placement }
