@@ -28,6 +28,10 @@ pub fn opening_track_on(corners: [(Int, Int)]) -> Layout {
   }
 }
 
+pub fn notched_field() -> Layout {
+  opening_track_on([(0, 0), (100, 0), (100, 59), (99, 59), (99, 60), (0, 60)])
+}
+
 pub fn load(tab: BrowserTab, layout: Layout) {
   tab.store(:local, "design", json.encode(Design { ..first_design(), layout }))
   tab.reload()

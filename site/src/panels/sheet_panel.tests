@@ -1,7 +1,9 @@
 import json
 import test_tabs { BrowserTab, css, role }
 import ../rules/course { Course }
-import ../helpers { add_event, choose_way, enter, open_marks, open_page, rows_of, text_of }
+import ../helpers {
+  add_event, choose_way, enter, load, notched_field, open_marks, open_page, rows_of, text_of,
+}
 import ../rules/event { Event, Program, Way }
 import ../rules/rows { MarkRow, lap_warning, mark_rows }
 import ../rules/samples
@@ -49,6 +51,23 @@ test "a peg's two tapes belong to the corners that are named" {
   expect tab.texts(css("#pegs dd"))[..2] == [
     "32.212 m from corner 5, 32.401 m from corner 6",
     "39.781 m from corner 6, 37.028 m from corner 7",
+  ]
+}
+
+test "each corner that a peg is taped from is located once, from the corners before and after it" {
+  tab = open_page()
+  tab.click("Sheet")
+  expect tab.texts(css("#tied-corners p")).map(it => it.first_bytes(8))
+    == ["Corner 5", "Corner 6", "Corner 7"]
+  load(tab, notched_field())
+  tab.click("Sheet")
+  tab.set_printing(true)
+  expect tab.texts(css("#pegs dd"))[0] == "40.373 m from corner 2, 39.635 m from corner 3"
+  expect tab.texts(css("#tied-corners p")) == [
+    "Corner 1 is 60.000 m from corner 6 and 100.000 m from corner 2.",
+    "Corner 2 is 100.000 m from corner 1 and 59.000 m from corner 3.",
+    "Corner 3 is 59.000 m from corner 2 and 1.000 m from corner 4.",
+    "Corner 6 is 99.000 m from corner 5 and 60.000 m from corner 1.",
   ]
 }
 

@@ -1,6 +1,6 @@
 // What the plan shows on paper. A CSS pixel is printed as 0.75 pt.
 import test_tabs { BrowserTab, css }
-import ../helpers { attribute_of, load, numbers_in, open_page }
+import ../helpers { attribute_of, load, notched_field, numbers_in, open_page }
 import ../rules/samples { Sample }
 import ../rules/vec { Vec }
 
@@ -44,7 +44,7 @@ test "Behind the gym is printed the same from a phone, a laptop and a wide scree
   load(tab, Sample.behind_the_gym.layout())
   first = print(tab)
   for text in "A B C D E F 1 2 3 6".words() {
-    expect first.count(it => it.text == text and is_eight_points(it)) == 1
+    expect is_eight_points(expect_uncovered(first, text))
   }
 
   for (width, height) in windows {
@@ -70,6 +70,36 @@ test "whatever the field, the window and the zoom, Print gives one plan that can
     tab.click("Zoom in")
     expect_same(first, print(tab))
   }
+}
+
+fn expect_uncovered(all: [Printed], text: Str) -> Printed {
+  [found] = all.filter(it => it.text == text) else panic("{text} isn't printed just once")
+
+  // Another label's disc reaches 12 pixels from its middle.
+  for other in all.filter(it => it.text != text) {
+    (apart, reach) = (found.middle - other.middle, found.size / 2.0 + 12.0)
+    expect apart.x.abs() >= reach.x or apart.y.abs() >= reach.y
+  }
+
+  found
+}
+
+fn path_of(tab: BrowserTab, kind: Str, nth: Int) -> (Vec, Vec) {
+  ends = numbers_in(attribute_of(tab, "#paper-plan {kind}:nth-child({nth} of {kind})", "d"))
+  (Vec { x: ends[0], y: ends[1] }, Vec { x: ends[2], y: ends[3] })
+}
+
+test "beside a small notch, a line leads from the end of a peg's tape to its corner's number" {
+  tab = open_page()
+  load(tab, notched_field())
+  all = print(tab)
+  for text in "A B C D E F 1 2 4 5 6".words() { _ = expect_uncovered(all, text) }
+  three = expect_uncovered(all, "3")
+  tape_end = path_of(tab, ".tape", 2).0
+  leaders =
+    List.filled_by(tab.count(css("#paper-plan .leader")), i => path_of(tab, ".leader", i + 1))
+  [(_, to)] = leaders.filter(((from, _)) => from == tape_end) else panic("no one line leads away")
+  expect to.distance_to(three.middle) <= 12.0
 }
 
 fn paper_scale(tab: BrowserTab) -> F64 {
