@@ -2,7 +2,6 @@
 import ../rules/course { Course }
 import ../rules/curve { Curve }
 import ../rules/event { Line, Zone }
-import ../rules/layout { Layout }
 import ../rules/lengths { micrometers_per_meter, shown, to_meters, to_millimeters }
 import ../rules/marks { Mark, Spot }
 import ../rules/tapes { Joint, center_a, center_b, ends_of, point_at, reading_for, runner_at }
@@ -78,17 +77,10 @@ fn zone_points(course: Course, zone: Zone, lane: Lane) -> Text {
 // The four lines that checks are measured from.
 pub view Joints() {
   for joint in Joint.all {
-    (inside, outside) = ends_on_field(document.layout, joint)
+    (inside, outside) = document.layout.ends_of(joint)
     <Rule from={inside} to={outside} class="rule"/>
     <Pinned at={beside(joint.spot(), -12.0)} class="joint"><text>{joint.letter}</text></Pinned>
   }
-}
-
-// Where one of those lines meets the track's inside edge, and its outside edge.
-pub fn ends_on_field(layout: Layout, joint: Joint) -> (Vec, Vec) {
-  (track, place) = (layout.track, layout.place)
-  inside = place.on_field(ends_of(track, 1, joint.spot()).0)
-  (inside, place.on_field(ends_of(track, track.lanes.count, joint.spot()).1))
 }
 
 pub view Tapes(course: Course, mark: Mark) {

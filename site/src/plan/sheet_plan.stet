@@ -6,10 +6,9 @@ import ../rules/vec { Vec, pi }
 import ../state/camera
 import ../state/document
 import ../state/viewport { Viewport }
-import ./corners { CornerNumber }
 import ./ground
-import ./paint { ends_on_field }
 import ./shapes
+import ./sheet_labels { Label, sheet_labels }
 
 // Paper has a drawing of its own. The screen's is made for its window, and would shrink to fit.
 pub view PaperPlan() {
@@ -32,9 +31,7 @@ pub view PaperPlan() {
 }
 
 pub view SheetOverlay(viewport: Viewport) {
-  live centers = pegs(document.layout)
-
-  for peg in @centers key peg.name {
+  for peg in pegs(document.layout) key peg.name {
     for tie in peg.ties key tie.corner {
       (from, to) = (viewport.pixel_of(peg.at), viewport.pixel_of(tie.from))
       <path
@@ -47,29 +44,24 @@ pub view SheetOverlay(viewport: Viewport) {
     }
   }
 
-  for i, corner in document.layout.boundary.corners key i {
-    <At pixel={viewport.pixel_of(corner.in_meters())} class="corner"><CornerNumber index={i}/></At>
-  }
-
   for joint in Joint.all {
-    ends = ends_on_field(document.layout, joint)
-    (inside, outside) = (viewport.pixel_of(ends.0), viewport.pixel_of(ends.1))
-    <path d={shapes.line(inside, outside)} class="rule"/>
-    <At pixel={inside + Vec.toward((inside - outside).angle()) * 12.0} class="joint">
-      <text>{joint.letter}</text>
-    </At>
+    (inside, outside) = document.layout.ends_of(joint)
+    <path d={shapes.line(viewport.pixel_of(inside), viewport.pixel_of(outside))} class="rule"/>
   }
 
-  for peg in @centers key peg.name {
-    <At
-      pixel={viewport.pixel_of(peg.at)}
-      class="peg"
-      class.a={peg.name == "A"}
-      class.b={peg.name == "B"}
-    >
-      <circle r="10"/><text>{peg.name}</text>
-    </At>
-  }
+  for label in sheet_labels(document.layout, viewport) key label.text { <Name label={label}/> }
+}
+
+view Name(label: Label) {
+  <At pixel={label.at} class={label.kind.name} class.a={label.text == "A"} class.b={label.text == "B"}>
+    match label.kind {
+      :corner => <circle class="knob" r="11"/>
+      :peg => <circle r="10"/>
+      :joint => {}
+    }
+
+    <text>{label.text}</text>
+  </At>
 }
 
 view Length(from: Vec, to: Vec, words: Str) {

@@ -10,7 +10,7 @@ import ./lengths { Millimeters, to_meters }
 import ./segment {
   Point, Segment, Shares, are_apart, are_apart_at, is_within, never_within,
 }
-import ./tapes
+import ./tapes { Joint }
 import ./track { Track }
 import ./vec { Vec }
 
@@ -56,6 +56,13 @@ pub fn Layout.spine(self) -> Segment {
 
   half = Point.nearest(tapes.center_a(@track).turned(@place.radians()))
   Segment { from: @place.middle.minus(half), to: @place.middle.plus(half) }
+}
+
+// Where a joint meets the track's inside edge, and its outside edge, on the field.
+pub fn Layout.ends_of(self, joint: Joint) -> (Vec, Vec) {
+  inside = tapes.ends_of(@track, 1, joint.spot()).0
+  outside = tapes.ends_of(@track, @track.lanes.count, joint.spot()).1
+  (@place.on_field(inside), @place.on_field(outside))
 }
 
 // How far from the spine the safety margin ends.

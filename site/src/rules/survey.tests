@@ -86,7 +86,7 @@ pub fn exactly(point: Point) -> Vec { Vec { x: F64(point.x), y: F64(point.y) } }
 
 pub fn span(from: Vec, to: Vec) -> F64 { (to.x - from.x).hypot(to.y - from.y) }
 
-fn span_to_line(point: Vec, from: Vec, to: Vec) -> F64 {
+pub fn span_to_line(point: Vec, from: Vec, to: Vec) -> F64 {
   (run, rest) = (to - from, point - from)
   share = (run.x * rest.x + run.y * rest.y) / (run.x * run.x + run.y * run.y)
   span(point, from + run * share.clamp(0.0, 1.0))
