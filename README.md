@@ -38,7 +38,7 @@ Three things are only tested, whichever rule they touch:
 | Runners who do as the Sheet says all run the same distance | The time that's worked out for a lane to break, the first or the second, is the one that its marks were laid out for. | The sentences: when they count bends, when they warn, and that they give those times. A test follows them lane by lane. |
 | Relay zones are fair | Every zone has both its lines. In lanes, each line leaves every lane the same distance to the finish, and before a break line, the same distance to that. In lane 1, a zone is 20 m or 30 m long, closes 10 m after its leg ends, and doesn't reach into the next. After a curve, its lines are level with lane 1's, so on a bend it's longer in the outer lanes. | The order of the tables when there's a break line. |
 | The tables give those marks | Each row has the readings that were worked out for its own lane's mark, with none swapped or miscopied. Its stagger is right to the nearest millimeter. There's a warning about laps just when the lanes' counts of laps differ. | |
-| The pegs and lane lines are true | Every lane has a line on each side, with its exact radius, and its diagonal to the nearest millimeter. Each peg is taped from two different corners. | Where the pegs are, the lengths of their tapes, and that those don't go through a fence. |
+| The pegs and lane lines are true | Every lane has a line on each side, with its exact radius, and its diagonal to the nearest millimeter. Each peg is taped from two different corners. Just those corners are located, each once, from the corners before and after it. | Where the pegs are, the lengths of their tapes and of those fences, and that the tapes don't go through a fence. |
 | A layout fits only if the outer lane and its margin stay inside the boundary | If it "fits", the infield, the lanes and the margin are all inside the boundary, with more than a millimeter to spare, and the boundary doesn't cross itself. All of that is measured from where the two bend centers were worked out to be. | That those centers are right, to 0.71 mm at every angle. That a layout with room is accepted. The reason when one isn't, and the meters to spare or over. |
 | *Fit it for me* offers only what fits | It keeps the boundary, the lanes and the margin. It keeps the lap too, or else offers a shorter one in whole tens of meters. What it finds is checked by the rule above, every time. | That it finds anything. Tests see it keep any lap that fits a rectangle with half a meter to spare, but it may miss a tighter fit or an odder field. That an offer is dropped if the design changes before it's accepted. |
 
@@ -59,7 +59,7 @@ The brief left these open, or the owner has since settled them.
 - **The Sheet prints a shared start once.** Of the events that have the same distance in all and the same start marks, the first keeps its table. Each later one names that event in a sentence, and keeps its heading, its words, its warnings and its other tables. What counts is how an event is marked, and not what was chosen, so one whose choice is set aside shares with those in lanes. Events of one distance keep their own tables when their marks differ: on the opening track, lane 6's stagger for 800 m is 138.230 in lanes, and 17.604 with a break after 1 bend. On a track of one lane, a break doesn't move the start, so that's shared too, but a curved start is never shared with a square one. Marks, the plan and *Run it* show each event in full.
 - **In *Run it*, an event with a curve is run on the measuring lines,** and one in lanes down their middles. At one speed, free runners merge into one dot.
 - **"To the millimeter" is meant of the marks as they're worked out.** Readings are then rounded to the millimeter, as a tape is read. Where two tapes cross at 12° or more, tests find that this moves a mark by at most about 7 mm. Where they cross at less, as near the top of a bend, the mark has a ▲ and is found by its check: a third tape, from where a bend meets a straight. The distance from A to B is rounded too, which can change each straight by half a millimeter. In a race of many laps the outer lanes run fewer straights, so that doesn't quite cancel: over 5,000 m on a 200 m track, six lanes can differ by about 4 mm.
-- **Pegs and the ends of bends get a ▲ warning too,** where their tapes cross at less than 12°, as on a track that's almost round. A peg is taped from the two ends of a fence, or from any two corners if no fence serves. On a layout that fits, those tapes never go through a fence. The owner has agreed to the advice in both warnings.
+- **Pegs and the ends of bends get a ▲ warning too,** where their tapes cross at less than 12°, as on a track that's almost round. A peg is taped from the two ends of a fence, or from any two corners if no fence serves. On a layout that fits, those tapes never go through a fence. The Sheet locates each corner that's used, by its distance from the corners before and after it. The owner has agreed to the advice in both warnings.
 - **A margin that touches the boundary doesn't fit,** and nor does one within a millimeter of it. To allow for rounding, one within 2.5 mm may be refused too. The owner has agreed to both allowances. No track fits in a boundary that crosses or touches itself, even by having two corners in one place.
 - **The meters "over the boundary"** are the radius, the lanes and the margin, less the distance from the nearest fence to the line between the bend centers. If a center is off the field, or right on a fence, its distance from the nearest fence is added to them instead, and of two such centers the farther counts. If both are on the field and a fence passes between them, there's no figure: "a fence cuts across the track". Nor is there one if the boundary is tangled, or the track's middle is off the field, and those reasons come first.
 - **A refused number changes nothing, and costs no click.** A box that changes the design at once goes back to the design's number. The boxes for *Use rectangle* and *Add* keep what was typed, and the button does nothing until that's mended. No message moves a control, and those that float come up over the plan and let clicks through.

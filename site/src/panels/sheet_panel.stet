@@ -3,7 +3,7 @@ import icons { Icon }
 import extra/data_table { Column, column }
 import ../plan/verdict { verdict_words }
 import ../rules/lengths { shown, shown_fine, to_meters }
-import ../rules/setting_out { Tie, has_shallow_ends, line_rows, pegs }
+import ../rules/setting_out { Tie, has_shallow_ends, line_rows, pegs, tied_corners }
 import ../rules/starts { start_lender }
 import ../state/camera
 import ../state/document
@@ -70,6 +70,11 @@ view Pegs() {
       }
       <div><dt>"From A to B"</dt><dd>"{shown_fine(document.track.straight())} m"</dd></div>
     </dl>
+    <div id="tied-corners">
+      for tied in tied_corners(document.layout.boundary, @centers) {
+        <p>"Corner {tied.corner} is {tie_words(tied.before)} and {tie_words(tied.after)}."</p>
+      }
+    </div>
     <p class="muted">
       "The plan shows where the tapes meet. Then move B until its distance from A is exact, since every lap depends on that."
     </p>

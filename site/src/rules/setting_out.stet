@@ -11,7 +11,7 @@ import ./tapes { center_a, center_b, hardly_cross, is_shallow }
 import ./track { Track }
 import ./vec { Vec }
 
-// A tape to a peg from a corner of the boundary, whose number counts from 1.
+// A tape from a corner of the boundary, whose number counts from 1.
 pub data Tie { corner: Int, from: Vec, length: Millimeters }
 
 // A peg is shallow if no two corners in sight give it tapes that cross well.
@@ -32,12 +32,55 @@ pub fn pegs(layout: Layout) -> List<Peg> {
 fn peg_at(layout: Layout, name: Str, center: Vec) -> Peg {
   at = layout.place.on_field(center)
   (first, second) = corners_to_tie(layout.boundary, at)
-  ties = [first, second].map(i => {
-    from = layout.boundary.corners[i].in_meters()
-    Tie { corner: i + 1, from, length: to_millimeters(from.distance_to(at)) }
-  })
-
+  ties = [first, second].map(i => tie_from(layout.boundary, i, at))
   Peg { name, at, ties, is_shallow: hardly_cross(ties[0].from, ties[1].from, at) }
+}
+
+fn tie_from(boundary: Boundary, index: Size, to: Vec) -> Tie {
+  from = boundary.corners[index].in_meters()
+  Tie { corner: index + 1, from, length: to_millimeters(from.distance_to(to)) }
+}
+
+// A corner that a peg is taped from, and the two fences by which it is found on the ground.
+pub data TiedCorner { key corner: Int, before: Tie, after: Tie }
+
+pub fn tied_corners(boundary: Boundary, centers: [Peg]) -> List<TiedCorner> {
+  // Just the corners that the pegs are taped from are there, and each is there once.
+  claim every tied in result { is_tied(centers, tied.corner) }
+  claim every corner in 1..=boundary.corners.size {
+    result.count(tied => tied.corner == corner) == if is_tied(centers, corner) { 1 } else { 0 }
+  }
+
+  // The first corner comes after the last.
+  spec last = boundary.corners.size
+  claim every tied in result {
+    tied.before.corner == (if tied.corner == 1 { last } else { tied.corner - 1 })
+      and tied.after.corner == (if tied.corner == last { 1 } else { tied.corner + 1 })
+  }
+
+  var found = List<TiedCorner>()
+  count = boundary.corners.size
+  for i, corner in boundary.corners {
+    invariant every number in 1..=count {
+      found.count(tied => tied.corner == number)
+        == if number <= i and is_tied(centers, number) { 1 } else { 0 }
+    }
+
+    if not centers.any(peg => peg.ties.any(tie => tie.corner == i + 1)) { continue }
+    found.push(TiedCorner {
+      corner: i + 1,
+      before: tie_from(boundary, (i + count - 1) % count, corner.in_meters()),
+      after: tie_from(boundary, (i + 1) % count, corner.in_meters()),
+    })
+  }
+
+  found
+}
+
+spec fn is_tied(centers: [Peg], corner: Int) -> Bool {
+  any peg in centers {
+    any tie in peg.ties { tie.corner == corner }
+  }
 }
 
 // A tape can't go through a fence, and from anywhere on the field at least three corners are in

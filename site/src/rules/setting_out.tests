@@ -55,6 +55,13 @@ fn expect_true_pegs(layout: Layout) {
     // These fields are wide enough that some two corners always serve.
     if layout.verdict() == :fits { expect not peg.is_shallow }
   }
+
+  spots = layout.boundary.corners.map(exactly)
+  for tied in tied_corners(layout.boundary, pegs(layout)) {
+    for tie in [tied.before, tied.after] {
+      expect F64(tie.length).is_near(span(spots[tie.corner - 1], spots[tied.corner - 1]), 0.501)
+    }
+  }
 }
 
 type Shift = Int where -60_000 <= it <= 60_000
