@@ -44,7 +44,7 @@ Three things are only tested, whichever rule they touch:
 
 The proofs rely on the limits below, which are checked whenever a saved design or a link is read.
 
-Tests judge the printed readings, the pegs and the verdict by plain geometry that is written apart from the rules. They judge a curve by unwinding a string from lane 1, and a route by pulling one tight. They generate tracks, events, and fields with slanted fences and inward corners. Page tests read back the tables, the figures and the drawing.
+Tests judge the printed readings, the pegs and the verdict by plain geometry that is written apart from the rules. They judge a curve by unwinding a string from lane 1, and a route by pulling one tight. They generate tracks, events, and fields with slanted fences and inward corners. Page tests read back the tables, the figures and the drawing, and measure the labels with the print styles on.
 
 ## What was decided
 
@@ -66,12 +66,14 @@ The brief left these open, or the owner has since settled them.
 - **A half-drawn boundary isn't kept.** Escape, Cancel, another step or a reload drops it, and Undo doesn't bring it back.
 - **One design is saved.** Undo ends at a reload, or when another tab changes the design. After that, what was replaced is gone, unless a link to it was copied. A browser that's killed can lose its last minute of changes.
 - **The *Print* button gives the same whole plan from any window.** It's 18 × 13 cm, and on A4 its numbers and letters are over 9 pt, or over 8 pt with margins of an inch. The browser's own Print keeps the zoom, which can cut off the numbered corners.
+- **A label on the Sheet's plan moves aside if it has to,** with a line to a dot on its own spot, so that none covers another. The Sheet names at most 18: A to F, the corners that the pegs are taped from, and the corners before and after those. Paper had room for all of them in every design that was tested, even with all their spots in one corner of it, but that isn't proved. Any other corner's number, or a tape's length, is left off where there's no room for it.
+- **The plan's scale is a limit.** Spots that are less than a millimeter apart on paper run together into one dot, which all their lines lead to. That's about 1/160 of the field's extent from east to west, or 1/110 from north to south, whichever is more: 0.6 m on a field of 100 × 60 m. Such corners are told apart by the sentences that locate them, or by zooming in and using the browser's own Print.
 - **The bend radius is that of lane 1's inside edge.** Lane 1 has a measuring distance of its own, for a curb. Painted lines are taken to have no width.
 - **Limits.** A lap is 50 to 1,000 m, with up to 10 lanes, a radius of at least 5 m, and straights of at least 1 m, so that there are two centers to measure from. A race is 30 m to 10 km. A boundary has up to 60 corners.
 
 ## The code
 
-In site/src, rules/ has the geometry and its claims, with no vars or views. There, course.stet lays an event out as it's run, with curve.stet and route.stet, briefing.stet says what its runners are told, and starts.stet finds the starts that are shared. crossings.stet has the proof behind counting fences to find the inside, and survey.tests and ovals.tests have the tests' own geometry. state/ has what the page remembers, plan/ draws the field, and panels/ has the four steps. saved/ records the saved design's format, and proofs/ keeps proofs that took a long search.
+In site/src, rules/ has the geometry and its claims, with no vars or views. There, course.stet lays an event out as it's run, with curve.stet and route.stet, briefing.stet says what its runners are told, and starts.stet finds the starts that are shared. crossings.stet has the proof behind counting fences to find the inside, and survey.tests and ovals.tests have the tests' own geometry. state/ has what the page remembers, plan/ draws the field, with lettering.stet to find room for the Sheet's labels, and panels/ has the four steps. saved/ records the saved design's format, and proofs/ keeps proofs that took a long search.
 
 It uses Stet's look, data_table, gestures, undo, dialog, toasts, tabs, shortcuts, tooltips and icons. It leaves out these:
 

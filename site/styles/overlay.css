@@ -31,6 +31,8 @@
 .handle:focus-visible .touch-area { fill: #fff6; stroke: #1d4ed8; stroke-width: 3; }
 
 .corner { --words: var(--ink); --halo: none; }
+.leader { stroke: var(--fence); stroke-width: 1.2; }
+.spot circle { fill: white; stroke: var(--ink); stroke-width: 1.2; }
 .add { cursor: copy; }
 .add .knob { fill: var(--fence); stroke: none; }
 .add path { stroke: var(--paper); stroke-width: 1.8; }

@@ -1,6 +1,7 @@
 // Every length here is in pixels of the printed plan.
 import ../rules/layout { Angle, Place }
 import ../rules/segment { Point }
+import ../rules/setting_out { pegs }
 import ../rules/survey { Star, boundary_through, exactly, span, span_to_line, true_centers }
 import ../rules/track { Lanes, Lap, Radius, Track }
 
@@ -29,7 +30,7 @@ fn named_spots(layout: Layout) -> Map<Text, Vec> {
 
 fn expect_legible(layout: Layout) {
   paper = Viewport.paper(layout)
-  (labels, named) = (sheet_labels(layout, paper), named_spots(layout))
+  (labels, named) = (sheet_labels(layout, pegs(layout), paper), named_spots(layout))
   for text, spot in named {
     expect labels.count(label => label.text == text and span(label.spot, spot) < 0.01) == 1
   }
@@ -51,6 +52,11 @@ fn expect_legible(layout: Layout) {
       expect span(label.at, other.at) >= 2.0 * disc
       if label.has_leader { expect span_to_line(other.at, label.spot, label.at) >= disc }
     }
+  }
+
+  for length in tape_lengths(pegs(layout), labels, paper) {
+    (from, to) = (length.stroke.from, length.stroke.to)
+    expect labels.all(label => span_to_line(label.at, from, to) >= disc + 7.0)
   }
 }
 
@@ -91,4 +97,43 @@ test "on any field, each label that the Sheet names can be read, and is tied to 
   for boundary in [field, boundary_through(notched(field.corners, depth))] {
     expect_legible(Layout { boundary, track, place, margin: 0 })
   }
+}
+
+fn with_driveway(star: Star, depth: Int, angle: Angle, north: Int) -> Layout {
+  var corners = notched(star.boundary().corners, depth)
+  corners[0] = Point { x: 2_000_000, y: north }
+  Layout {
+    boundary: boundary_through(corners),
+    track: Track(50_000, 5_000, Lanes {}),
+    place: Place { middle: Point { x: 0, y: 0 }, angle },
+    margin: 0,
+  }
+}
+
+test "they can be read even when a long driveway shrinks them all into one corner of the paper" (
+  star: Star,
+  depth: Depth,
+  angle: Angle,
+  is_north: Bool,
+) {
+  expect_legible(with_driveway(star, depth, angle, if is_north { 1_370_000 } else { -1_370_000 }))
+}
+
+test "the first labels of such a crowd don't wall in the rest" {
+  (rays, north) = each((4, -1_370_000), (31, 1_370_000))
+  star = Star { rays: List.filled(rays, 0), twist: 0, is_clockwise: false }
+  expect_legible(with_driveway(star, 1, 0, north))
+}
+
+test "if they do, the labels are laid out again with longer leaders" {
+  star = Star {
+    twist: 196,
+    is_clockwise: false,
+    rays: [
+      77, 58, 66, 81, 71, 45, 16, 52, 40, 24, 67, 28, 32, 18, 26, 29, 76, 38, 97, 82, 1, 39, 18, 79,
+      47, 66, 65, 47, 21, 99, 34, 12, 80, 94, 81, 93, 39,
+    ],
+  }
+
+  expect_legible(with_driveway(star, 2_563, 1_716, 1_370_000))
 }

@@ -1,5 +1,4 @@
 // The Sheet's plan: the pegs, the tapes that find them, and the letters and numbers.
-import ../rules/lengths { shown }
 import ../rules/setting_out { pegs }
 import ../rules/tapes { Joint }
 import ../rules/vec { Vec, pi }
@@ -7,8 +6,9 @@ import ../state/camera
 import ../state/document
 import ../state/viewport { Viewport }
 import ./ground
+import ./lettering { Label, label_radius }
 import ./shapes
-import ./sheet_labels { Label, sheet_labels }
+import ./sheet_labels { Length, sheet_labels, tape_lengths }
 
 // Paper has a drawing of its own. The screen's is made for its window, and would shrink to fit.
 pub view PaperPlan() {
@@ -31,16 +31,17 @@ pub view PaperPlan() {
 }
 
 pub view SheetOverlay(viewport: Viewport) {
-  for peg in pegs(document.layout) key peg.name {
+  live centers = pegs(document.layout)
+  live labels = sheet_labels(document.layout, @centers, viewport)
+
+  for peg in @centers key peg.name {
     for tie in peg.ties key tie.corner {
-      (from, to) = (viewport.pixel_of(peg.at), viewport.pixel_of(tie.from))
       <path
-        d={shapes.line(to, from)}
+        d={shapes.line(viewport.pixel_of(tie.from), viewport.pixel_of(peg.at))}
         class="tape"
         class.a={peg.name == "A"}
         class.b={peg.name == "B"}
       />
-      <Length from={from} to={to} words="{shown(tie.length)} m"/>
     }
   }
 
@@ -49,11 +50,27 @@ pub view SheetOverlay(viewport: Viewport) {
     <path d={shapes.line(viewport.pixel_of(inside), viewport.pixel_of(outside))} class="rule"/>
   }
 
-  for label in sheet_labels(document.layout, viewport) key label.text { <Name label={label}/> }
+  for i, length in tape_lengths(@centers, @labels, viewport) key i { <TapeLength length={length}/> }
+
+  // Where dots overlap, that of a corner which is taped from is on top.
+  for label in @labels.filter(it => it.has_leader).reversed() { <Leader label={label}/> }
+  for label in @labels { <Name label={label}/> }
+}
+
+view Leader(label: Label) {
+  live end = label.at + Vec.toward((label.spot - label.at).angle()) * (label_radius - 1.0)
+
+  <path class="leader" d={shapes.line(label.spot, @end)}/>
+  <At pixel={label.spot} class="spot"><circle r="2.2"/></At>
 }
 
 view Name(label: Label) {
-  <At pixel={label.at} class={label.kind.name} class.a={label.text == "A"} class.b={label.text == "B"}>
+  <At
+    pixel={label.at}
+    class={label.kind.name}
+    class.a={label.text == "A"}
+    class.b={label.text == "B"}
+  >
     match label.kind {
       :corner => <circle class="knob" r="11"/>
       :peg => <circle r="10"/>
@@ -64,12 +81,12 @@ view Name(label: Label) {
   </At>
 }
 
-view Length(from: Vec, to: Vec, words: Str) {
-  live angle = (to - from).angle()
-  live upright = (@angle + pi / 2.0).floor_mod(pi) - pi / 2.0
+view TapeLength(length: Length) {
+  live stroke = length.stroke
+  live upright = ((@stroke.to - @stroke.from).angle() + pi / 2.0).floor_mod(pi) - pi / 2.0
 
-  <At pixel={from + (to - from) * 0.4 - Vec.toward(@angle).left() * 10.0}>
-    <text transform="rotate({@upright.to_degrees().round_to(1)})">{words}</text>
+  <At pixel={(@stroke.from + @stroke.to) / 2.0}>
+    <text transform="rotate({@upright.to_degrees().round_to(1)})">{length.text}</text>
   </At>
 }
 
