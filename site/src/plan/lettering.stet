@@ -68,13 +68,12 @@ data Drawing { size: Vec, wanted: List<Label>, lines: List<Stroke>, placed: List
 
 // The earlier labels have first choice. One whose spot is out of the frame is left out.
 pub fn spread_out(wanted: [Label], lines: [Stroke], size: Vec) -> List<Label> {
-  drawing = Drawing { size, wanted, lines }
-  usual = drawing.lettered(shortest_leader)
+  usual = lettered(wanted, lines, size, shortest_leader)
   if not has_tangle(usual) { return usual }
 
   // With longer leaders there is more room between them.
   for shortest in [80.0, 150.0, largest_first_ring] {
-    looser = drawing.lettered(shortest)
+    looser = lettered(wanted, lines, size, shortest)
     has_as_many = looser.count(it => it.is_needed) >= usual.count(it => it.is_needed)
     if has_as_many and not has_tangle(looser) { return looser }
   }
@@ -86,14 +85,15 @@ fn has_tangle(labels: [Label]) -> Bool {
   labels.any(label => labels.count(other => label.stroke().distance_to(other.at) < from_a_line) > 1)
 }
 
-fn Drawing.lettered(take self, shortest: F64) -> List<Label> {
-  for label in copy @wanted {
-    if not @holds(label.spot, 0.0) { continue }
-    found = if @can_stay(label) { some(label) } else { @moved(label, shortest) }
-    if found is some(placed) { @placed.push(placed) }
+fn lettered(wanted: [Label], lines: [Stroke], size: Vec, shortest: F64) -> List<Label> {
+  var drawing = Drawing { size, wanted, lines }
+  for label in wanted {
+    if not drawing.holds(label.spot, 0.0) { continue }
+    found = if drawing.can_stay(label) { some(label) } else { drawing.moved(label, shortest) }
+    if found is some(placed) { drawing.placed.push(placed) }
   }
 
-  @placed
+  drawing.placed
 }
 
 fn Drawing.holds(self, point: Vec, margin: F64) -> Bool {
@@ -133,7 +133,9 @@ fn Drawing.moved(self, label: Label, shortest: F64) -> Label? {
       at = label.spot + Vec.toward(2.0 * pi * F64(turn) / F64(directions)) * length
       if not @has_room_at(at) or @hides_a_spot(at) { continue }
       cost = @cost_of(Stroke { from: label.spot, to: at })
-      if cost < least { (best, least) = (Label { ..label, at, has_leader: true }, cost) }
+      if cost < least {
+        (best, least) = (Label { ..label, at, has_leader: true }, cost)
+      }
     }
 
     if least < tangle_cost { longest = min(longest, length + shortest_leader + step_out) }

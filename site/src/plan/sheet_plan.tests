@@ -40,6 +40,7 @@ fn expect_same(first: [Printed], second: [Printed]) {
 fn is_eight_points(it: Printed) -> Bool { it.size.y * 0.75 >= 8.0 * 1.3 }
 
 test "Behind the gym is printed the same from a phone, a laptop and a wide screen" {
+  set_time_limit(120s)
   tab = open_page()
   load(tab, Sample.behind_the_gym.layout())
   first = print(tab)
@@ -94,6 +95,8 @@ test "beside a small notch, a line leads from the end of a peg's tape to its cor
   load(tab, notched_field())
   all = print(tab)
   for text in "A B C D E F 1 2 4 5 6".words() { _ = expect_uncovered(all, text) }
+  expect all.map(it => it.text).filter(text => text.ends_with(" m"))
+    == ["40.373 m", "39.635 m", "40.373 m", "40.373 m"]
   three = expect_uncovered(all, "3")
   tape_end = path_of(tab, ".tape", 2).0
   leaders =

@@ -7,9 +7,7 @@ import json { Json }
 import ./boundary { Boundary, is_on_plan, kept_on_plan, odd_is_shut_in }
 import ./crossings { is_clear_of, is_odd_from, reach_keeps_parity }
 import ./lengths { Millimeters, to_meters }
-import ./segment {
-  Point, Segment, Shares, are_apart, are_apart_at, is_within, never_within,
-}
+import ./segment { Point, Segment, Shares, are_apart, are_apart_at, is_within, never_within }
 import ./tapes { Joint }
 import ./track { Track }
 import ./vec { Vec }

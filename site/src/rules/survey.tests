@@ -119,7 +119,8 @@ pub fn is_fenced_off(corners: [Point], from: Point, to: Point) -> Bool {
   (a, b) = (exactly(from), exactly(to))
   hair = Vec { x: a.y - b.y, y: b.x - a.x } / span(a, b) * 1e-6
   [hair, -hair].all(
-    aside => sides(corners).any(((c, d)) => are_crossed(a + aside, b + aside, exactly(c), exactly(d)))
+    aside => sides(corners)
+      .any(((c, d)) => are_crossed(a + aside, b + aside, exactly(c), exactly(d)))
   )
 }
 
