@@ -16,10 +16,6 @@ It's written in Stet, whose pages are experimental. It has been tried only in Ch
     stet test           # runs the tests, most of the page's in Chromium
     stet release        # writes the site to site/dist
 
-## Open questions for the owner
-
-- **What should a track be told whose very middle is in a notch, with both bend centers on the field?** A fence crosses between the centers, but the ticket also leaves the other reasons as they are. So it's still "the track is off the field", and "a fence cuts across the track" only once the middle is on the field.
-
 ## The rules
 
 Three things are only tested, whichever rule they touch:
@@ -61,7 +57,7 @@ The brief left these open, or the owner has since settled them.
 - **"To the millimeter" is meant of the marks as they're worked out.** Readings are then rounded to the millimeter, as a tape is read. Where two tapes cross at 12° or more, tests find that this moves a mark by at most about 7 mm. Where they cross at less, as near the top of a bend, the mark has a ▲ and is found by its check: a third tape, from where a bend meets a straight. The distance from A to B is rounded too, which can change each straight by half a millimeter. In a race of many laps the outer lanes run fewer straights, so that doesn't quite cancel: over 5,000 m on a 200 m track, six lanes can differ by about 4 mm.
 - **Pegs and the ends of bends get a ▲ warning too,** where their tapes cross at less than 12°, as on a track that's almost round. A peg is taped from the two ends of a fence, or from any two corners if no fence serves. On a layout that fits, those tapes never go through a fence. The Sheet locates each corner that's used, by its distance from the corners before and after it. The owner has agreed to the advice in both warnings.
 - **A margin that touches the boundary doesn't fit,** and nor does one within a millimeter of it. To allow for rounding, one within 2.5 mm may be refused too. The owner has agreed to both allowances. No track fits in a boundary that crosses or touches itself, even by having two corners in one place.
-- **The meters "over the boundary"** are the radius, the lanes and the margin, less the distance from the nearest fence to the line between the bend centers. If a center is off the field, or right on a fence, its distance from the nearest fence is added to them instead, and of two such centers the farther counts. If both are on the field and a fence passes between them, there's no figure: "a fence cuts across the track". Nor is there one if the boundary is tangled, or the track's middle is off the field, and those reasons come first.
+- **The meters "over the boundary"** are the radius, the lanes and the margin, less the distance from the nearest fence to the line between the bend centers. If a center is off the field, or right on a fence, its distance from the nearest fence is added to them instead, and of two such centers the farther counts. If both are on the field and a fence passes between them, there's no figure: "a fence cuts across the track". Nor is there one if the boundary is tangled, or the track's middle is off the field, and those reasons come first. A track whose middle is in a notch is "off the field", even with both centers on it.
 - **A refused number changes nothing, and costs no click.** A box that changes the design at once goes back to the design's number. The boxes for *Use rectangle* and *Add* keep what was typed, and the button does nothing until that's mended. No message moves a control, and those that float come up over the plan and let clicks through.
 - **A half-drawn boundary isn't kept.** Escape, Cancel, another step or a reload drops it, and Undo doesn't bring it back.
 - **One design is saved.** Undo ends at a reload, or when another tab changes the design. After that, what was replaced is gone, unless a link to it was copied. A browser that's killed can lose its last minute of changes.
@@ -70,6 +66,14 @@ The brief left these open, or the owner has since settled them.
 - **The plan's scale is a limit.** Spots that are less than a millimeter apart on paper run together into one dot, which all their lines lead to. That's about 1/160 of the field's extent from east to west, or 1/110 from north to south, whichever is more: 0.6 m on a field of 100 × 60 m. Such corners are told apart by the sentences that locate them, or by zooming in and using the browser's own Print.
 - **The bend radius is that of lane 1's inside edge.** Lane 1 has a measuring distance of its own, for a curb. Painted lines are taken to have no width.
 - **Limits.** A lap is 50 to 1,000 m, with up to 10 lanes, a radius of at least 5 m, and straights of at least 1 m, so that there are two centers to measure from. A race is 30 m to 10 km. A boundary has up to 60 corners.
+
+## Known limits
+
+- An arrow key on a bend can slide a large track instead of swinging it.
+- On a small phone the plan is cramped, and on Marks the pegs can hide C to F. A tap on a message can tick or untick an event under it.
+- Undo goes back 1,000 steps.
+- A sample replaces the field without asking.
+- A number that could be read in two ways is refused, such as 17,125 in a German browser.
 
 ## The code
 
