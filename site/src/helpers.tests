@@ -82,6 +82,18 @@ pub fn enter(tab: BrowserTab, label: Str, text: Str) {
   tab.press("enter")
 }
 
+pub fn use_rectangle(tab: BrowserTab, length: Str, width: Str) {
+  tab.click("Field")
+  enter(tab, "Length", length)
+  enter(tab, "Width", width)
+  tab.click("Use rectangle")
+}
+
+pub fn use_sample(tab: BrowserTab, name: Str) {
+  tab.click("Field")
+  tab.click(name)
+}
+
 pub fn link_from(tab: BrowserTab) -> Text {
   tab.click("Copy a link")
   link = tab.copied() else panic("nothing was copied")

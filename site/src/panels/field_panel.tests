@@ -1,5 +1,5 @@
 import test_tabs { BrowserTab, css }
-import ../helpers { attribute_of, drag, enter, open_page, place_of, text_of }
+import ../helpers { attribute_of, drag, enter, open_page, place_of, text_of, use_rectangle }
 
 with test_tabs
 
@@ -20,6 +20,18 @@ test "a typed rectangle becomes the field, with the track in its middle" {
   expect place_of(tab) == "translate(60 25) rotate(0)"
   expect text_of(tab, "#verdict") == "Fits, with 0.400 m to spare"
   expect text_of(tab, "#area") == "6,000 m² inside"
+}
+
+test "a rectangle that is wider than it is long turns the track to lie along it" {
+  tab = open_page()
+  use_rectangle(tab, "60", "100")
+  tab.click("Track")
+  expect tab.value("Angle") == "90" and text_of(tab, "#verdict") == "Fits, with 2.418 m to spare"
+  tab.click("Sheet")
+  expect tab.texts(css("#pegs dd"))[..2] == [
+    "40.373 m from corner 3, 40.373 m from corner 4",
+    "40.373 m from corner 1, 40.373 m from corner 2",
+  ]
 }
 
 test "corners can be dragged, typed, added and removed" {

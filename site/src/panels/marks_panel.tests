@@ -103,6 +103,21 @@ test "an event of one's own is added once, however often it is asked for" {
   expect tab.is_visible("5 × 80 m: Start") and tab.count(css(".zone")) == 24
 }
 
+test "an event of one's own that is unticked stays on offer until the dialog is closed" {
+  tab = open_marks()
+  tab.click("Events…")
+  usual = text_of(tab, ".event-choices label")
+  enter(tab, "Runners", "3")
+  enter(tab, "Each runs", "70")
+  tab.click("Add")
+  tab.click(role(:checkbox, "3 × 70 m"))
+  expect event_buttons(tab) == "60 m | 100 m | 200 m | 400 m | 4 × 100 m"
+  expect text_of(tab, ".event-choices label").contains("4 × 50 m | 3 × 70 m | 4 × 100 m")
+  tab.click("Done")
+  tab.click("Events…")
+  expect text_of(tab, ".event-choices label") == usual and not usual.contains("3 × 70 m")
+}
+
 test "a 30 m zone opens 10 m sooner" {
   tab = open_marks()
   tab.click("4 × 100 m")

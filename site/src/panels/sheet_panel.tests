@@ -43,6 +43,16 @@ test "the sheet sets out the pegs and the lines" {
   ]
 }
 
+test "a track of one lane has just two lane lines" {
+  tab = open_page()
+  enter(tab, "Lanes", "1")
+  expect text_of(tab, "#verdict") == "Fits, with 8.367 m to spare"
+  tab.click("Sheet")
+  expect tab.is_visible("A 200 m track with 1 lane")
+  expect rows_of(tab, "#lines")
+    == ["Inside of lane 1 17.000 49.008", "Outside of lane 1 18.100 49.400"]
+}
+
 test "a peg's two tapes belong to the corners that are named" {
   tab = open_page()
   tab.click("Sheet")

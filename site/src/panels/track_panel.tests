@@ -42,6 +42,16 @@ test "a lap that is too short for the bends shrinks them, and an angle wraps rou
   expect tab.value("Bend radius") == "8.5" and place_of(tab) == "translate(56 38) rotate(270)"
 }
 
+test "moving lane 1's measuring line out tightens the widest bends, as one step of Undo" {
+  tab = open_page()
+  enter(tab, "Bend radius", "31.312")
+  enter(tab, "Lane 1", "0.5")
+  expect tab.value("Bend radius") == "31.012" and tab.value("Lap length") == "200"
+  expect tab.texts(css(".figures dd"))[0] == "1.002 m"
+  tab.click("Undo")
+  expect tab.value("Bend radius") == "31.312" and tab.value("Lane 1") == "0.2"
+}
+
 test "a lane width that is refused on the way to the sheet is still said to be refused" {
   tab = open_page()
   tab.type("Lane width", "122")

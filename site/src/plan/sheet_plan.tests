@@ -1,6 +1,6 @@
 // What the plan shows on paper. A CSS pixel is printed as 0.75 pt.
 import test_tabs { BrowserTab, css }
-import ../helpers { attribute_of, load, notched_field, numbers_in, open_page }
+import ../helpers { attribute_of, load, notched_field, numbers_in, open_page, pixel_of, use_sample }
 import ../rules/samples { Sample }
 import ../rules/vec { Vec }
 
@@ -85,9 +85,12 @@ fn expect_uncovered(all: [Printed], text: Str) -> Printed {
   found
 }
 
-fn path_of(tab: BrowserTab, kind: Str, nth: Int) -> (Vec, Vec) {
-  ends = numbers_in(attribute_of(tab, "#paper-plan {kind}:nth-child({nth} of {kind})", "d"))
-  (Vec { x: ends[0], y: ends[1] }, Vec { x: ends[2], y: ends[3] })
+// Where each line of a kind begins and ends.
+fn lines_on(tab: BrowserTab, plan: Str, kind: Str) -> List<(Vec, Vec)> {
+  List.filled_by(tab.count(css("{plan} {kind}")), i => {
+    ends = numbers_in(attribute_of(tab, "{plan} {kind}:nth-child({i + 1} of {kind})", "d"))
+    (Vec { x: ends[0], y: ends[1] }, Vec { x: ends[2], y: ends[3] })
+  })
 }
 
 test "beside a small notch, a line leads from the end of a peg's tape to its corner's number" {
@@ -98,11 +101,39 @@ test "beside a small notch, a line leads from the end of a peg's tape to its cor
   expect all.map(it => it.text).filter(text => text.ends_with(" m"))
     == ["40.373 m", "39.635 m", "40.373 m", "40.373 m"]
   three = expect_uncovered(all, "3")
-  tape_end = path_of(tab, ".tape", 2).0
-  leaders =
-    List.filled_by(tab.count(css("#paper-plan .leader")), i => path_of(tab, ".leader", i + 1))
+  tape_end = lines_on(tab, "#paper-plan", ".tape")[1].0
+  leaders = lines_on(tab, "#paper-plan", ".leader")
   [(_, to)] = leaders.filter(((from, _)) => from == tape_end) else panic("no one line leads away")
   expect to.distance_to(three.middle) <= 12.0
+}
+
+test "on a small phone, crowded labels move aside on the screen but not on paper" {
+  tab = open_page()
+  tab.resize(375, 553)
+  use_sample(tab, "Behind the gym")
+  tab.click("Sheet")
+  label = ":is(.peg, .joint, .corner)"
+  texts = tab.texts(css("#plan {label}"))
+  expect texts.sorted().join(" ") == "1 2 3 4 5 6 A B C D E F"
+
+  // The track's middle is at (39, 18), its straights are 39.814 m, and its radius is 11 m.
+  leaders = lines_on(tab, "#plan", ".leader")
+  expect leaders.size == 5
+  for (text, x, y) in [
+    ("C", 58.907, 29.0), ("D", 19.093, 29.0), ("E", 19.093, 7.0), ("F", 58.907, 7.0),
+    ("5", 48.0, 36.0),
+  ] {
+    nth = (texts.find(text) else panic("{text} isn't shown")) + 1
+    at = numbers_in(attribute_of(tab, "#plan {label}:nth-child({nth} of {label})", "transform"))
+    (left, top) = pixel_of(tab, x, y)
+    expect leaders.any(
+      ((from, to)) => from.distance_to(Vec { x: left, y: top }) < 0.01
+        and to.distance_to(Vec { x: at[0], y: at[1] }) <= 12.0
+    )
+  }
+
+  tab.set_printing(true)
+  expect tab.count(css("#paper-plan {label}")) == 12 and tab.count(css("#paper-plan .leader")) == 0
 }
 
 fn paper_scale(tab: BrowserTab) -> F64 {

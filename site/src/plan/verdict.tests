@@ -1,5 +1,5 @@
 import test_tabs
-import ../helpers { load, open_page, opening_track_on, text_of }
+import ../helpers { load, open_page, opening_track_on, text_of, use_rectangle }
 import ../rules/layout { Angle, Margin, Place }
 import ../rules/samples { Sample }
 import ../rules/segment { Point }
@@ -85,6 +85,18 @@ test "a track whose middle is in a notch is off the field, though both its cente
   corners = [(0, 0), (100, 0), (100, 60), (52, 60), (52, 20), (48, 20), (48, 60), (0, 60)]
   layout = opening_track_on(corners)
   expect verdict_words(layout, layout.verdict()) == "Doesn’t fit: the track is off the field"
+}
+
+test "a margin that just touches is told from one that is 5 mm clear or 5 mm over" with test_tabs {
+  tab = open_page()
+  for (width, words) in [
+    ("49.2", "Doesn’t fit: the safety margin touches the boundary"),
+    ("49.21", "Fits, with 0.005 m to spare"),
+    ("49.19", "Doesn’t fit: 0.005 m over the boundary"),
+  ] {
+    use_rectangle(tab, "120", width)
+    expect text_of(tab, "#verdict") == words
+  }
 }
 
 test "the meters over the boundary grow with the lap" with test_tabs {
