@@ -77,7 +77,7 @@ The brief left these open, or the owner has since settled them.
 
 ## The code
 
-In site/src, rules/ has the geometry and its claims, with no vars or views. There, course.stet lays an event out as it's run, with curve.stet and route.stet, briefing.stet says what its runners are told, and starts.stet finds the starts that are shared. crossings.stet has the proof behind counting fences to find the inside, and survey.tests and ovals.tests have the tests' own geometry. state/ has what the page remembers, plan/ draws the field, with lettering.stet to find room for the Sheet's labels, and panels/ has the four steps. saved/ records the saved design's format, and proofs/ keeps proofs that took a long search.
+In site/src, rules/ has the geometry and its claims, with no vars or views. There, course.stet lays an event out as it's run, with curve.stet and route.stet, briefing.stet says what its runners are told, and starts.stet finds the starts that are shared. crossings.stet has the proof behind counting fences to find the inside, and survey.tests and ovals.tests have the tests' own geometry. state/ has what the page remembers, plan/ draws the field, with spread_labels.stet to find room for the Sheet's labels, and panels/ has the four steps. saved/ records the saved design's format, and proofs/ keeps proofs that took a long search.
 
 It uses Stet's look, data_table, gestures, undo, dialog, toasts, tabs, shortcuts, tooltips and icons. It leaves out these:
 

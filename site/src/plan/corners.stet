@@ -2,8 +2,8 @@
 import ../rules/segment { Segment }
 import ../state/camera
 import ../state/document
+import ./drawing_kit { Along }
 import ./grips { Handle }
-import ./labels { Along }
 
 // A fence that is drawn shorter than this has no room for its length and its +.
 const least_fence_pixels = 56.0

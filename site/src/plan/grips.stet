@@ -9,8 +9,8 @@ import ../rules/vec { Vec }
 import ../state/camera
 import ../state/document
 import ../state/pointer
+import ./drawing_kit { Pinned, Rule }
 import ./ground
-import ./labels { Pinned, Rule }
 import ./shapes
 
 const turn_stalk_pixels = 26.0

@@ -10,7 +10,7 @@ import ../rules/vec { Vec }
 import ../state/camera
 import ../state/document
 import ../state/selection
-import ./labels { Along, Pinned, Rule }
+import ./drawing_kit { Along, Pinned, Rule }
 import ./shapes
 
 const curve_steps_in_a_lane = 6

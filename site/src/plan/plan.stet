@@ -3,16 +3,16 @@ import icons { Icon }
 import page
 import extra/gestures
 import ../state/camera
-import ../state/pointer
 import ../state/playback
+import ../state/pointer
 import ../state/selection
 import ../state/sketch
 import ../state/steps
 import ./corners
+import ./drawing_kit
 import ./fit_button { FitButton }
 import ./grips
 import ./ground
-import ./labels
 import ./paint
 import ./runners { Runners }
 import ./sheet_plan { PaperPlan, SheetOverlay }
@@ -79,9 +79,9 @@ view Overlay() {
     :field if sketch.is_drawing => <Sketch/>
     :field => <corners.CornerHandles/>
     :track => {
-      <labels.Dimensions/>
+      <drawing_kit.Dimensions/>
       if selection.course is some(course) { <paint.Captions course={course}/> }
-      <labels.Centers/>
+      <drawing_kit.Centers/>
       <grips.TrackHandles/>
     }
     :sheet => <SheetOverlay viewport={camera.on_screen}/>
@@ -93,7 +93,7 @@ view Overlay() {
         if selection.course is some(course) and selection.mark is some(mark) {
           <paint.Tapes course={course} mark={mark}/>
         }
-        <labels.Centers/>
+        <drawing_kit.Centers/>
       }
     }
   }

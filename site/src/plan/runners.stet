@@ -4,7 +4,7 @@ import ../rules/lengths { Micrometers, fine_to_meters, to_meters }
 import ../rules/tapes { runner_at }
 import ../state/camera
 import ../state/document
-import ./labels { Pinned }
+import ./drawing_kit { Pinned }
 
 const least_runner_pixels = 7.0
 

@@ -5,10 +5,11 @@ import ../rules/vec { Vec, pi }
 import ../state/camera
 import ../state/document
 import ../state/viewport { Viewport }
+import ./choose_labels { sheet_labels }
 import ./ground
-import ./lettering { Label, label_radius }
 import ./shapes
-import ./sheet_labels { Length, sheet_labels, tape_lengths }
+import ./spread_labels { Label, label_radius }
+import ./tape_lengths { WrittenLength, tape_lengths }
 
 // Paper has a drawing of its own. The screen's is made for its window, and would shrink to fit.
 pub view PaperPlan() {
@@ -50,7 +51,9 @@ pub view SheetOverlay(viewport: Viewport) {
     <path d={shapes.line(viewport.pixel_of(inside), viewport.pixel_of(outside))} class="rule"/>
   }
 
-  for i, length in tape_lengths(@centers, @labels, viewport) key i { <TapeLength length={length}/> }
+  for i, length in tape_lengths(@centers, @labels, viewport) key i {
+    <LengthWords length={length}/>
+  }
 
   // Where dots overlap, that of a corner which is taped from is on top.
   for label in @labels.filter(it => it.has_leader).reversed() { <Leader label={label}/> }
@@ -81,7 +84,7 @@ view Name(label: Label) {
   </At>
 }
 
-view TapeLength(length: Length) {
+view LengthWords(length: WrittenLength) {
   live stroke = length.stroke
   live upright = ((@stroke.to - @stroke.from).angle() + pi / 2.0).floor_mod(pi) - pi / 2.0
 

@@ -2,15 +2,15 @@
 import ../rules/segment { Point }
 import ../state/sketch
 import ./corners { CornerNumber }
-import ./labels { Along, Pinned, Rule }
+import ./drawing_kit { Along, Pinned, Rule }
 
 pub view Sketch() {
   live corners = sketch.corners
 
   <g class="sketch">
-    for i in 1..@corners.size { <Stroke from={@corners[i - 1]} to={@corners[i]}/> }
+    for i in 1..@corners.size { <SketchedFence from={@corners[i - 1]} to={@corners[i]}/> }
     if @corners.last() is some(last) and sketch.aim is some(aim) and aim != last {
-      <g class="aiming"><Stroke from={last} to={aim}/></g>
+      <g class="aiming"><SketchedFence from={last} to={aim}/></g>
     }
 
     for i, corner in @corners key i {
@@ -21,7 +21,7 @@ pub view Sketch() {
   </g>
 }
 
-view Stroke(from: Point, to: Point) {
+view SketchedFence(from: Point, to: Point) {
   live start = from.in_meters()
   live end = to.in_meters()
 

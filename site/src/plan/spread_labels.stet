@@ -1,6 +1,7 @@
 // Finds room for labels on a drawing, so that each can be read and plainly belongs to its own spot.
 // Every length is in pixels.
 import ../rules/vec { Vec, pi }
+import ./stroke { Stroke }
 
 // A label fits in a disc of this radius, and its middle keeps this far from other things.
 pub const label_radius = 11.0
@@ -39,29 +40,6 @@ pub data Label {
 }
 
 pub fn Label.stroke(self) -> Stroke { Stroke { from: @spot, to: @at } }
-
-pub data Stroke { from: Vec, to: Vec }
-
-pub fn Stroke.distance_to(self, point: Vec) -> F64 {
-  run = @to - @from
-  share = if @from == @to { 0.0 } else { (point - @from).dot(run) / run.dot(run) }
-  point.distance_to(@from + run * share.clamp(0.0, 1.0))
-}
-
-fn Stroke.separates(self, other: Stroke) -> Bool {
-  run = @to - @from
-  run.cross(other.from - @from) * run.cross(other.to - @from) < 0.0
-}
-
-fn Stroke.crosses(self, other: Stroke) -> Bool { @separates(other) and other.separates(self) }
-
-pub fn Stroke.gap_to(self, other: Stroke) -> F64 {
-  if @crosses(other) { return 0.0 }
-  min(
-    min(@distance_to(other.from), @distance_to(other.to)),
-    min(other.distance_to(@from), other.distance_to(@to)),
-  )
-}
 
 // `wanted` has every label where it would be with nothing in its way, and `lines` are best avoided.
 data Drawing { size: Vec, wanted: List<Label>, lines: List<Stroke>, placed: List<Label> = [] }

@@ -4,6 +4,7 @@ import ../rules/segment { Point }
 import ../rules/setting_out { pegs }
 import ../rules/survey { Star, boundary_through, exactly, span, span_to_line, true_centers }
 import ../rules/track { Lanes, Lap, Radius, Track }
+import ./tape_lengths { tape_lengths }
 
 const disc = 12.0
 
