@@ -23,7 +23,7 @@ pub fn sheet_labels(layout: Layout, pegs: [Peg], viewport: Viewport) -> List<Lab
   })
 
   joints = Joint.all.map(joint => {
-    (inside, outside) = layout.ends_of(joint)
+    (inside, outside) = layout.joint_on_field(joint)
     spot = viewport.pixel_of(inside)
     inward = Vec.toward((spot - viewport.pixel_of(outside)).angle())
     Label { text: joint.letter, kind: :joint, spot, at: spot + inward * 12.0 }

@@ -2,7 +2,8 @@
 import ../rules/segment { Segment }
 import ../state/camera
 import ../state/document
-import ./drawing_kit { Along }
+import ./dimensions { Along }
+import ./drawing_kit { CornerNumber }
 import ./grips { Handle }
 
 // A fence that is drawn shorter than this has no room for its length and its +.
@@ -31,7 +32,7 @@ pub view CornerHandles() {
       label="Move corner {i + 1}"
       class="handle corner"
     >
-      <CornerNumber index={i}/>
+      <CornerNumber number="{i + 1}"/>
     </Handle>
   }
 }
@@ -46,9 +47,4 @@ view AddCorner(index: Size, fence: Segment) {
     <circle class="knob" r="8"/>
     <path d="M -4 0 H 4 M 0 -4 V 4"/>
   </Handle>
-}
-
-pub view CornerNumber(index: Size) {
-  <circle class="knob" r="11"/>
-  <text>"{index + 1}"</text>
 }

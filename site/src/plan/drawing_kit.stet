@@ -1,53 +1,50 @@
-// Words and pegs on the plan. They are placed by a point of the field, but keep their size.
-import ../rules/lengths { shown, shown_fine, to_meters }
-import ../rules/tapes { center_a, center_b }
+// How each thing that is drawn over the ground looks, on the screen and on paper alike. These are
+// placed in pixels, and keep their size at any zoom.
+import ../rules/tapes { Joint }
 import ../rules/vec { Vec, pi }
-import ../state/camera
 import ../state/document
+import ../state/viewport { Viewport }
 import ./shapes
+import ./spread_labels { label_radius }
 
 pub view Pinned(at: Vec, children: view(), ...g) {
-  <g transform="translate({shapes.pair(camera.to_screen(at))})" ...>children()</g>
+  <g transform="translate({shapes.pair(at)})" ...>children()</g>
 }
 
-// Words that lie along a line, `lift` pixels to its left, and the right way up.
-pub view Along(from: Vec, to: Vec, words: Str, lift: F64 = 10.0, share: F64 = 0.5, ...g) {
-  live angle = (to - from).angle()
-  live upright = (@angle + pi / 2.0).floor_mod(pi) - pi / 2.0
-  live at = from + (to - from) * share + Vec.toward(@angle).left() * lift / camera.placement.scale
+pub view Rule(from: Vec, to: Vec, ...path) {<path d={shapes.line(from, to)} .../>}
 
-  <Pinned at={@at} ...>
-    <text transform="rotate({-@upright.to_degrees().round_to(1)})">{words}</text>
+// Words that are turned clockwise by some degrees.
+pub view Slanted(at: Vec, degrees: F64, words: Str, ...g) {
+  <Pinned at={at} ...><text transform="rotate({degrees})">{words}</text></Pinned>
+}
+
+// The degrees from the x axis toward the y axis at which words lie along a line, the right way up.
+pub fn upright_degrees(run: Vec) -> F64 {
+  ((run.angle() + pi / 2.0).floor_mod(pi) - pi / 2.0).to_degrees().round_to(1)
+}
+
+// This goes in a Pinned or a Handle whose class is "corner".
+pub view CornerNumber(number: Str) {
+  <circle class="knob" r={label_radius}/>
+  <text>{number}</text>
+}
+
+pub view PegLetter(at: Vec, letter: Str) {
+  <Pinned at={at} class="peg" class.a={letter == "A"} class.b={letter == "B"}>
+    <circle r="10"/>
+    <text>{letter}</text>
   </Pinned>
 }
 
-pub view Rule(from: Vec, to: Vec, ...path) {
-  <path d={shapes.line(camera.to_screen(from), camera.to_screen(to))} .../>
+pub view JointLetter(at: Vec, letter: Str) {
+  <Pinned at={at} class="joint"><text>{letter}</text></Pinned>
 }
 
-pub view Centers() {
-  live place = document.layout.place
-
-  <Pinned at={@place.on_field(center_a(document.track))} class="peg a">
-    <circle r="10"/><text>"A"</text>
-  </Pinned>
-  <Pinned at={@place.on_field(center_b(document.track))} class="peg b">
-    <circle r="10"/><text>"B"</text>
-  </Pinned>
-}
-
-// The two lengths that trade against each other as the track is dragged.
-pub view Dimensions() {
-  live track = document.track
-  live place = document.layout.place
-  live a = @place.on_field(center_a(@track))
-  live b = @place.on_field(center_b(@track))
-  live rim = @b + Vec.toward(@place.radians() + 0.72 * pi) * to_meters(@track.radius)
-
-  <g class="dimensions">
-    <Rule from={@b} to={@a} class="rule"/>
-    <Rule from={@b} to={@rim} class="rule"/>
-    <Along from={@b} to={@a} words="{shown_fine(@track.straight())} m" lift={-28.0}/>
-    <Along from={@b} to={@rim} words="{shown(@track.radius)} m" share={0.56}/>
-  </g>
+// The four lines that checks are measured from, each with whatever `label` draws for it.
+pub view JointLines(viewport: Viewport, label: view(Joint) = view(_joint) {}) {
+  for joint in Joint.all {
+    (inside, outside) = document.layout.joint_on_field(joint)
+    <Rule from={viewport.pixel_of(inside)} to={viewport.pixel_of(outside)} class="rule"/>
+    label(joint)
+  }
 }

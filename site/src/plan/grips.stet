@@ -6,7 +6,7 @@ import ../rules/marks { Section, Spot }
 import ../rules/tapes { point_at }
 import ../rules/track { Track }
 import ../rules/vec { Vec }
-import ../state/camera
+import ../state/camera { to_screen }
 import ../state/document
 import ../state/pointer
 import ./drawing_kit { Pinned, Rule }
@@ -18,7 +18,7 @@ const turn_stalk_pixels = 26.0
 // Something to drag, or to move with the arrow keys.
 pub view Handle(grip: Grip, at: Vec, label: Str, children: view(), ...g) {
   <Pinned
-    at={at}
+    at={to_screen(at)}
     role="button"
     tabindex="0"
     aria-label={label}
@@ -65,7 +65,11 @@ pub view TrackHandles() {
 
   live stalk_to = @stalk_from + Vec { x: turn_stalk_pixels / camera.placement.scale, y: 0.0 }
 
-  <Rule from={@place.on_field(@stalk_from)} to={@place.on_field(@stalk_to)} class="stalk"/>
+  <Rule
+    from={to_screen(@place.on_field(@stalk_from))}
+    to={to_screen(@place.on_field(@stalk_to))}
+    class="stalk"
+  />
   <Knob grip={:whole} at={@place.middle.in_meters()} label="Move the track"/>
   <Knob grip={:turn} at={@place.on_field(@stalk_to)} label="Turn the track"/>
   for section in Section.all {

@@ -1,7 +1,7 @@
 // What is on the ground: the field and the track. These are drawn in meters, with y pointing north.
 import extra/gestures { Placement }
 import ../rules/lengths { to_meters }
-import ../rules/tapes { Joint, center_a, center_b, ends_of }
+import ../rules/tapes { Joint, center_a, center_b }
 import ../rules/track { Track }
 import ../state/document
 import ./shapes
@@ -59,6 +59,7 @@ pub view TrackFrame(children: view(), ...g) {
 pub view Surface() {
   live track = document.track
   live inside = oval_of(@track, @track.radius)
+  live finish = Joint.finish.edges(@track)
 
   <path class="margin" d={oval_of(@track, document.layout.reach())}/>
   <path class="surface" d="{oval_of(@track, @track.outer_radius())} {@inside}"/>
@@ -66,13 +67,9 @@ pub view Surface() {
     <path class="lane-line" d={oval_of(@track, @track.line_radius(line))}/>
   }
 
-  <path class="finish-line" d={across(@track, :finish)}/>
+  <path class="finish-line" d={shapes.line(@finish.0, @finish.1)}/>
 }
 
 pub fn oval_of(track: Track, radius: Int) -> Text {
   shapes.oval(center_b(track), center_a(track), to_meters(radius))
-}
-
-pub fn across(track: Track, joint: Joint) -> Text {
-  shapes.line(ends_of(track, 1, joint.spot()).0, ends_of(track, track.lanes.count, joint.spot()).1)
 }

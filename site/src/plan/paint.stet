@@ -7,10 +7,11 @@ import ../rules/marks { Mark, Spot }
 import ../rules/tapes { Joint, center_a, center_b, ends_of, point_at, reading_for, runner_at }
 import ../rules/track { Lane }
 import ../rules/vec { Vec }
-import ../state/camera
+import ../state/camera { to_screen }
 import ../state/document
 import ../state/selection
-import ./drawing_kit { Along, Pinned, Rule }
+import ./dimensions { Along }
+import ./drawing_kit { JointLetter, JointLines, Pinned, Rule }
 import ./shapes
 
 const curve_steps_in_a_lane = 6
@@ -74,13 +75,12 @@ fn zone_points(course: Course, zone: Zone, lane: Lane) -> Text {
     .join(" ")
 }
 
-// The four lines that checks are measured from.
 pub view Joints() {
-  for joint in Joint.all {
-    (inside, outside) = document.layout.ends_of(joint)
-    <Rule from={inside} to={outside} class="rule"/>
-    <Pinned at={beside(joint.spot(), -12.0)} class="joint"><text>{joint.letter}</text></Pinned>
-  }
+  <JointLines viewport={camera.on_screen}>
+    view label(joint) {
+      <JointLetter at={beside(joint.spot(), -12.0)} letter={joint.letter}/>
+    }
+  </JointLines>
 }
 
 pub view Tapes(course: Course, mark: Mark) {
@@ -96,11 +96,11 @@ pub view Tapes(course: Course, mark: Mark) {
   live lift = if (@a - @b).cross(@end - @b) > 0.0 { 13.0 } else { -13.0 }
 
   <g class="tapes">
-    <Rule from={@a} to={@end} class="tape a"/>
-    <Rule from={@b} to={@end} class="tape b"/>
+    <Rule from={to_screen(@a)} to={to_screen(@end)} class="tape a"/>
+    <Rule from={to_screen(@b)} to={to_screen(@end)} class="tape b"/>
     <Along from={@a} to={@end} words="{shown(@reading.from_a)} m" lift={-@lift} class="a"/>
     <Along from={@b} to={@end} words="{shown(@reading.from_b)} m" lift={@lift} class="b"/>
-    <Pinned at={@end} class="tape-end"><circle r="4"/></Pinned>
+    <Pinned at={to_screen(@end)} class="tape-end"><circle r="4"/></Pinned>
   </g>
 }
 
@@ -114,10 +114,10 @@ pub view Captions(course: Course) {
   </Pinned>
 }
 
-// The point that is some pixels outside the track, or inside it if they are negative, and level
-// with a spot in lane 1.
+// The place on the screen that is some pixels outside the track, or inside it if they are negative,
+// and level with a spot in lane 1.
 fn beside(spot: Spot, pixels: F64) -> Vec {
   edge = if pixels > 0.0 { document.track.outer_radius() } else { document.track.radius }
   radius = edge + to_millimeters(pixels / camera.placement.scale)
-  document.layout.place.on_field(point_at(document.track, 1, spot, radius))
+  to_screen(document.layout.place.on_field(point_at(document.track, 1, spot, radius)))
 }

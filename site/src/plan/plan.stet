@@ -9,7 +9,7 @@ import ../state/selection
 import ../state/sketch
 import ../state/steps
 import ./corners
-import ./drawing_kit
+import ./dimensions
 import ./fit_button { FitButton }
 import ./grips
 import ./ground
@@ -79,9 +79,9 @@ view Overlay() {
     :field if sketch.is_drawing => <Sketch/>
     :field => <corners.CornerHandles/>
     :track => {
-      <drawing_kit.Dimensions/>
+      <dimensions.Dimensions/>
       if selection.course is some(course) { <paint.Captions course={course}/> }
-      <drawing_kit.Centers/>
+      <dimensions.Centers/>
       <grips.TrackHandles/>
     }
     :sheet => <SheetOverlay viewport={camera.on_screen}/>
@@ -93,7 +93,7 @@ view Overlay() {
         if selection.course is some(course) and selection.mark is some(mark) {
           <paint.Tapes course={course} mark={mark}/>
         }
-        <drawing_kit.Centers/>
+        <dimensions.Centers/>
       }
     }
   }

@@ -2,7 +2,7 @@
 import ../rules/course { Course }
 import ../rules/lengths { Micrometers, fine_to_meters, to_meters }
 import ../rules/tapes { runner_at }
-import ../state/camera
+import ../state/camera { to_screen }
 import ../state/document
 import ./drawing_kit { Pinned }
 
@@ -16,13 +16,13 @@ pub view Runners(course: Course, left: Micrometers) {
 
   for lane in 1..=@track.lanes.count {
     at = course.curve?.runner_at(lane, left) else runner_at(@track, lane, left)
-    <Pinned at={@place.on_field(at)} class="runner">
+    <Pinned at={to_screen(@place.on_field(at))} class="runner">
       <circle r={@radius}/>
       <text>"{lane}"</text>
     </Pinned>
   }
 
-  <Pinned at={@place.middle.in_meters()} class="race-clock">
+  <Pinned at={to_screen(@place.middle.in_meters())} class="race-clock">
     <text>
       if left > 0 { "{fine_to_meters(left).ceil()} m to go" } else { "A dead heat" }
     </text>

@@ -1,15 +1,16 @@
 // The Sheet's plan: the pegs, the tapes that find them, and the letters and numbers.
 import ../rules/setting_out { pegs }
-import ../rules/tapes { Joint }
-import ../rules/vec { Vec, pi }
+import ../rules/vec { Vec }
 import ../state/camera
 import ../state/document
 import ../state/viewport { Viewport }
 import ./choose_labels { sheet_labels }
+import ./drawing_kit {
+  CornerNumber, JointLetter, JointLines, PegLetter, Pinned, Rule, Slanted, upright_degrees,
+}
 import ./ground
-import ./shapes
 import ./spread_labels { Label, label_radius }
-import ./tape_lengths { WrittenLength, tape_lengths }
+import ./tape_lengths { tape_lengths }
 
 // Paper has a drawing of its own. The screen's is made for its window, and would shrink to fit.
 pub view PaperPlan() {
@@ -37,8 +38,9 @@ pub view SheetOverlay(viewport: Viewport) {
 
   for peg in @centers key peg.name {
     for tie in peg.ties key tie.corner {
-      <path
-        d={shapes.line(viewport.pixel_of(tie.from), viewport.pixel_of(peg.at))}
+      <Rule
+        from={viewport.pixel_of(tie.from)}
+        to={viewport.pixel_of(peg.at)}
         class="tape"
         class.a={peg.name == "A"}
         class.b={peg.name == "B"}
@@ -46,53 +48,26 @@ pub view SheetOverlay(viewport: Viewport) {
     }
   }
 
-  for joint in Joint.all {
-    (inside, outside) = document.layout.ends_of(joint)
-    <path d={shapes.line(viewport.pixel_of(inside), viewport.pixel_of(outside))} class="rule"/>
-  }
-
+  <JointLines viewport={viewport}/>
   for i, length in tape_lengths(@centers, @labels, viewport) key i {
-    <LengthWords length={length}/>
+    (from, to) = (length.stroke.from, length.stroke.to)
+    <Slanted at={(from + to) / 2.0} degrees={upright_degrees(to - from)} words={length.text}/>
   }
 
   // Where dots overlap, that of a corner which is taped from is on top.
   for label in @labels.filter(it => it.has_leader).reversed() { <Leader label={label}/> }
-  for label in @labels { <Name label={label}/> }
+  for label in @labels {
+    match label.kind {
+      :corner => <Pinned at={label.at} class="corner"><CornerNumber number={label.text}/></Pinned>
+      :peg => <PegLetter at={label.at} letter={label.text}/>
+      :joint => <JointLetter at={label.at} letter={label.text}/>
+    }
+  }
 }
 
 view Leader(label: Label) {
   live end = label.at + Vec.toward((label.spot - label.at).angle()) * (label_radius - 1.0)
 
-  <path class="leader" d={shapes.line(label.spot, @end)}/>
-  <At pixel={label.spot} class="spot"><circle r="2.2"/></At>
-}
-
-view Name(label: Label) {
-  <At
-    pixel={label.at}
-    class={label.kind.name}
-    class.a={label.text == "A"}
-    class.b={label.text == "B"}
-  >
-    match label.kind {
-      :corner => <circle class="knob" r="11"/>
-      :peg => <circle r="10"/>
-      :joint => {}
-    }
-
-    <text>{label.text}</text>
-  </At>
-}
-
-view LengthWords(length: WrittenLength) {
-  live stroke = length.stroke
-  live upright = ((@stroke.to - @stroke.from).angle() + pi / 2.0).floor_mod(pi) - pi / 2.0
-
-  <At pixel={(@stroke.from + @stroke.to) / 2.0}>
-    <text transform="rotate({@upright.to_degrees().round_to(1)})">{length.text}</text>
-  </At>
-}
-
-view At(pixel: Vec, children: view(), ...g) {
-  <g transform="translate({shapes.pair(pixel)})" ...>children()</g>
+  <Rule from={label.spot} to={@end} class="leader"/>
+  <Pinned at={label.spot} class="spot"><circle r="2.2"/></Pinned>
 }

@@ -1,8 +1,9 @@
 // The boundary that is being drawn.
 import ../rules/segment { Point }
+import ../state/camera { to_screen }
 import ../state/sketch
-import ./corners { CornerNumber }
-import ./drawing_kit { Along, Pinned, Rule }
+import ./dimensions { Along }
+import ./drawing_kit { CornerNumber, Pinned, Rule }
 
 pub view Sketch() {
   live corners = sketch.corners
@@ -14,8 +15,12 @@ pub view Sketch() {
     }
 
     for i, corner in @corners key i {
-      <Pinned at={corner.in_meters()} class="corner" class.closes={i == 0 and sketch.can_close}>
-        <CornerNumber index={i}/>
+      <Pinned
+        at={to_screen(corner.in_meters())}
+        class="corner"
+        class.closes={i == 0 and sketch.can_close}
+      >
+        <CornerNumber number="{i + 1}"/>
       </Pinned>
     }
   </g>
@@ -25,7 +30,7 @@ view SketchedFence(from: Point, to: Point) {
   live start = from.in_meters()
   live end = to.in_meters()
 
-  <Rule from={@start} to={@end} class="fence"/>
+  <Rule from={to_screen(@start)} to={to_screen(@end)} class="fence"/>
   <Along
     class="fence-length"
     from={@start}

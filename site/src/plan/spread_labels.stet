@@ -3,8 +3,10 @@
 import ../rules/vec { Vec, pi }
 import ./stroke { Stroke }
 
-// A label fits in a disc of this radius, and its middle keeps this far from other things.
+// A corner's disc has this radius, and every other label fits inside one.
 pub const label_radius = 11.0
+
+// A label's middle keeps this far from other things.
 const from_a_label = 26.0
 const from_a_spot = 15.0
 const from_a_line = 13.0

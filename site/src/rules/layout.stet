@@ -57,9 +57,8 @@ pub fn Layout.spine(self) -> Segment {
 }
 
 // Where a joint meets the track's inside edge, and its outside edge, on the field.
-pub fn Layout.ends_of(self, joint: Joint) -> (Vec, Vec) {
-  inside = tapes.ends_of(@track, 1, joint.spot()).0
-  outside = tapes.ends_of(@track, @track.lanes.count, joint.spot()).1
+pub fn Layout.joint_on_field(self, joint: Joint) -> (Vec, Vec) {
+  (inside, outside) = joint.edges(@track)
   (@place.on_field(inside), @place.on_field(outside))
 }
 

@@ -65,6 +65,11 @@ pub table Joint | letter: Str | begins: Section {
 
 pub fn Joint.spot(self) -> Spot { Spot { section: @begins, along: 0 } }
 
+// Where it meets the track's inside edge, and its outside edge.
+pub fn Joint.edges(self, track: Track) -> (Vec, Vec) {
+  (point_at(track, 1, @spot(), track.radius), point_at(track, 1, @spot(), track.outer_radius()))
+}
+
 table joints_around(section: Section) -> (Joint, Joint) {
   :bend_a        => (:finish, :back_start)
   :back_straight => (:back_start, :back_end)
