@@ -1,10 +1,8 @@
 import json
 import test_tabs { BrowserTab, css, open_blank_tab, role }
 import ./rules/design { Design }
-import ./rules/layout { Layout, Place }
-import ./rules/samples { Sample, first_design }
-import ./rules/segment { Point }
-import ./rules/survey { boundary_through }
+import ./rules/layout { Layout }
+import ./rules/samples { first_design }
 
 pub fn open_page(address: Str = "/") -> BrowserTab {
   tab = open_blank_tab()
@@ -17,19 +15,6 @@ pub fn open_marks() -> BrowserTab {
   tab = open_page()
   tab.click("Marks")
   tab
-}
-
-// The opening track, at (50, 30) and 0°, on a field whose corners are given in meters.
-pub fn opening_track_on(corners: [(Int, Int)]) -> Layout {
-  Layout {
-    ..Sample.corner_lot.layout(),
-    boundary: boundary_through(corners.map(((x, y)) => Point { x: x * 1000, y: y * 1000 })),
-    place: Place { middle: Point { x: 50_000, y: 30_000 }, angle: 0 },
-  }
-}
-
-pub fn notched_field() -> Layout {
-  opening_track_on([(0, 0), (100, 0), (100, 59), (99, 59), (99, 60), (0, 60)])
 }
 
 pub fn load(tab: BrowserTab, layout: Layout) {

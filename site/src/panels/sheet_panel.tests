@@ -1,10 +1,9 @@
 import json
 import test_tabs { BrowserTab, css, role }
+import ../helpers { add_event, choose_way, enter, load, open_marks, open_page, rows_of, text_of }
 import ../rules/course { Course }
-import ../helpers {
-  add_event, choose_way, enter, load, notched_field, open_marks, open_page, rows_of, text_of,
-}
 import ../rules/event { Event, Program, Way }
+import ../rules/fixtures { notched_field }
 import ../rules/rows { MarkRow, lap_warning, mark_rows }
 import ../rules/samples
 import ../rules/track { Lanes, Track }

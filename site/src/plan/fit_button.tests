@@ -1,10 +1,8 @@
 import json
 import test_tabs { BrowserTab, open_tab, wait }
 import ../helpers { drag, enter, open_page, place_of, text_of }
-import ../rules/boundary { Boundary }
+import ../rules/fixtures { ellipse }
 import ../rules/samples
-import ../rules/segment { Point }
-import ../rules/vec { Vec }
 
 with test_tabs
 
@@ -56,13 +54,8 @@ test "a field that is too small for any lap says so" {
 
 test "a field with the most corners can be searched, and its track dragged" {
   set_time_limit(120s)
-  corners = List.filled_by(60, i => {
-    at = Vec.toward(F64(i * 6).to_radians())
-    Point.nearest(Vec { x: 56.0 + 50.0 * at.x, y: 38.0 + 35.0 * at.y })
-  })
-
   var design = samples.first_design()
-  design.layout.boundary = Boundary.through(corners) else panic("sixty corners are allowed")
+  design.layout.boundary = ellipse(50.0, 35.0)
   tab = open_page()
   tab.store(:local, "design", json.encode(design))
   tab.click("400 m")

@@ -1,6 +1,7 @@
 // What the plan shows on paper. A CSS pixel is printed as 0.75 pt.
 import test_tabs { BrowserTab, css }
-import ../helpers { attribute_of, load, notched_field, numbers_in, open_page, pixel_of, use_sample }
+import ../helpers { attribute_of, load, numbers_in, open_page, pixel_of, use_sample }
+import ../rules/fixtures { notched_field }
 import ../rules/samples { Sample }
 import ../rules/vec { Vec }
 

@@ -1,5 +1,6 @@
 import test_tabs
-import ../helpers { load, open_page, opening_track_on, text_of, use_rectangle }
+import ../helpers { load, open_page, text_of, use_rectangle }
+import ../rules/fixtures { opening_track_on }
 import ../rules/layout { Angle, Margin, Place }
 import ../rules/samples { Sample }
 import ../rules/segment { Point }

@@ -1,14 +1,9 @@
+import ./fixtures { boundary_in_meters }
 import ./survey { Scribble, Star, boundary_through, is_between, meets_itself, sides, winds_round }
-
-fn at(x: Int, y: Int) -> Point { Point { x: x * 1000, y: y * 1000 } }
-
-fn boundary_of(corners: [(Int, Int)]) -> Boundary {
-  Boundary.through(corners.map(((x, y)) => at(x, y))) else panic("it has enough corners")
-}
 
 type Near = Int where -2 <= it <= 12
 
-const ell = boundary_of([(0, 0), (10, 0), (10, 4), (4, 4), (4, 10), (0, 10)])
+const ell = boundary_in_meters([(0, 0), (10, 0), (10, 4), (4, 4), (4, 10), (0, 10)])
 
 test "an L surrounds the points in its arms, whichever way round it was drawn" (x: Near, y: Near) {
   // Some of these are level with a corner, but none is on a fence.
@@ -44,7 +39,7 @@ test "any boundary surrounds just the points that it winds round" (corners: Scri
 
 test "inside is told from outside a millimeter from a slanted fence or a corner" (star: Star) {
   field = star.boundary()
-  expect field.surrounds(at(0, 0)) and not field.is_tangled()
+  expect field.surrounds(Point.from_meters(0, 0)) and not field.is_tangled()
   for (a, b) in sides(field.corners) {
     for (x, y) in [(1, 0), (-1, 0), (0, 1), (0, -1)] {
       expect_right_side(field, Point { x: a.x + x, y: a.y + y })
@@ -57,7 +52,10 @@ test "every boundary of up to five corners on a small grid is tangled just if it
   set_time_limit(120s)
   for count in 3..=5 {
     for digits in 0..9.pow(count) {
-      corners = List.filled_by(count, i => at(digits / 9.pow(i) % 3, digits / 9.pow(i) / 3 % 3))
+      corners = List.filled_by(
+        count,
+        i => Point.from_meters(digits / 9.pow(i) % 3, digits / 9.pow(i) / 3 % 3),
+      )
       expect boundary_through(corners).is_tangled() == meets_itself(corners)
     }
   }
@@ -78,22 +76,22 @@ test "a corner that is moved tangles a field just if it then meets itself" (
 
 test "a boundary that crosses or touches itself is tangled" {
   expect not ell.is_tangled() and ell.square_meters() == 64.0
-  expect boundary_of([(0, 0), (9, 0), (0, 9), (9, 9)]).is_tangled()
-  expect boundary_of([(0, 0), (9, 9), (9, 0), (0, 9)]).is_tangled()
-  expect boundary_of([(0, 0), (8, 0), (8, 8), (4, 0), (0, 8)]).is_tangled()
+  expect boundary_in_meters([(0, 0), (9, 0), (0, 9), (9, 9)]).is_tangled()
+  expect boundary_in_meters([(0, 0), (9, 9), (9, 0), (0, 9)]).is_tangled()
+  expect boundary_in_meters([(0, 0), (8, 0), (8, 8), (4, 0), (0, 8)]).is_tangled()
 }
 
 test "a triangle that is squashed flat is tangled" {
-  expect boundary_of([(0, 0), (9, 3), (3, 1)]).is_tangled()
-  expect boundary_of([(0, 0), (0, 0), (3, 1)]).is_tangled()
+  expect boundary_in_meters([(0, 0), (9, 3), (3, 1)]).is_tangled()
+  expect boundary_in_meters([(0, 0), (0, 0), (3, 1)]).is_tangled()
 }
 
 test "corners can be added and removed, but three always stay" {
   var field = Boundary.rectangle(8_000, 6_000)
   field.split_fence(3)
-  expect field.corners == [at(0, 0), at(8, 0), at(8, 6), at(0, 6), at(0, 3)]
+  expect field == boundary_in_meters([(0, 0), (8, 0), (8, 6), (0, 6), (0, 3)])
   for _ in 0..4 { field.remove_corner(0) }
-  expect field.corners == [at(8, 6), at(0, 6), at(0, 3)]
+  expect field == boundary_in_meters([(8, 6), (0, 6), (0, 3)])
   for _ in 0..70 { field.split_fence(2) }
   expect field.corners.size == most_corners
 }

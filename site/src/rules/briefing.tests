@@ -1,6 +1,7 @@
 // Here a runner knows only her own start, the paint and what she is told. A place in her lane is
 // the micrometers that a wheel would read from there to the end of the race.
 import ./event { Event, Way }
+import ./fixtures { course_for }
 import ./track { Lane, Lanes, Lap, Radius, Track }
 
 // The first place after `from` that is a whole number of `period`s from `like`.
@@ -77,9 +78,7 @@ test "runners who do as they are told all run the race's distance" (
 test "they do so wherever on the lap the race starts" {
   track = Track(150_000, 11_000, Lanes { count: 4, width: 1_000 })
   for leg in 750..900 {
-    for way in breaks {
-      expect_fair_if_obeyed(Course(track, Event { leg }, :twenty, way))
-    }
+    for way in breaks { expect_fair_if_obeyed(course_for(1, leg, way, track)) }
   }
 }
 
@@ -87,7 +86,7 @@ test "starting on the break line isn't reaching it" {
   // Lane 2 starts just a lap before its break. A lap 1 mm shorter puts it behind the line.
   for (lap, times) in [(199_049, "second, first, first."), (199_048, "second, second, first.")] {
     track = Track(lap, 16_856, Lanes { count: 3, width: 1_100 })
-    course = Course(track, Event { leg: 650 }, :twenty, :break_after_three)
+    course = course_for(1, 650, :break_after_three, track)
     run = course.place_of(:start, 2) - course.place_of(:break_line, 2)
     expect (run == track.lap_in(2)) == (lap == 199_049)
     expect briefing_for(course).warning?.ends_with("out: {times}") == true

@@ -1,60 +1,53 @@
+import ./fixtures { course_for, opening_track }
 import ./ovals { oval_of }
 import ./track { Lanes, Lap, Radius }
-
-const opening = Track(200_000, 17_000, Lanes { width: 1_100 })
-
-fn race(meters: Int, way: Way, track: Track = opening) -> Course {
-  Course(track, Event { leg: meters }, :twenty, way)
-}
-
-fn relay(runners: Int, leg: Int, way: Way, track: Track = opening) -> Course {
-  Course(track, Event { runners, leg }, :twenty, way)
-}
 
 fn names(course: Course) -> Text { course.lines().map(line => line.name()).join(", ") }
 
 test "a break line comes where the runners reach it, and a curved start is the start" {
-  expect names(race(1500, :curved_start)) == "Start"
-  expect names(race(800, :break_after_one)) == "Start, Break line"
-  expect names(relay(2, 200, :break_after_one)) == "Start, Break line, Zone 1 opens, Zone 1 closes"
-  expect names(relay(3, 200, :break_after_three))
+  expect names(course_for(1, 1500, :curved_start)) == "Start"
+  expect names(course_for(1, 800, :break_after_one)) == "Start, Break line"
+  expect names(course_for(2, 200, :break_after_one))
+    == "Start, Break line, Zone 1 opens, Zone 1 closes"
+  expect names(course_for(3, 200, :break_after_three))
     == "Start, Zone 1 opens, Zone 1 closes, Break line, Zone 2 opens, Zone 2 closes"
 }
 
 test "a curve needs a whole lap left" {
-  expect race(200, :curved_start).way() == :curved_start
-  expect race(200, :curved_start, opening.with_lap(200_001)).obstacle == :less_than_a_lap
+  expect course_for(1, 200, :curved_start).way() == :curved_start
+  expect course_for(1, 200, :curved_start, opening_track.with_lap(200_001)).obstacle
+    == :less_than_a_lap
 
   // From 246 m, lane 1 has 35 mm of bend B to run. From 245 m, its first bend is A.
-  expect race(246, :break_after_one).way() == :break_after_one
-  expect race(245, :break_after_one).obstacle == :less_than_a_lap
+  expect course_for(1, 246, :break_after_one).way() == :break_after_one
+  expect course_for(1, 245, :break_after_one).obstacle == :less_than_a_lap
 
   // This race has no bend at all.
-  expect race(30, :break_after_three).obstacle == :less_than_a_lap
+  expect course_for(1, 30, :break_after_three).obstacle == :less_than_a_lap
 }
 
 test "a relay whose break line falls in a zone has the marks of one in lanes" {
-  refused = relay(8, 50, :break_after_one)
+  refused = course_for(8, 50, :break_after_one)
   expect refused.obstacle == :in_zone(1) and refused.way() == :in_lanes
   expect refused.lines() == refused.event.lines()
   for line in refused.lines() {
-    expect refused.marks_on(line) == relay(8, 50, :in_lanes).marks_on(line)
+    expect refused.marks_on(line) == course_for(8, 50, :in_lanes).marks_on(line)
   }
 
-  expect relay(8, 50, :break_after_two).obstacle == :in_zone(3)
-  expect relay(8, 50, :curved_start).obstacle is none
+  expect course_for(8, 50, :break_after_two).obstacle == :in_zone(3)
+  expect course_for(8, 50, :curved_start).obstacle is none
 }
 
 test "a break line is in a zone even if only its outer lanes are" {
   // Lane 1 breaks after 54.035 m, and the line's tip is 0.440 m on. These zones open at 55 m and
   // close at 54 m.
-  expect relay(6, 65, :break_after_one, opening.with_lap(195_000)).obstacle is none
-  expect relay(8, 44, :break_after_one, opening.with_lap(176_000)).obstacle is none
+  expect course_for(6, 65, :break_after_one, opening_track.with_lap(195_000)).obstacle is none
+  expect course_for(8, 44, :break_after_one, opening_track.with_lap(176_000)).obstacle is none
 
   // With these bends it breaks after 54.821 m, and after 54.004 m.
-  expect relay(6, 65, :break_after_one, Track(195_000, 17_250, opening.lanes)).obstacle
+  expect course_for(6, 65, :break_after_one, Track(195_000, 17_250, opening_track.lanes)).obstacle
     == :in_zone(1)
-  expect relay(8, 44, :break_after_one, Track(176_000, 16_990, opening.lanes)).obstacle
+  expect course_for(8, 44, :break_after_one, Track(176_000, 16_990, opening_track.lanes)).obstacle
     == :in_zone(1)
 }
 
@@ -124,7 +117,7 @@ test "as a break line slides through a zone, it is refused just while the two ov
 
   // The bend grows from 38 m to 73 m, and by millimeters as its end leaves the zone.
   for radius in List.filled_by(220, i => 12_000 + 50 * i) + List.filled_by(20, i => 22_078 + i) {
-    track = opening.with_radius(radius)
+    track = opening_track.with_radius(radius)
     course = Course(track, event, zones, :break_after_one)
     is_in_zone = overlaps(track, left_at_curve(track, event, :break_after_one), opens, 410e3)
     expect course.obstacle == if is_in_zone { some(Obstacle.in_zone(1)) } else { none }

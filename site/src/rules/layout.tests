@@ -1,14 +1,10 @@
-import ./survey {
-  Star, boundary_through, clearance, exactly, is_between, sides, span, true_centers, winds_round,
-}
+import ./fixtures { boundary_in_meters, school_track }
+import ./survey { Star, clearance, exactly, is_between, sides, span, true_centers, winds_round }
 import ./track { Lanes, Lap, Radius }
-
-// With its margin, this is 46 m wide and 88.823 m long.
-const school = Track(200_000, 18_000, Lanes { count: 4, width: 1_000 })
 
 fn centered(length: Millimeters, width: Millimeters, angle: Angle = 0) -> Layout {
   place = Place { middle: Point { x: length / 2, y: width / 2 }, angle }
-  Layout { boundary: Boundary.rectangle(length, width), track: school, place, margin: 1_000 }
+  Layout { boundary: Boundary.rectangle(length, width), track: school_track, place, margin: 1_000 }
 }
 
 test "a layout fits with two millimeters to spare, and not if its margin touches a fence" {
@@ -134,7 +130,7 @@ test "any track in a jagged field fits just if it is inside and its margin is cl
 test "a track in the notch of a U is off the field, though fences are on three sides of it" {
   u = [(0, 0), (200, 10), (190, 120), (160, 120), (155, 40), (45, 35), (40, 120), (5, 125)]
   var layout = centered(200_000, 160_000)
-  layout.boundary = boundary_through(u.map(((x, y)) => Point { x: x * 1000, y: y * 1000 }))
+  layout.boundary = boundary_in_meters(u)
   expect layout.crossed_fences().is_empty() and layout.verdict() == :off_field
 }
 
@@ -146,13 +142,8 @@ test "a track doesn't fit in a loop of a tangled boundary, however much room it 
 }
 
 test "the largest track, at the far corner of the largest plan, gets a verdict" {
-  corners = [(-2, -2), (2, -2), (2, 2), (-2, 2)].map(((x, y)) => Point {
-    x: x * 1_000_000,
-    y: y * 1_000_000,
-  })
-
   var layout = Layout {
-    boundary: Boundary.through(corners) else panic("it has four corners"),
+    boundary: boundary_in_meters([(-2000, -2000), (2000, -2000), (2000, 2000), (-2000, 2000)]),
     track: Track(1_000_000, 5_000, Lanes { count: 10, width: 2_000 }),
     place: Place { middle: Point { x: 1_999_999, y: 1_999_999 }, angle: 450 },
     margin: widest_margin,

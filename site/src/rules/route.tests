@@ -1,13 +1,12 @@
+import ./fixtures { opening_track }
 import ./marks { mark_with_left }
 import ./ovals { oval_of }
 import ./track { Lanes, Lap, Radius }
 
-const opening = Track(200_000, 17_000, Lanes { width: 1_100 })
-
 test "from lane 1's measuring line, the shortest route is that line" {
   for meters in 200..=400 {
-    mark = mark_with_left(opening, 1, :start, meters * 1_000_000)
-    expect (route_from(opening, mark, 17_200).length - meters * 1_000_000).abs() <= 1
+    mark = mark_with_left(opening_track, 1, :start, meters * 1_000_000)
+    expect (route_from(opening_track, mark, 17_200).length - meters * 1_000_000).abs() <= 1
   }
 }
 

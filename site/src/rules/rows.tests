@@ -1,6 +1,7 @@
 // These read the printed rows, and judge them by a track that is worked out with the true pi.
 // Every length is in millimeters.
 import ./event { Event, Way, ZoneRule }
+import ./fixtures { course_for, opening_track }
 import ./ovals { Oval, oval_of }
 import ./samples { Sample }
 import ./survey { printed, span }
@@ -91,14 +92,15 @@ test "every cell of every start and relay zone is true, on any track" (
   expect_true_rows(Track(lap, radius, lanes), event, zones)
 }
 
-const school = Track(200_000, 17_000, Lanes { width: 1_100, first_offset: 300 })
+// Lane 1 is measured farther out than the others.
+const curbed = opening_track.with_lanes(Lanes { ..opening_track.lanes, first_offset: 300 })
 
 // Its lanes are as unlike each other as they can be, and its races have the most bends.
 const tiny =
   Track(50_000, 5_000, Lanes { count: 10, width: 2_000, first_offset: 0, other_offset: 500 })
 
 test "the rows are true for marks at every meter round a track, and for the longest races" {
-  (track, zones) = (each(school, tiny), each(ZoneRule.all))
+  (track, zones) = (each(curbed, tiny), each(ZoneRule.all))
   for leg in 30..=260 { expect_true_rows(track, Event { runners: 2, leg }, zones) }
   for event in [Event { leg: 10_000 }, Event { leg: 9_999 }, Event { runners: 8, leg: 1_250 }] {
     expect_true_rows(track, event, zones)
@@ -199,28 +201,20 @@ test "every cell is true with a break line or a curved start too, and so are the
 }
 
 test "those rows are true for curves all round a track, and for the longest races" {
-  (track, way) = (each(school, tiny, tiny.with_radius(160_000)), each(Way.all[1..]))
-  for leg in 250..350 {
-    expect_true_curved_rows(Course(track, Event { runners: 2, leg }, :twenty, way))
-  }
+  (track, way) = (each(curbed, tiny, tiny.with_radius(160_000)), each(Way.all[1..]))
+  for leg in 250..350 { expect_true_curved_rows(course_for(2, leg, way, track)) }
 
   for event in [Event { leg: 10_000 }, Event { leg: 9_999 }, Event { runners: 8, leg: 1_250 }] {
     expect_true_curved_rows(Course(track, event, :thirty, way))
   }
 }
 
-const opening = Sample.corner_lot.layout().track
-
 fn staggers(course: Course, line: Line) -> Text {
   mark_rows(course, line).map(row => row.stagger).join(" ")
 }
 
-fn race_on(track: Track, meters: Int, way: Way) -> Course {
-  Course(track, Event { leg: meters }, :twenty, way)
-}
-
 test "an 800 m that breaks after a bend is staggered for that bend, and for cutting in" {
-  course = race_on(opening, 800, :break_after_one)
+  course = course_for(1, 800, :break_after_one)
   expect staggers(course, :start) == "0.000 3.469 6.964 10.485 14.032 17.604"
   expect lap_warning(mark_rows(course, :start)) is none
   expect staggers(course, :break_line) == "0.000 0.013 0.052 0.118 0.209 0.325"
@@ -230,19 +224,19 @@ test "an 800 m that breaks after a bend is staggered for that bend, and for cutt
 }
 
 test "a full-size track gets the standard staggers for its 800 m" {
-  course = race_on(Sample.full_size.layout().track, 800, :break_after_one)
+  course = course_for(1, 800, :break_after_one, Sample.full_size.layout().track)
   expect staggers(course, :start) == "0.000 3.526 7.384 11.259 15.151 19.061 22.988 26.932"
   expect mark_rows(course, :break_line)[7].stagger == "0.417"
 }
 
 test "a bend that lane 1 starts partway round is the first" {
-  course = race_on(Sample.behind_the_gym.layout().track, 800, :break_after_one)
+  course = course_for(1, 800, :break_after_one, Sample.behind_the_gym.layout().track)
   expect mark_rows(course, :break_line)[0].check == "on E"
   expect staggers(course, :start) == "0.000 0.922 1.869 2.841"
 }
 
 test "a curved start begins where lane 1 did, and leans forward" {
-  course = race_on(opening, 1500, :curved_start)
+  course = course_for(1, 1500, :curved_start)
   expect staggers(course, :start) == "0.000 0.271 0.792 1.500 2.376 3.411"
   (first, last) = (mark_rows(course, :start)[0], mark_rows(course, :start)[5])
   expect first.check == "on D"
@@ -253,7 +247,7 @@ test "a curved start begins where lane 1 did, and leans forward" {
 
 test "a curved start that crosses the finish line gets the warning about laps" {
   // Lane 1 starts a meter before F, and lane 4's stagger is the first that is longer.
-  warning = lap_warning(mark_rows(race_on(opening, 801, :curved_start), :start))
+  warning = lap_warning(mark_rows(course_for(1, 801, :curved_start), :start))
   expect warning?.ends_with("From lane 1 out: 4, 4, 4, 3, 3, 3.") == true
-  expect lap_warning(mark_rows(race_on(opening, 800, :curved_start), :start)) is none
+  expect lap_warning(mark_rows(course_for(1, 800, :curved_start), :start)) is none
 }

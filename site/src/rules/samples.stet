@@ -23,7 +23,7 @@ pub fn Sample.layout(self) -> Layout {
       (Track(400_000, 36_500, Lanes { count: 8, first_offset: 300 }), place_at(95, 53, 0))
   }
 
-  corners = corners_of(self).map(((x, y)) => point_at(x, y))
+  corners = corners_of(self).map(((x, y)) => Point.from_meters(x, y))
   boundary = Boundary.through(corners) else panic("each sample has enough corners")
   Layout { boundary, track, place, margin: 1_000 }
 }
@@ -35,10 +35,8 @@ table corners_of(sample: Sample) -> List<(Int, Int)> {
   :full_size      => [(0, 0), (190, 0), (190, 86), (170, 106), (0, 106)]
 }
 
-fn point_at(x: Int, y: Int) -> Point { Point { x: x * 1000, y: y * 1000 } }
-
 fn place_at(x: Int, y: Int, degrees: Int) -> Place {
-  Place { middle: point_at(x, y), angle: degrees * 10 }
+  Place { middle: Point.from_meters(x, y), angle: degrees * 10 }
 }
 
 pub fn first_design() -> Design {

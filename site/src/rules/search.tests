@@ -1,14 +1,15 @@
 import ./boundary { Boundary }
-import ./survey { Star, boundary_through, clearance, true_pi, winds_round }
+import ./fixtures { school_track }
 import ./layout { Angle, Margin }
 import ./samples { Sample }
+import ./survey { Star, boundary_through, clearance, true_pi, winds_round }
 import ./track { Lanes, Lap, Radius, Track }
 
 // With its margin, this track is 46 m wide and 88.823 m long. It starts well off the field.
 fn on_rectangle(length: Int, width: Int) -> Layout {
   Layout {
     boundary: Boundary.rectangle(length, width),
-    track: Track(200_000, 18_000, Lanes { count: 4, width: 1_000 }),
+    track: school_track,
     place: Place { middle: Point { x: -300_000, y: 0 }, angle: 1700 },
     margin: 1_000,
   }

@@ -1,6 +1,6 @@
 // Points and segments in whole millimeters, where a question about them has an exact answer.
 import json { Json }
-import ./lengths { Millimeters, to_meters, to_millimeters }
+import ./lengths { Millimeters, millimeters_per_meter, to_meters, to_millimeters }
 import ./vec { Vec }
 
 pub data Point { x: Millimeters, y: Millimeters }
@@ -8,6 +8,10 @@ pub Point is Json
 
 pub fn Point.nearest(meters: Vec) -> Point {
   Point { x: to_millimeters(meters.x), y: to_millimeters(meters.y) }
+}
+
+pub fn Point.from_meters(x: Int, y: Int) -> Point {
+  Point { x: x * millimeters_per_meter, y: y * millimeters_per_meter }
 }
 
 pub fn Point.in_meters(self) -> Vec { Vec { x: to_meters(@x), y: to_meters(@y) } }

@@ -1,4 +1,5 @@
 // Every length here is in millimeters.
+import ./fixtures { boundary_in_meters, ellipse }
 import ./layout { Angle, Place }
 import ./samples { Sample }
 import ./segment { Point }
@@ -87,11 +88,7 @@ test "each peg's tapes lead from the corners that they name to its center" (
 
 test "a field with a curved edge, whose fences are all short, still fixes its pegs" {
   var layout = Sample.corner_lot.layout()
-  layout.boundary = boundary_through(List.filled_by(60, i => {
-    at = Vec.toward(F64(i * 6).to_radians())
-    Point.nearest(Vec { x: 56.0 + 80.0 * at.x, y: 38.0 + 80.0 * at.y })
-  }))
-
+  layout.boundary = ellipse(80.0, 80.0)
   for angle in 0..3600 by 70 {
     layout.place.angle = angle
     expect layout.verdict() == :fits
@@ -104,8 +101,8 @@ fn with_shed(length: Int, width: Int, west: Int, east: Int, depth: Int) -> Layou
   corners = [
     (0, 0), (length, 0), (length, width), (east, width), (east, width - depth),
     (west, width - depth), (west, width), (0, width),
-  ].map(((x, y)) => Point { x: x * 1000, y: y * 1000 })
-  Layout { ..Sample.corner_lot.layout(), boundary: boundary_through(corners) }
+  ]
+  Layout { ..Sample.corner_lot.layout(), boundary: boundary_in_meters(corners) }
 }
 
 test "a peg isn't taped from a corner that is behind a shed" {

@@ -1,12 +1,7 @@
 import ./event { Way, ZoneRule }
+import ./fixtures { course_for, opening_track }
 import ./rows { mark_rows }
 import ./track { Lanes, Lap, Radius, Track }
-
-const opening = Track(200_000, 17_000, Lanes { width: 1_100 })
-
-fn run(runners: Int, leg: Int, way: Way = :in_lanes, track: Track = opening) -> Course {
-  Course(track, Event { runners, leg }, :twenty, way)
-}
 
 // For each course, the event that it is sent to, or "own".
 fn lenders(courses: [Course]) -> Text {
@@ -14,38 +9,45 @@ fn lenders(courses: [Course]) -> Text {
 }
 
 test "every later event of a distance is sent to the first" {
-  expect lenders([run(1, 200), run(1, 400), run(4, 50), run(2, 200), run(4, 100), run(3, 133)])
-    == "own, own, 200 m, 400 m, 400 m, own"
-  expect lenders([run(2, 200), run(4, 100), run(8, 50)]) == "own, 2 × 200 m, 2 × 200 m"
+  expect lenders([
+    course_for(1, 200), course_for(1, 400), course_for(4, 50), course_for(2, 200),
+    course_for(4, 100), course_for(3, 133),
+  ]) == "own, own, 200 m, 400 m, 400 m, own"
+  expect lenders([course_for(2, 200), course_for(4, 100), course_for(8, 50)])
+    == "own, 2 × 200 m, 2 × 200 m"
 }
 
 test "events of one distance share a start only with those that are run the same way" {
   (first, second) = (each(Way.all), each(Way.all))
-  expect lenders([run(1, 800, first), run(2, 400, second), run(4, 200, second)])
-    == if first == second { "own, 800 m, 800 m" } else { "own, own, 2 × 400 m" }
+  expect lenders([
+    course_for(1, 800, first),
+    course_for(2, 400, second),
+    course_for(4, 200, second),
+  ]) == if first == second { "own, 800 m, 800 m" } else { "own, own, 2 × 400 m" }
 }
 
 test "an event whose choice is set aside shares with those in lanes" {
-  refused = run(8, 50, :break_after_one)
+  refused = course_for(8, 50, :break_after_one)
   expect refused.obstacle == :in_zone(1)
-  expect lenders([run(1, 400), refused]) == "own, 400 m"
-  expect lenders([run(1, 400, :break_after_one), refused]) == "own, own"
+  expect lenders([course_for(1, 400), refused]) == "own, 400 m"
+  expect lenders([course_for(1, 400, :break_after_one), refused]) == "own, own"
 }
 
 test "with one lane, a break doesn't move the start, but a curve does" {
-  track = opening.with_lanes(Lanes { count: 1 })
+  track = opening_track.with_lanes(Lanes { count: 1 })
   courses = [
-    run(1, 800, :in_lanes, track),
-    run(2, 400, :break_after_one, track),
-    run(4, 200, :curved_start, track),
+    course_for(1, 800, :in_lanes, track),
+    course_for(2, 400, :break_after_one, track),
+    course_for(4, 200, :curved_start, track),
   ]
 
   expect lenders(courses) == "own, 800 m, own"
 }
 
 test "events that are a lap apart keep their own starts, even with one lane" {
-  track = opening.with_lanes(Lanes { count: 1 })
-  expect lenders([run(1, 200, :in_lanes, track), run(1, 400, :in_lanes, track)]) == "own, own"
+  track = opening_track.with_lanes(Lanes { count: 1 })
+  expect lenders([course_for(1, 200, :in_lanes, track), course_for(1, 400, :in_lanes, track)])
+    == "own, own"
 }
 
 // A leg of an eight-runner relay.

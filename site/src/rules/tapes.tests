@@ -1,12 +1,11 @@
 import ./course { Course }
 import ./event { Event, Way, ZoneRule }
+import ./fixtures { course_for, standard_track }
 import ./marks { Mark }
 import ./track { Lanes, Lap, Radius }
 
-const standard = Track(400_000, 36_500, Lanes { count: 8, first_offset: 300 })
-
 fn start_readings(track: Track, meters: Int, lane: Lane) -> List<Reading> {
-  mark = Course(track, Event { leg: meters }, :twenty, :in_lanes).marks_on(:start)[lane - 1]
+  mark = course_for(1, meters, :in_lanes, track).marks_on(:start)[lane - 1]
   (inside, outside) = square_ends(track, lane, mark.spot)
   [reading_for(track, inside), reading_for(track, outside)]
 }
@@ -20,12 +19,12 @@ test "the finish line is a radius from A, and a diagonal from B" {
   }
 
   outside = Reading { ..inside, tapes: Tapes { from_a: 37_720, from_b: 92_436 } }
-  expect start_readings(standard, 400, 1) == [inside, outside]
+  expect start_readings(standard_track, 400, 1) == [inside, outside]
 }
 
 test "a mark near the top of a bend is flagged, since its tapes hardly cross" {
-  expect not start_readings(standard, 400, 8).any(end => end.is_shallow)
-  expect start_readings(standard, 150, 2).all(end => end.is_shallow and end.side == :back)
+  expect not start_readings(standard_track, 400, 8).any(end => end.is_shallow)
+  expect start_readings(standard_track, 150, 2).all(end => end.is_shallow and end.side == :back)
 }
 
 // Where someone with two tapes would put a point, if peg A is true and B is `apart` meters from it.

@@ -1,7 +1,7 @@
-const curbed = Lanes { count: 8, first_offset: 300 }
+import ./fixtures { standard_track }
 
 test "the standard track has the straights and lanes that the rule book gives" {
-  track = Track(400_000, 36_500, curbed)
+  track = standard_track
 
   // The book rounds these to 84.39 m, 407.04 m and 453.03 m.
   expect track.straight() == 84_389_390
@@ -19,7 +19,7 @@ test "a radius that the lap has no room for is brought back to one that it has" 
 }
 
 test "a new lap keeps the bends if it can, and otherwise their proportion" {
-  track = Track(400_000, 36_500, curbed)
+  track = standard_track
   expect track.with_lap(300_000).radius == 36_500
   expect track.with_lap(200_000).radius == 18_250
 }
