@@ -1,3 +1,4 @@
+// Steps and questions for the tests of the page. Tracks and fields are in rules/fixtures.tests.
 import json
 import test_tabs { BrowserTab, css, open_blank_tab, role }
 import ./rules/design { Design }
@@ -17,9 +18,18 @@ pub fn open_marks() -> BrowserTab {
   tab
 }
 
-pub fn load(tab: BrowserTab, layout: Layout) {
-  tab.store(:local, "design", json.encode(Design { ..first_design(), layout }))
+pub fn design_with(layout: Layout) -> Design { Design { ..first_design(), layout } }
+
+// Opens the page again, with a design as the one that was saved.
+pub fn load(tab: BrowserTab, design: Design) { load_text(tab, json.encode(design)) }
+
+pub fn load_text(tab: BrowserTab, saved: Str) {
+  tab.store(:local, "design", saved)
   tab.reload()
+}
+
+pub fn saved_text(tab: BrowserTab) -> Text {
+  tab.stored(:local, "design") else panic("nothing was saved")
 }
 
 pub fn text_of(tab: BrowserTab, selector: Str) -> Text { tab.texts(css(selector)).join(" | ") }
@@ -91,6 +101,11 @@ pub fn add_event(tab: BrowserTab, runners: Int, leg: Int) {
   enter(tab, "Each runs", "{leg}")
   tab.click("Add")
   tab.click("Done")
+}
+
+// The events that Marks has a button for.
+pub fn event_names(tab: BrowserTab) -> List<Text> {
+  tab.texts(css("[aria-label=Events] > [aria-pressed]"))
 }
 
 pub fn choose_way(tab: BrowserTab, label: Str) { tab.type("How it’s run", label) }

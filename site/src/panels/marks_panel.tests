@@ -2,8 +2,8 @@
 // radius of 17 m, and six lanes of 1.1 m that are measured 0.2 m out.
 import test_tabs { BrowserTab, becomes_true, css, role, wait }
 import ../helpers {
-  add_event, attribute_of, choose_way, enter, is_pinned_at, numbers_in, open_marks, pixel_of,
-  rows_of, text_of,
+  add_event, attribute_of, choose_way, enter, event_names, is_pinned_at, numbers_in, open_marks,
+  pixel_of, rows_of, text_of,
 }
 
 with test_tabs
@@ -86,8 +86,6 @@ test "a stagger that carries a start over the finish line is pointed out" {
   expect text_of(tab, ".alert").ends_with("From lane 1 out: 3, 3, 3, 3, 3, 2.")
 }
 
-fn event_buttons(tab: BrowserTab) -> Text { text_of(tab, "[aria-label=Events] > [aria-pressed]") }
-
 test "an event of one's own is added once, however often it is asked for" {
   tab = open_marks()
   tab.click("Events…")
@@ -99,7 +97,8 @@ test "an event of one's own is added once, however often it is asked for" {
   tab.click("Add")
   tab.click(role(:checkbox, "800 m"))
   tab.click("Done")
-  expect event_buttons(tab) == "60 m | 100 m | 200 m | 400 m | 800 m | 4 × 100 m | 5 × 80 m"
+  expect event_names(tab).join(" | ")
+    == "60 m | 100 m | 200 m | 400 m | 800 m | 4 × 100 m | 5 × 80 m"
   expect tab.is_visible("5 × 80 m: Start") and tab.count(css(".zone")) == 24
 }
 
@@ -111,7 +110,7 @@ test "an event of one's own that is unticked stays on offer until the dialog is 
   enter(tab, "Each runs", "70")
   tab.click("Add")
   tab.click(role(:checkbox, "3 × 70 m"))
-  expect event_buttons(tab) == "60 m | 100 m | 200 m | 400 m | 4 × 100 m"
+  expect event_names(tab).join(" | ") == "60 m | 100 m | 200 m | 400 m | 4 × 100 m"
   expect text_of(tab, ".event-choices label").contains("4 × 50 m | 3 × 70 m | 4 × 100 m")
   tab.click("Done")
   tab.click("Events…")

@@ -1,5 +1,5 @@
-import test_tabs { BoundingBox, css, open_tab, role }
-import ../helpers { attribute_of, open_page, text_of }
+import test_tabs { BoundingBox, BrowserTab, css, open_tab, role }
+import ../helpers { attribute_of, event_names, open_page, text_of }
 
 with test_tabs
 
@@ -55,8 +55,6 @@ test "Use rectangle changes nothing while its length is refused" {
   expect text_of(tab, "#area") == "5,100 m² inside" and tab.count(css("small.danger")) == 0
 }
 
-const event_buttons = "[aria-label=Events] > [aria-pressed]"
-
 test "Add adds nothing while its distance is refused" {
   tab = open_page()
   tab.click("Marks")
@@ -64,14 +62,14 @@ test "Add adds nothing while its distance is refused" {
   for text in ["1,600", "20"] {
     tab.type(role(:field, "Each runs"), text)
     tab.click("Add")
-    expect tab.count(css(event_buttons)) == 5
+    expect event_names(tab).size == 5
     expect text_of(tab, "small.danger").contains("30 to 10000")
   }
 
   tab.type(role(:field, "Each runs"), "1600")
   tab.click("Add")
   tab.click("Done")
-  expect text_of(tab, event_buttons) == "60 m | 100 m | 200 m | 400 m | 1600 m | 4 × 100 m"
+  expect event_names(tab).join(" | ") == "60 m | 100 m | 200 m | 400 m | 1600 m | 4 × 100 m"
 }
 
 test "the click that ends a refused entry isn't lost" {
@@ -111,30 +109,46 @@ fn moves(first_good: Typing) -> List<Move> {
   ]
 }
 
+// A button and its two boxes, with the numbers that those begin with.
+table Form  | button: Str     | first_box: Str | first: Int | second_box: Str | second: Int {
+  rectangle | "Use rectangle" | "Length"       | 100        | "Width"         | 60
+  own_event | "Add"           | "Runners"      | 1          | "Each runs"     | 75
+}
+
+// Makes all those moves. After each press, `expect_used` gets the numbers that the boxes show, or
+// none if either is refused.
+fn type_and_press(tab: BrowserTab, form: Form, expect_used: fn((Int, Int)?)) {
+  asks_for_runners = form == :own_event
+  var first: Int? = form.first, second: Int? = form.second
+  for move in moves(if asks_for_runners { :four } else { :eighty }) {
+    match move {
+      :first_box(typing) => {
+        tab.type(role(:field, form.first_box), typing.typed)
+        first = if asks_for_runners { typing.runners } else { typing.meters }
+      }
+      :second_box(typing) => {
+        tab.type(role(:field, form.second_box), typing.typed)
+        second = typing.meters
+      }
+      :leave_box => tab.focus(form.button)
+      :press_button => {
+        tab.click(form.button)
+        expect_used(if (first, second) is (some(a), some(b)) { (a, b) } else { none })
+        expect tab.is_visible(css("small.danger")) == (first is none or second is none)
+      }
+    }
+  }
+}
+
 test "whatever was typed before, Use rectangle uses what its boxes show or says why not" {
   set_time_limit(120s)
   tab = open_tab("/")
   tab.click("Field")
-  var length: Int? = 100, width: Int? = 60, outline = attribute_of(tab, ".field", "d")
-  for move in moves(:eighty) {
-    match move {
-      :first_box(typing) => {
-        tab.type(role(:field, "Length"), typing.typed)
-        length = typing.meters
-      }
-      :second_box(typing) => {
-        tab.type(role(:field, "Width"), typing.typed)
-        width = typing.meters
-      }
-      :leave_box => tab.focus("Use rectangle")
-      :press_button => {
-        tab.click("Use rectangle")
-        if (length, width) is (some(x), some(y)) { outline = "M 0 0 L {x} 0 L {x} {y} L 0 {y} Z" }
-        expect attribute_of(tab, ".field", "d") == outline
-        expect tab.is_visible(css("small.danger")) == (length is none or width is none)
-      }
-    }
-  }
+  var outline = attribute_of(tab, ".field", "d")
+  type_and_press(tab, :rectangle, numbers => {
+    if numbers is some((x, y)) { outline = "M 0 0 L {x} 0 L {x} {y} L 0 {y} Z" }
+    expect attribute_of(tab, ".field", "d") == outline
+  })
 }
 
 test "whatever was typed before, Add uses what its boxes show or says why not" {
@@ -142,29 +156,14 @@ test "whatever was typed before, Add uses what its boxes show or says why not" {
   tab = open_tab("/")
   tab.click("Marks")
   tab.click("Events…")
-  var runners: Int? = 1, leg: Int? = 75, names = Set.of(tab.texts(css(event_buttons)))
-  for move in moves(:four) {
-    match move {
-      :first_box(typing) => {
-        tab.type(role(:field, "Runners"), typing.typed)
-        runners = typing.runners
-      }
-      :second_box(typing) => {
-        tab.type(role(:field, "Each runs"), typing.typed)
-        leg = typing.meters
-      }
-      :leave_box => tab.focus("Add")
-      :press_button => {
-        tab.click("Add")
-        if (runners, leg) is (some(n), some(each_runs)) {
-          names.add(if n == 1 { "{each_runs} m" } else { "{n} × {each_runs} m" })
-        }
-
-        expect Set.of(tab.texts(css(event_buttons))) == names
-        expect tab.is_visible(css("small.danger")) == (runners is none or leg is none)
-      }
+  var names = Set.of(event_names(tab))
+  type_and_press(tab, :own_event, numbers => {
+    if numbers is some((runners, leg)) {
+      names.add(if runners == 1 { "{leg} m" } else { "{runners} × {leg} m" })
     }
-  }
+
+    expect Set.of(event_names(tab)) == names
+  })
 }
 
 const controls = ":is(.top-bar, .plan-bar, .panel) :is(button, input):not(:is(.toasts, #notices) *)"

@@ -1,6 +1,8 @@
-import json
 import test_tabs { BrowserTab, css, role }
-import ../helpers { add_event, choose_way, enter, load, open_marks, open_page, rows_of, text_of }
+import ../helpers {
+  add_event, choose_way, design_with, enter, load, open_marks, open_page, rows_of, text_of,
+  use_rectangle, use_sample,
+}
 import ../rules/course { Course }
 import ../rules/event { Event, Program, Way }
 import ../rules/fixtures { notched_field }
@@ -12,8 +14,7 @@ with test_tabs
 
 fn open_sheet() -> BrowserTab {
   tab = open_page()
-  tab.click("Field")
-  tab.click("Soccer field")
+  use_sample(tab, "Soccer field")
   tab.click("Track")
   enter(tab, "Lanes", "2")
   enter(tab, "Lane 1", "0.3")
@@ -68,7 +69,7 @@ test "each corner that a peg is taped from is located once, from the corners bef
   tab.click("Sheet")
   expect tab.texts(css("#tied-corners p")).map(it => it.first_bytes(8))
     == ["Corner 5", "Corner 6", "Corner 7"]
-  load(tab, notched_field())
+  load(tab, design_with(notched_field()))
   tab.click("Sheet")
   tab.set_printing(true)
   expect tab.texts(css("#pegs dd"))[0] == "40.373 m from corner 2, 39.635 m from corner 3"
@@ -112,10 +113,7 @@ test "the sheet warns when the track is too round for its diagonals to find the 
 
 test "the sheet warns when no corners fix a peg, and a new corner mends that" {
   tab = open_page()
-  tab.click("Field")
-  enter(tab, "Length", "1000")
-  enter(tab, "Width", "60")
-  tab.click("Use rectangle")
+  use_rectangle(tab, "1000", "60")
   tab.click("Sheet")
   expect text_of(tab, ".alert").starts_with("▲ A peg’s two tapes almost lie in one line")
   tab.click("Field")
@@ -152,7 +150,7 @@ test "the sheet prints just the rules' rows, under the right headings, for the e
   var design = samples.first_design()
   (design.layout.track, design.program, design.zones) = (track, Program(events), :thirty)
   tab = open_page()
-  tab.store(:local, "design", json.encode(design))
+  load(tab, design)
   tab.click("Sheet")
 
   var headings = List<Text>(), cells = List<Text>(), warnings = List<Text>()
@@ -212,7 +210,7 @@ test "the sheet prints just the rules' rows for the longest events with curves, 
   }
 
   tab = open_page()
-  tab.store(:local, "design", json.encode(design))
+  load(tab, design)
   tab.click("Sheet")
   expect tab.count(css(".readings.curved")) == 2 and tab.texts(css(".sheet-marks td")) == cells
 }

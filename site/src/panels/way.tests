@@ -1,7 +1,8 @@
 import codec
 import test_tabs { BrowserTab, css, open_tab, role }
 import ../helpers {
-  add_event, choose_way, enter, link_from, open_marks, open_page, rows_of, text_of,
+  add_event, choose_way, enter, link_from, load_text, open_marks, open_page, rows_of, text_of,
+  use_sample,
 }
 
 with test_tabs
@@ -119,11 +120,7 @@ const old_design = `{"layout":{"boundary":{"corners":[{"x":0,"y":8000},{"x":3600
 test "an older design or link opens with every event in lanes" {
   is_link = each(true, false)
   tab = open_page(if is_link { "/#design={codec.base64_url(old_design)}" } else { "/" })
-  if not is_link {
-    tab.store(:local, "design", old_design)
-    tab.reload()
-  }
-
+  if not is_link { load_text(tab, old_design) }
   tab.click("Sheet")
   expect text_of(tab, ".way") == "Run in lanes all the way. | Run in lanes all the way."
   expect staggers(tab).join(" ")
@@ -176,8 +173,7 @@ fn break_warnings(tab: BrowserTab) -> List<Text> {
 
 test "where lanes start past the break line, no bends are counted, and each is told when to break" {
   tab = open_page()
-  tab.click("Field")
-  tab.click("Behind the gym")
+  use_sample(tab, "Behind the gym")
   tab.click("Marks")
   for (runners, leg) in [(2, 400), (1, 800)] {
     add_event(tab, runners, leg)

@@ -1,6 +1,5 @@
-import json
 import test_tabs { BrowserTab, open_tab, wait }
-import ../helpers { drag, enter, open_page, place_of, text_of }
+import ../helpers { drag, enter, load, open_page, place_of, text_of, use_rectangle }
 import ../rules/fixtures { ellipse }
 import ../rules/samples
 
@@ -8,10 +7,7 @@ with test_tabs
 
 fn fit_to_rectangle(length: Str, width: Str) -> BrowserTab {
   tab = open_page()
-  tab.click("Field")
-  enter(tab, "Length", length)
-  enter(tab, "Width", width)
-  tab.click("Use rectangle")
+  use_rectangle(tab, length, width)
   tab.click("Track")
   expect text_of(tab, "#verdict").starts_with("Doesn’t fit")
   tab.click("Fit it for me")
@@ -57,7 +53,7 @@ test "a field with the most corners can be searched, and its track dragged" {
   var design = samples.first_design()
   design.layout.boundary = ellipse(50.0, 35.0)
   tab = open_page()
-  tab.store(:local, "design", json.encode(design))
+  load(tab, design)
   tab.click("400 m")
   drag(tab, (60.0, 30.0), (70.0, 30.0))
   tab.click("Fit it for me")

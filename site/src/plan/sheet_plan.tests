@@ -1,6 +1,6 @@
 // What the plan shows on paper. A CSS pixel is printed as 0.75 pt.
 import test_tabs { BrowserTab, css }
-import ../helpers { attribute_of, load, numbers_in, open_page, pixel_of, use_sample }
+import ../helpers { attribute_of, design_with, load, numbers_in, open_page, pixel_of, use_sample }
 import ../rules/fixtures { notched_field }
 import ../rules/samples { Sample }
 import ../rules/vec { Vec }
@@ -43,7 +43,7 @@ fn is_eight_points(it: Printed) -> Bool { it.size.y * 0.75 >= 8.0 * 1.3 }
 test "Behind the gym is printed the same from a phone, a laptop and a wide screen" {
   set_time_limit(120s)
   tab = open_page()
-  load(tab, Sample.behind_the_gym.layout())
+  load(tab, design_with(Sample.behind_the_gym.layout()))
   first = print(tab)
   for text in "A B C D E F 1 2 3 6".words() {
     expect is_eight_points(expect_uncovered(first, text))
@@ -60,7 +60,7 @@ test "whatever the field, the window and the zoom, Print gives one plan that can
   var layout = each(Sample.all).layout()
   if each(true, false) { layout.track = layout.track.with_lap(1_000_000) }
   tab = open_page()
-  load(tab, layout)
+  load(tab, design_with(layout))
   first = print(tab)
   expect first.size >= 10 and first.all(is_eight_points)
 
@@ -96,7 +96,7 @@ fn lines_on(tab: BrowserTab, plan: Str, kind: Str) -> List<(Vec, Vec)> {
 
 test "beside a small notch, a line leads from the end of a peg's tape to its corner's number" {
   tab = open_page()
-  load(tab, notched_field())
+  load(tab, design_with(notched_field()))
   all = print(tab)
   for text in "A B C D E F 1 2 4 5 6".words() { _ = expect_uncovered(all, text) }
   expect all.map(it => it.text).filter(text => text.ends_with(" m"))

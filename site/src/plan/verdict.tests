@@ -1,5 +1,5 @@
 import test_tabs
-import ../helpers { load, open_page, text_of, use_rectangle }
+import ../helpers { design_with, load, open_page, text_of, use_rectangle, use_sample }
 import ../rules/fixtures { opening_track_on }
 import ../rules/layout { Angle, Margin, Place }
 import ../rules/samples { Sample }
@@ -102,8 +102,7 @@ test "a margin that just touches is told from one that is 5 mm clear or 5 mm ove
 
 test "the meters over the boundary grow with the lap" with test_tabs {
   tab = open_page()
-  tab.click("Field")
-  tab.click("Behind the gym")
+  use_sample(tab, "Behind the gym")
   tab.click("Track")
   for (lap, over) in [("200 m", "9.407"), ("300 m", "34.407"), ("400 m", "59.407")] {
     tab.click(lap)
@@ -128,6 +127,6 @@ test "a corner that moves no fence doesn't change the meters over" with test_tab
 test "a fence between the bend centers is said to cut across the track" with test_tabs {
   tab = open_page()
   corners = [(0, 0), (100, 0), (100, 60), (64, 60), (64, 20), (60, 20), (60, 60), (0, 60)]
-  load(tab, opening_track_on(corners))
+  load(tab, design_with(opening_track_on(corners)))
   expect text_of(tab, "#verdict") == "Doesn’t fit: a fence cuts across the track"
 }

@@ -1,6 +1,6 @@
 import json
 import test_tabs { css, open_tab }
-import ../helpers { enter, link_from, open_page, place_of, pull }
+import ../helpers { enter, link_from, load, load_text, open_page, place_of, pull, saved_text }
 import ../rules/samples
 
 with test_tabs
@@ -17,9 +17,7 @@ test "the design is still there after a reload, and so is an Undo" {
 test "a saved design that breaks a rule isn't used" {
   tab = open_page()
   enter(tab, "Bend radius", "18")
-  saved = tab.stored(:local, "design") else panic("nothing was saved")
-  tab.store(:local, "design", saved.replace(`"radius":18000`, `"radius":40000`))
-  tab.reload()
+  load_text(tab, saved_text(tab).replace(`"radius":18000`, `"radius":40000`))
   expect tab.value("Bend radius") == "17"
   expect tab.is_visible("The saved design couldn’t be read, so this is a sample.")
 }
@@ -95,12 +93,12 @@ test "no way of opening a link, short of agreeing to it, changes what was saved"
     else => own.zones = :thirty
   }
 
-  tab.store(:local, "design", json.encode(own))
+  load(tab, own)
   opener = if each(true, false) { open_tab("/") } else { tab }
   opener.visit(link)
   opener.press("escape")
   opener.reload()
   opener.visit(link)
   opener.reload()
-  expect tab.stored(:local, "design") == json.encode(own)
+  expect saved_text(tab) == json.encode(own)
 }
