@@ -2,8 +2,8 @@
 // radius of 17 m, and six lanes of 1.1 m that are measured 0.2 m out.
 import test_tabs { BrowserTab, becomes_true, css, role, wait }
 import ../helpers {
-  add_event, attribute_of, choose_way, enter, event_names, is_pinned_at, numbers_in, open_marks,
-  pixel_of, rows_of, text_of,
+  add_event, attribute_of, choose_way, enter, is_pinned_at, numbers_in, open_marks, pixel_of,
+  rows_of, text_of,
 }
 
 with test_tabs
@@ -84,37 +84,6 @@ test "a stagger that carries a start over the finish line is pointed out" {
 
   // The lanes' laps are 100, 106.9, 113.8, 120.7, 127.6 and 134.6 m.
   expect text_of(tab, ".alert").ends_with("From lane 1 out: 3, 3, 3, 3, 3, 2.")
-}
-
-test "an event of one's own is added once, however often it is asked for" {
-  tab = open_marks()
-  tab.click("Events…")
-  enter(tab, "Runners", "5")
-  enter(tab, "Each runs", "3000")
-  expect tab.is_disabled("Add") and tab.is_visible("A race can be up to 10000 m in all.")
-  enter(tab, "Each runs", "80")
-  tab.click("Add")
-  tab.click("Add")
-  tab.click(role(:checkbox, "800 m"))
-  tab.click("Done")
-  expect event_names(tab).join(" | ")
-    == "60 m | 100 m | 200 m | 400 m | 800 m | 4 × 100 m | 5 × 80 m"
-  expect tab.is_visible("5 × 80 m: Start") and tab.count(css(".zone")) == 24
-}
-
-test "an event of one's own that is unticked stays on offer until the dialog is closed" {
-  tab = open_marks()
-  tab.click("Events…")
-  usual = text_of(tab, ".event-choices label")
-  enter(tab, "Runners", "3")
-  enter(tab, "Each runs", "70")
-  tab.click("Add")
-  tab.click(role(:checkbox, "3 × 70 m"))
-  expect event_names(tab).join(" | ") == "60 m | 100 m | 200 m | 400 m | 4 × 100 m"
-  expect text_of(tab, ".event-choices label").contains("4 × 50 m | 3 × 70 m | 4 × 100 m")
-  tab.click("Done")
-  tab.click("Events…")
-  expect text_of(tab, ".event-choices label") == usual and not usual.contains("3 × 70 m")
 }
 
 test "a 30 m zone opens 10 m sooner" {

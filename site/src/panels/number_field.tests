@@ -1,7 +1,29 @@
 import test_tabs { BoundingBox, BrowserTab, css, open_tab, role }
-import ../helpers { attribute_of, event_names, open_page, text_of }
+import ../helpers { attribute_of, enter, event_names, open_page, text_of }
 
 with test_tabs
+
+test "a number that is out of range is refused, with its limits" {
+  tab = open_page()
+  enter(tab, "Bend radius", "40")
+  expect text_of(tab, "small.danger") == "Enter 5 to 31.312 m." and tab.value("Bend radius") == "17"
+  enter(tab, "Bend radius", "20")
+  enter(tab, "Lanes", "4.5")
+  expect text_of(tab, "small.danger") == "Enter a whole number from 1 to 10."
+
+  for text in ["", "wide", "1e300", "-1"] { enter(tab, "Lane width", text) }
+  expect tab.value("Lane width") == "1.1"
+  tab.click("Undo")
+  expect tab.value("Bend radius") == "17" and tab.is_disabled("Undo")
+}
+
+test "a lane width that is refused on the way to the sheet is still said to be refused" {
+  tab = open_page()
+  tab.type("Lane width", "122")
+  tab.click("Sheet")
+  expect text_of(tab, "#summary").starts_with("Lanes are 1.1 m wide.")
+  expect tab.has_text(css("body"), "Enter 0.6 to 2 m.")
+}
 
 test "wherever a number is refused, that is still said after the click that took its field away" {
   set_time_limit(120s)

@@ -21,20 +21,6 @@ test "typing the standard track gives the rule book's figures" {
   expect tab.is_visible("453.658 m")
 }
 
-test "a number that is out of range is refused, with its limits" {
-  tab = open_page()
-  enter(tab, "Bend radius", "40")
-  expect text_of(tab, "small.danger") == "Enter 5 to 31.312 m." and tab.value("Bend radius") == "17"
-  enter(tab, "Bend radius", "20")
-  enter(tab, "Lanes", "4.5")
-  expect text_of(tab, "small.danger") == "Enter a whole number from 1 to 10."
-
-  for text in ["", "wide", "1e300", "-1"] { enter(tab, "Lane width", text) }
-  expect tab.value("Lane width") == "1.1"
-  tab.click("Undo")
-  expect tab.value("Bend radius") == "17" and tab.is_disabled("Undo")
-}
-
 test "a lap that is too short for the bends shrinks them, and an angle wraps round" {
   tab = open_page()
   enter(tab, "Lap length", "100")
@@ -50,12 +36,4 @@ test "moving lane 1's measuring line out tightens the widest bends, as one step 
   expect tab.texts(css(".figures dd"))[0] == "1.002 m"
   tab.click("Undo")
   expect tab.value("Bend radius") == "31.312" and tab.value("Lane 1") == "0.2"
-}
-
-test "a lane width that is refused on the way to the sheet is still said to be refused" {
-  tab = open_page()
-  tab.type("Lane width", "122")
-  tab.click("Sheet")
-  expect text_of(tab, "#summary").starts_with("Lanes are 1.1 m wide.")
-  expect tab.has_text(css("body"), "Enter 0.6 to 2 m.")
 }
