@@ -106,7 +106,7 @@ view Corners() {
   <section>
     <header>
       <h2>"Corners"</h2>
-      if document.verdict != :tangled {
+      if not document.verdict.is_tangled() {
         <small id="area" class="muted">
           "{@boundary.square_meters().round().to_int_clamped().with_commas()} m² inside"
         </small>

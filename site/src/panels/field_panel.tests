@@ -68,7 +68,7 @@ test "a boundary that crosses itself holds no track" {
   tab = open_rectangle()
   enter(tab, "Corner 3 east", "-20")
   expect text_of(tab, "#verdict") == "Doesn’t fit: the boundary crosses or touches itself"
-  expect tab.count(css("#area")) == 0
+  expect tab.count(css("#area")) == 0 and tab.is_disabled("Fit it for me")
 }
 
 test "a last corner that is typed on top of the first is named" {
@@ -76,6 +76,7 @@ test "a last corner that is typed on top of the first is named" {
   tab.press_in("Add a corner after corner 4", "enter")
   enter(tab, "Corner 5 north", "0")
   expect text_of(tab, "#verdict") == "Doesn’t fit: corners 1 and 5 are in one place"
+  expect tab.count(css("#area")) == 0 and tab.is_disabled("Fit it for me")
 }
 
 test "a sample replaces the field and the track, until it is undone" {

@@ -49,10 +49,8 @@ view Summary() {
       "Keep {to_meters(document.layout.margin)} m clear round the outside. Every race is run "
       "counterclockwise, and ends at line F."
     </p>
-    if document.verdict != :fits {
-      <p class="alert danger">
-        "{verdict_words(document.layout, document.verdict)}. Don’t set it out as it is."
-      </p>
+    if not document.fits {
+      <p class="alert danger">"{verdict_words(document.verdict)}. Don’t set it out as it is."</p>
     }
   </section>
 }

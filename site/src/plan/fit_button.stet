@@ -11,7 +11,7 @@ import ../state/document
 pub view FitButton() {
   <button
     class="raised"
-    disabled={document.verdict == :tangled}
+    disabled={document.verdict.is_tangled()}
     aria-busy={fit.running}
     on.click={fit()}
   >

@@ -37,7 +37,7 @@ pub view Fences() {
   live spine = document.layout.spine()
   live reach = to_meters(document.layout.reach())
 
-  if document.verdict != :fits {
+  if not document.fits {
     <path class="overrun" d={shapes.oval(@spine.from.in_meters(), @spine.to.in_meters(), @reach)}/>
   }
 

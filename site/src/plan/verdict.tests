@@ -1,7 +1,7 @@
 import test_tabs
 import ../helpers { design_with, load, open_page, text_of, use_rectangle, use_sample }
 import ../rules/fixtures { opening_track_on }
-import ../rules/layout { Angle, Margin, Place }
+import ../rules/layout { Angle, Layout, Margin, Place }
 import ../rules/samples { Sample }
 import ../rules/segment { Point }
 import ../rules/survey {
@@ -16,7 +16,7 @@ test "a boundary's fault is named truly, and corners that hide each other by the
 ) {
   corners = scribble.map(((x, y)) => Point { x: x * 30_000, y: y * 30_000 })
   layout = Layout { ..Sample.corner_lot.layout(), boundary: boundary_through(corners) }
-  words = verdict_words(layout, layout.verdict())
+  words = verdict_words(layout.verdict())
   if Set.of(corners).size == corners.size {
     expect words.ends_with("crosses or touches itself") == meets_itself(corners)
   } else {
@@ -27,9 +27,10 @@ test "a boundary's fault is named truly, and corners that hide each other by the
 }
 
 fn expect_true_overrun(layout: Layout) {
-  if layout.verdict() != :overruns { return }
+  verdict = layout.verdict()
+  if verdict is not :cut_across | :touches | :overruns(_) { return }
   (corners, spine, track) = (layout.boundary.corners, layout.spine(), layout.track)
-  words = verdict_words(layout, :overruns)
+  words = verdict_words(verdict)
   outside = [spine.from, spine.to]
     .filter(center => not winds_round(corners, center) or span_to_a_fence(corners, center) == 0.0)
     .map(center => span_to_a_fence(corners, center))
@@ -85,7 +86,7 @@ test "a fence cuts across just if it goes right through, whichever corner is the
 test "a track whose middle is in a notch is off the field, though both its centers are on it" {
   corners = [(0, 0), (100, 0), (100, 60), (52, 60), (52, 20), (48, 20), (48, 60), (0, 60)]
   layout = opening_track_on(corners)
-  expect verdict_words(layout, layout.verdict()) == "Doesn’t fit: the track is off the field"
+  expect verdict_words(layout.verdict()) == "Doesn’t fit: the track is off the field"
 }
 
 test "a margin that just touches is told from one that is 5 mm clear or 5 mm over" with test_tabs {

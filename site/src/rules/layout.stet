@@ -6,7 +6,7 @@
 import json { Json }
 import ./boundary { Boundary, is_on_plan, kept_on_plan, odd_is_shut_in }
 import ./crossings { is_clear_of, is_odd_from, reach_keeps_parity }
-import ./lengths { Millimeters, to_meters }
+import ./lengths { Millimeters, to_meters, to_millimeters }
 import ./segment { Point, Segment, Shares, are_apart, are_apart_at, is_within, never_within }
 import ./tapes { Joint }
 import ./track { Track }
@@ -65,22 +65,35 @@ pub fn Layout.joint_on_field(self, joint: Joint) -> (Vec, Vec) {
 // How far from the spine the safety margin ends.
 pub fn Layout.reach(self) -> Millimeters { @track.outer_radius() + @margin }
 
-pub type Verdict = fits | overruns | off_field | tangled
+// Whether a layout fits, and why not. Where several are true of it, the verdict is the first.
+pub type Verdict =
+  | doubled_corners(Size, Size)  // These two are in one place.
+  | tangled                      // The boundary crosses or touches itself.
+  | off_field                    // The track's middle is outside the boundary.
+  | fits(meters_to_spare: F64)
+  | cut_across  // A fence passes between bend centers that are on the field, so no figure is fair.
+  | touches     // The margin is too near a fence, but isn't over it by as much as would be shown.
+  | overruns(meters_over: F64)
+
+pub fn Verdict.is_fit(self) -> Bool { self is :fits(_) }
+
+// Such a boundary has no clear inside.
+pub fn Verdict.is_tangled(self) -> Bool { self is :doubled_corners(_, _) | :tangled }
 
 pub fn Layout.verdict(self) -> Verdict {
   spec edge = @track.radius + @track.lanes.count * @track.lanes.width + @margin + 1
 
   // If it fits, the middle is inside, and no point of any fence is on a lane or in the margin.
-  claim if result == :fits {
+  claim if result is :fits(_) {
     @boundary.surrounds(@place.middle) and not @boundary.is_tangled()
   }
 
-  claim if result == :fits {
+  claim if result is :fits(_) {
     every fence in @boundary.fences() { never_within(@spine(), fence, edge) }
   }
 
   // Nobody in the infield, on a lane or in the margin is on the wrong side of the fences.
-  claim if result == :fits {
+  claim if result is :fits(_) {
     every point: Point {
       if is_within(point, @spine(), edge) { @boundary.shuts_in(point) }
     }
@@ -88,9 +101,21 @@ pub fn Layout.verdict(self) -> Verdict {
     all_within_reach_is_inside(@boundary, @spine(), edge, @place.middle)
   }
 
-  if @boundary.is_tangled() { return :tangled }
+  if @boundary.is_tangled() {
+    (first, second) = @boundary.doubled_corners() else return :tangled
+    return :doubled_corners(first, second)
+  }
+
   if not @boundary.surrounds(@place.middle) { return :off_field }
-  if @crossed_fences().is_empty() { :fits } else { :overruns }
+
+  (spine, reach) = (@spine(), to_meters(@reach()))
+  room = @boundary.distance_to(spine) - reach
+  if @crossed_fences().is_empty() { return :fits(room) }
+
+  // From a center that is off the field, the margin reaches that much farther.
+  if @center_outside() is some(meters) { return :overruns(meters + reach) }
+  if @boundary.passes_through(spine) { return :cut_across }
+  if to_millimeters(room) >= 0 { :touches } else { :overruns(-room) }
 }
 
 proof fn all_within_reach_is_inside(boundary: Boundary, spine: Segment, reach: Int, middle: Point) {
@@ -123,18 +148,6 @@ proof fn all_within_reach_is_inside(boundary: Boundary, spine: Segment, reach: I
 pub fn Layout.crossed_fences(self) -> List<Segment> {
   (spine, reach) = (@spine(), @reach() + least_room)
   @boundary.fences().filter(fence => not are_apart(spine, fence, reach, hundredths: rounding))
-}
-
-// The meters between the margin and the nearest fence, which are negative where it overruns. No
-// figure would be fair to a track that a fence cuts across.
-pub fn Layout.room(self) -> F64 {
-  inside = if @center_outside() is some(meters) { -meters } else { @boundary.distance_to(@spine()) }
-  inside - to_meters(@reach())
-}
-
-// Whether both bend centers are on the field, but a fence crosses between them.
-pub fn Layout.is_cut_across(self) -> Bool {
-  @center_outside() is none and @boundary.passes_through(@spine())
 }
 
 // How many meters a bend center is off the field. If both are, this is the larger.

@@ -7,13 +7,29 @@ fn centered(length: Millimeters, width: Millimeters, angle: Angle = 0) -> Layout
   Layout { boundary: Boundary.rectangle(length, width), track: school_track, place, margin: 1_000 }
 }
 
+fn reaches_a_fence(layout: Layout) -> Bool {
+  layout.verdict() is :cut_across | :touches | :overruns(_)
+}
+
+// The verdict goes by these meters between the margin and the nearest fence, give or take `slack`.
+fn expect_room(layout: Layout, meters: F64, slack: F64) {
+  match layout.verdict() {
+    :fits(spare) => expect spare.is_near(meters, slack)
+    :overruns(over) => expect (-over).is_near(meters, slack)
+
+    // This is from half a millimeter over, to the 1.71 mm that a fit wants.
+    :touches => expect -0.0005 - slack <= meters <= 0.00171 + slack
+    else => panic("the verdict doesn't say how near the fence is")
+  }
+}
+
 test "a layout fits with two millimeters to spare, and not if its margin touches a fence" {
-  expect centered(100_000, 46_004).verdict() == :fits
-  expect centered(100_000, 46_000).verdict() == :overruns
-  expect centered(88_828, 60_000).verdict() == :fits
-  expect centered(88_822, 60_000).verdict() == :overruns
-  expect centered(100_000, 50_000).room().is_near(2.0, 1e-9)
-  expect centered(100_000, 45_000).room().is_near(-0.5, 1e-9)
+  expect centered(100_000, 46_004).verdict().is_fit()
+  expect centered(100_000, 46_000).verdict() == :touches
+  expect centered(88_828, 60_000).verdict().is_fit()
+  expect centered(88_822, 60_000).verdict() is :overruns(_)
+  expect_room(centered(100_000, 50_000), 2.0, 1e-9)
+  expect_room(centered(100_000, 45_000), -0.5, 1e-9)
 }
 
 test "a margin within a millimeter of a slanted fence doesn't fit, however the centers round" {
@@ -22,13 +38,13 @@ test "a margin within a millimeter of a slanted fence doesn't fit, however the c
   for angle in 0..100 {
     (layout.place.angle, layout.margin) = (angle, 0)
     layout.margin = (clearance(layout) - 1.0).ceil().to_int_clamped()
-    expect layout.verdict() == :overruns
+    expect layout.verdict() is :touches | :overruns(_)
   }
 }
 
 test "a track that is too long for a square fits along its diagonal" {
-  expect centered(80_000, 80_000).verdict() == :overruns
-  expect centered(80_000, 80_000, angle: 450).verdict() == :fits
+  expect centered(80_000, 80_000).verdict() is :overruns(_)
+  expect centered(80_000, 80_000, angle: 450).verdict().is_fit()
 }
 
 test "a thin spike of fence is noticed, even if it ends in the infield" {
@@ -38,7 +54,7 @@ test "a thin spike of fence is noticed, even if it ends in the infield" {
     layout.boundary.move_corner(i + 1, Point { x, y })
   }
 
-  expect layout.verdict() == :overruns and layout.crossed_fences().size == 2
+  expect layout.verdict() is :overruns(_) and layout.crossed_fences().size == 2
 }
 
 test "a track that is clear of every fence, but on the wrong side of them, doesn't fit" {
@@ -48,7 +64,7 @@ test "a track that is clear of every fence, but on the wrong side of them, doesn
 }
 
 test "a field that would fit in the infield doesn't hold the track" {
-  expect centered(5_000, 5_000).verdict() == :overruns
+  expect centered(5_000, 5_000).verdict() is :overruns(_)
 }
 
 // Points a degree apart on the bends and a meter or less apart on the straights, at the margin's
@@ -70,8 +86,8 @@ test "the verdict agrees with a walk round the margin's edge" (x: Shift, y: Shif
   var layout = centered(120_000, 100_000, angle)
   layout.place.middle = Point { x: 60_000 + x * 1000, y: 50_000 + y * 1000 }
   room = rim(layout).map(p => min(min(p.x, 120.0 - p.x), min(p.y, 100.0 - p.y))).min() else 0.0
-  expect layout.room().is_near(room, 0.002)
-  if room.abs() > 0.004 { expect (layout.verdict() == :fits) == (room > 0.0) }
+  expect_room(layout, room, 0.002)
+  if room.abs() > 0.004 { expect layout.verdict().is_fit() == (room > 0.0) }
 }
 
 test "at every angle, the spine's ends are the bend centers, to within what the fit allows" (
@@ -107,21 +123,26 @@ test "any track in a jagged field fits just if it is inside and its margin is cl
     layout = Layout { boundary: field, track, place: Place { middle, angle }, margin: 0 }
     clear = clearance(layout)
     if sides(field.corners).any(((from, to)) => is_between(middle, from, to)) {
-      expect layout.verdict() is :off_field | :overruns
+      expect layout.verdict() == :off_field or reaches_a_fence(layout)
     } else if not winds_round(field.corners, middle) {
       expect layout.verdict() == :off_field
     } else if clear < 0.0 {
-      expect layout.verdict() == :overruns and layout.room() < 0.00071
+      expect match layout.verdict() {
+        :cut_across => true
+        :touches => clear > -1.21
+        :overruns(over) => over > 0.0
+        else => false
+      }
     } else {
-      expect layout.room().is_near(clear / 1e3, 0.00071)
+      expect_room(layout, clear / 1e3, 0.00071)
 
       // The fit wants a millimeter, and allows 0.71 mm for rounding, which may go either way.
       if Margin.of((clear - 2.42).floor().to_int_clamped(high: widest_margin)) is some(margin) {
-        expect Layout { ..layout, margin }.verdict() == :fits
+        expect Layout { ..layout, margin }.verdict().is_fit()
       }
 
       if Margin.of((clear - 1.0).ceil().to_int_clamped()) is some(margin) {
-        expect Layout { ..layout, margin }.verdict() == :overruns
+        expect Layout { ..layout, margin }.verdict() is :touches | :overruns(_)
       }
     }
   }
@@ -149,7 +170,7 @@ test "the largest track, at the far corner of the largest plan, gets a verdict" 
     margin: widest_margin,
   }
 
-  expect layout.verdict() == :overruns
+  expect layout.verdict() is :overruns(_)
   layout.place.middle = Point { x: 1_700_000, y: 1_700_000 }
-  expect layout.verdict() == :fits
+  expect layout.verdict().is_fit()
 }

@@ -46,5 +46,5 @@ pub fn first_design() -> Design {
 }
 
 test "every sample fits" {
-  for sample in Sample.all { expect sample.layout().verdict() == :fits }
+  for sample in Sample.all { expect sample.layout().verdict().is_fit() }
 }

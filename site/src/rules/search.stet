@@ -24,7 +24,7 @@ const comfortable_room = 0.1
 // Moves and turns the track to where it has most room. Its bends change only if they have to.
 pub fn fitted(layout: Layout) -> Layout? {
   claim if result is some(found) {
-    found.verdict() == :fits
+    found.verdict() is :fits(_)
       and found.boundary == layout.boundary
       and found.margin == layout.margin
       and found.track.lap == layout.track.lap
@@ -32,18 +32,20 @@ pub fn fitted(layout: Layout) -> Layout? {
   }
 
   // A layout that fits already is never given up, and keeps its bends.
-  claim if layout.verdict() == :fits { result is some(found) and found.track == layout.track }
+  claim if layout.verdict() is :fits(_) { result is some(found) and found.track == layout.track }
 
   found = posed(layout, best_pose(layout))
-  is_better =
-    found.verdict() == :fits and found.track == layout.track and found.room() > layout.room()
-  if layout.verdict() == :fits and not is_better { return layout }
-  if found.verdict() == :fits { found } else { none }
+  match (layout.verdict(), found.verdict()) {
+    (:fits(room), :fits(found_room)) if found.track == layout.track and found_room > room => found
+    (:fits(_), _) => layout
+    (_, :fits(_)) => found
+    else => none
+  }
 }
 
 // An offer fits and is shorter, in whole tens of meters. Nothing else that was entered is changed.
 spec fn is_fair_offer(asked: Layout, offer: Layout) -> Bool {
-  offer.verdict() == :fits
+  offer.verdict() is :fits(_)
     and offer.track.lap < asked.track.lap
     and offer.track.lap % 10_000 == 0
     and offer.boundary == asked.boundary
@@ -79,7 +81,7 @@ fn posed(layout: Layout, pose: Pose) -> Layout {
 fn best_pose(layout: Layout) -> Pose {
   seeds = seeds_for(layout)
   same_bends = best_climb(layout, seeds, may_reshape: false)
-  if posed(layout, same_bends).verdict() == :fits { return same_bends }
+  if posed(layout, same_bends).verdict().is_fit() { return same_bends }
 
   // A track that is far too long for the field lies badly everywhere, so start from round ones too.
   round = layout.track.with_radius(widest_radius(layout.track.lap, layout.track.lanes))
@@ -93,7 +95,7 @@ fn best_pose(layout: Layout) -> Pose {
     radius = ((nearest.radius + refused_radius) / 2.0).round_to(2)
     nearer = climbed(layout, Pose { ..nearest, radius }, may_reshape: false)
     is_comfortable = score(layout, nearer, last_step) >= comfortable_room
-    if is_comfortable and posed(layout, nearer).verdict() == :fits {
+    if is_comfortable and posed(layout, nearer).verdict().is_fit() {
       nearest = nearer
     } else {
       refused_radius = radius

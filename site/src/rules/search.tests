@@ -46,7 +46,7 @@ test "bends that are far wider than the ones that were asked for are found" {
 
 test "a fit with only a few centimeters to spare is found" {
   // A radius of 15 m needs 40 m by 92.248 m.
-  expect fit_of(on_rectangle(92_300, 40_050)).verdict() == :fits
+  expect fit_of(on_rectangle(92_300, 40_050)).verdict().is_fit()
 }
 
 test "each sample's track is brought back from far away" {

@@ -43,7 +43,7 @@ fn expect_true_pegs(layout: Layout) {
       corner = exactly(layout.boundary.corners[tie.corner - 1])
       expect F64(tie.length).is_near(span(corner, center), 0.501)
       expect span(tie.from * 1e3, corner) < 0.001
-      if layout.verdict() == :fits {
+      if layout.verdict().is_fit() {
         corners = layout.boundary.corners
         expect not crosses_a_fence(corners, corners[tie.corner - 1], center)
       }
@@ -54,7 +54,7 @@ fn expect_true_pegs(layout: Layout) {
     }
 
     // These fields are wide enough that some two corners always serve.
-    if layout.verdict() == :fits { expect not peg.is_shallow }
+    if layout.verdict().is_fit() { expect not peg.is_shallow }
   }
 
   spots = layout.boundary.corners.map(exactly)
@@ -91,7 +91,7 @@ test "a field with a curved edge, whose fences are all short, still fixes its pe
   layout.boundary = ellipse(80.0, 80.0)
   for angle in 0..3600 by 70 {
     layout.place.angle = angle
-    expect layout.verdict() == :fits
+    expect layout.verdict().is_fit()
     expect_true_pegs(layout)
   }
 }
@@ -108,7 +108,7 @@ fn with_shed(length: Int, width: Int, west: Int, east: Int, depth: Int) -> Layou
 test "a peg isn't taped from a corner that is behind a shed" {
   var layout = with_shed(135, 70, 57, 69, 12)
   layout.place = Place { middle: Point { x: 82_910, y: 29_010 }, angle: 0 }
-  expect layout.verdict() == :fits
+  expect layout.verdict().is_fit()
 
   // B is due south of the shed, which hides corners 4 and 7.
   expect pegs(layout)[1].ties.all(tie => tie.corner is not 4 | 7)
@@ -130,7 +130,7 @@ test "no tape goes through a shed, wherever that is and whichever way the fences
 
   for x in 48_000..87_000 by 3_001 {
     layout.place = Place { middle: Point { x, y: 26_000 }, angle: 0 }
-    expect layout.verdict() == :fits
+    expect layout.verdict().is_fit()
     expect_true_pegs(layout)
   }
 }
@@ -139,7 +139,7 @@ test "the pegs are flagged in a strip so long that all of its corners are nearly
   var layout = Sample.corner_lot.layout()
   layout.boundary = Boundary.rectangle(1_000_000, 60_000)
   layout.place = Place { middle: Point { x: 500_000, y: 30_000 }, angle: 0 }
-  expect layout.verdict() == :fits and pegs(layout).all(peg => peg.is_shallow)
+  expect layout.verdict().is_fit() and pegs(layout).all(peg => peg.is_shallow)
 }
 
 test "a bend ends within 5 mm of where its radius and diagonal meet, unless that is flagged" (

@@ -21,6 +21,7 @@ pub live layout = @design.layout
 pub live track = @layout.track
 pub live zones = @settled.zones
 pub live verdict = @layout.verdict()
+pub live fits = @verdict.is_fit()
 pub live can_undo = @history.can_undo()
 pub live can_redo = @history.can_redo()
 
