@@ -111,7 +111,7 @@ fn with_driveway(star: Star, depth: Int, angle: Angle, north: Int) -> Layout {
   }
 }
 
-test "they can be read even when a long driveway shrinks them all into one corner of the paper" (
+test "the labels can be read even when a long driveway shrinks them all into one corner of the paper" (
   star: Star,
   depth: Depth,
   angle: Angle,
@@ -120,13 +120,13 @@ test "they can be read even when a long driveway shrinks them all into one corne
   expect_legible(with_driveway(star, depth, angle, if is_north { 1_370_000 } else { -1_370_000 }))
 }
 
-test "the first labels of such a crowd don't wall in the rest" {
+test "the first labels of a crowd in a corner of the paper don't wall in the rest" {
   (rays, north) = each((4, -1_370_000), (31, 1_370_000))
   star = Star { rays: List.filled(rays, 0), twist: 0, is_clockwise: false }
   expect_legible(with_driveway(star, 1, 0, north))
 }
 
-test "if they do, the labels are laid out again with longer leaders" {
+test "a crowd in which a leader would run under a label is laid out again with longer leaders" {
   star = Star {
     twist: 196,
     is_clockwise: false,

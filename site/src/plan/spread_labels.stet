@@ -1,5 +1,5 @@
 // Finds room for labels on a drawing, so that each can be read and plainly belongs to its own spot.
-// Every length is in pixels.
+// One that is in the way moves aside, with a leader back to its spot. Every length is in pixels.
 import ../rules/vec { Vec, pi }
 import ./stroke { Stroke }
 
@@ -11,23 +11,49 @@ const from_a_label = 26.0
 const from_a_spot = 15.0
 const from_a_line = 13.0
 
-// A leader is tried in rings, with this step between them, and this one between a ring's places.
-const shortest_leader = 26.0
-const longest_leader = 400.0
+// A label that has to move tries places on rings round its spot, this far apart out and round.
 const step_out = 13.0
 const step_round = 5.0
 
-// A leader should pass no nearer than this to another spot.
-const spot_clearance = 8.0
+// The first ring clears a label that sits on the spot, and the last is over halfway across paper.
+const smallest_ring = from_a_label
+const largest_ring = 400.0
 
-// From a crowd in the middle of the paper, a ring that is any larger would be off it.
+// From a crowd in the middle of the paper, a first ring that is any larger would be off it.
 const largest_first_ring = 220.0
 
-// A label that isn't needed is left out if it would cost more than this.
-const most_spare_cost = 60.0
+// Once a place will do, this many more rings are searched for a better one. The rest would be slow.
+const extra_rings = 2
 
-// A leader that passes under another label is the last resort.
-const tangle_cost = 1000.0
+// Longer leaders have more room between them. So if a leader runs under a label, all are laid out
+// again from these first rings, which go up in about even steps to the largest.
+const wider_first_rings = [80.0, 150.0, largest_first_ring]
+
+// A place costs the length of its leader. Each of its faults adds the pixels of leader that it is
+// worth to be rid of that, so a fault that could mislead costs more than one that is only untidy.
+
+// A leader that runs under another label seems to end there. That is worse than the longest leader.
+const under_a_label_cost = 1000.0
+
+// Where two leaders cross, the eye can leave by the wrong one.
+const crossing_cost = 100.0
+
+// A leader that passes within the clearance of another spot seems to point at it. This is for each
+// pixel that it is too near, so going right over a spot is worse than a crossing.
+const spot_clearance = 8.0
+const stray_pixel_cost = 40.0
+
+// A label on a tape or a fence hides a little of it, but can still be read.
+const on_a_line_cost = 30.0
+
+// A label that is nearer to another spot than to its own is misread only if its leader is missed.
+const nearer_spot_cost = 20.0
+
+// Two spots whose distances differ by less than this are equally near, but for rounding.
+const rounding = 0.01
+
+// A label that isn't needed is worth a short leader with a small fault, and is left out otherwise.
+const most_spare_cost = 60.0
 
 pub type Kind = corner | peg | joint
 
@@ -48,28 +74,33 @@ data Drawing { size: Vec, wanted: List<Label>, lines: List<Stroke>, placed: List
 
 // The earlier labels have first choice. One whose spot is out of the frame is left out.
 pub fn spread_out(wanted: [Label], lines: [Stroke], size: Vec) -> List<Label> {
-  usual = lettered(wanted, lines, size, shortest_leader)
-  if not has_tangle(usual) { return usual }
+  usual = placed_in_turn(wanted, lines, size, smallest_ring)
+  if not runs_under_a_label(usual) { return usual }
 
-  // With longer leaders there is more room between them.
-  for shortest in [80.0, 150.0, largest_first_ring] {
-    looser = lettered(wanted, lines, size, shortest)
+  for first_ring in wider_first_rings {
+    looser = placed_in_turn(wanted, lines, size, first_ring)
     has_as_many = looser.count(it => it.is_needed) >= usual.count(it => it.is_needed)
-    if has_as_many and not has_tangle(looser) { return looser }
+    if has_as_many and not runs_under_a_label(looser) { return looser }
   }
 
   usual
 }
 
-fn has_tangle(labels: [Label]) -> Bool {
+// Whether any leader runs under a label besides its own.
+fn runs_under_a_label(labels: [Label]) -> Bool {
   labels.any(label => labels.count(other => label.stroke().distance_to(other.at) < from_a_line) > 1)
 }
 
-fn lettered(wanted: [Label], lines: [Stroke], size: Vec, shortest: F64) -> List<Label> {
+fn placed_in_turn(wanted: [Label], lines: [Stroke], size: Vec, first_ring: F64) -> List<Label> {
   var drawing = Drawing { size, wanted, lines }
   for label in wanted {
     if not drawing.holds(label.spot, 0.0) { continue }
-    found = if drawing.can_stay(label) { some(label) } else { drawing.moved(label, shortest) }
+    found = if drawing.can_stay(label) {
+      some(label)
+    } else {
+      drawing.moved(label, max(first_ring, drawing.ring_clear_of_crowd(label.spot)))
+    }
+
     if found is some(placed) { drawing.placed.push(placed) }
   }
 
@@ -100,49 +131,67 @@ fn Drawing.can_stay(self, label: Label) -> Bool {
     and not @covers_a_leader(label.at)
 }
 
-// Tries the places round its spot, a ring at a time, and goes little past the first that will do.
-fn Drawing.moved(self, label: Label, shortest: F64) -> Label? {
-  // A crowd's labels stand well back, or the first of them would wall in the rest.
-  crowd = @wanted.count(it => it.is_needed and it.spot.distance_to(label.spot) < from_a_label)
-  var length = F64(crowd * crowd).clamp(shortest, largest_first_ring)
-  var best: Label? = none, least = if label.is_needed { F64.infinity() } else { most_spare_cost }
-  var longest = longest_leader
-  while length < min(least, longest) {
-    directions = (2.0 * pi * length / step_round).to_int_clamped()
-    for turn in 0..directions {
-      at = label.spot + Vec.toward(2.0 * pi * F64(turn) / F64(directions)) * length
-      if not @has_room_at(at) or @hides_a_spot(at) { continue }
-      cost = @cost_of(Stroke { from: label.spot, to: at })
-      if cost < least {
-        (best, least) = (Label { ..label, at, has_leader: true }, cost)
-      }
+// A crowd's labels stand well back, or the first of them would wall in the rest. By going as the
+// square, this leaves up to five on the smallest ring, and sends fifteen to the largest first one.
+fn Drawing.ring_clear_of_crowd(self, spot: Vec) -> F64 {
+  crowd = @wanted.count(it => it.is_needed and it.spot.distance_to(spot) < from_a_label)
+  min(F64(crowd * crowd), largest_first_ring)
+}
+
+// The label in the cheapest place that is found, searching outward a ring at a time.
+fn Drawing.moved(self, label: Label, first_ring: F64) -> Label? {
+  var best: Label? = none
+  var cost_to_beat = if label.is_needed { F64.infinity() } else { most_spare_cost }
+  var ring = first_ring, rings_to_go = extra_rings
+
+  // No place costs less than its ring's radius.
+  while ring < min(cost_to_beat, largest_ring) {
+    if @cheapest_on_ring(label.spot, ring) is some((at, cost)) and cost < cost_to_beat {
+      (best, cost_to_beat) = (Label { ..label, at, has_leader: true }, cost)
     }
 
-    if least < tangle_cost { longest = min(longest, length + shortest_leader + step_out) }
-    length += step_out
+    if cost_to_beat < under_a_label_cost {
+      if rings_to_go == 0 { break }
+      rings_to_go -= 1
+    }
+
+    ring += step_out
   }
 
   best
 }
 
-// A leader's length, and as much more as it would be worth to be rid of each of its faults.
+// The first place on a ring that has room and costs least, with its cost.
+fn Drawing.cheapest_on_ring(self, spot: Vec, ring: F64) -> (Vec, F64)? {
+  var cheapest: Vec? = none, least_cost = F64.infinity()
+  places = (2.0 * pi * ring / step_round).to_int_clamped()
+  for turn in 0..places {
+    at = spot + Vec.toward(2.0 * pi * F64(turn) / F64(places)) * ring
+    if not @has_room_at(at) or @hides_a_spot(at) { continue }
+    cost = @cost_of(Stroke { from: spot, to: at })
+    if cost < least_cost { (cheapest, least_cost) = (at, cost) }
+  }
+
+  (try cheapest, least_cost)
+}
+
 fn Drawing.cost_of(self, leader: Stroke) -> F64 {
   (spot, at) = (leader.from, leader.to)
   length = spot.distance_to(at)
   if @placed.any(other => leader.distance_to(other.at) < from_a_line) or @covers_a_leader(at) {
-    return length + tangle_cost
+    return length + under_a_label_cost
   }
 
-  // This is how far it strays toward another spot, which it could be taken to point at.
+  // It can't keep farther from another spot than its own spot is.
   var stray = 0.0
   for other in @wanted {
     clear = min(other.spot.distance_to(spot), spot_clearance)
     stray = max(stray, clear - leader.distance_to(other.spot))
   }
 
-  var cost = length + 40.0 * stray
-  if @placed.any(other => other.stroke().crosses(leader)) { cost += 100.0 }
-  if @lines.any(line => line.distance_to(at) < from_a_line) { cost += 30.0 }
-  if @wanted.any(other => other.spot.distance_to(at) < length - 0.01) { cost += 20.0 }
+  var cost = length + stray_pixel_cost * stray
+  if @placed.any(other => other.stroke().crosses(leader)) { cost += crossing_cost }
+  if @lines.any(line => line.distance_to(at) < from_a_line) { cost += on_a_line_cost }
+  if @wanted.any(other => other.spot.distance_to(at) < length - rounding) { cost += nearer_spot_cost }
   cost
 }
