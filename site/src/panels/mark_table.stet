@@ -5,29 +5,34 @@ import ../rules/event { Event, Line }
 import ../rules/rows { MarkRow, lap_warning, mark_rows }
 import ../state/selection
 
-const square_columns: List<Column> = [
+const lane_columns: List<Column> = [
   column("lane", "Lane", sortable: false),
   column("stagger", "Stagger", sortable: false, numeric: true),
-  column("side", "Side", sortable: false),
-  column("inside_a", "Inside from A", sortable: false, numeric: true, cell_class: "from-a"),
-  column("inside_b", "Inside from B", sortable: false, numeric: true, cell_class: "from-b"),
-  column("outside_a", "Outside from A", sortable: false, numeric: true, cell_class: "from-a"),
-  column("outside_b", "Outside from B", sortable: false, numeric: true, cell_class: "from-b"),
-  column("check", "Check", sortable: false, numeric: true),
 ]
 
-const curve_columns: List<Column> = [
-  column("lane", "Lane", sortable: false),
-  column("stagger", "Stagger", sortable: false, numeric: true),
-  column("side", "Inside side", sortable: false),
-  column("inside_a", "Inside from A", sortable: false, numeric: true, cell_class: "from-a"),
-  column("inside_b", "Inside from B", sortable: false, numeric: true, cell_class: "from-b"),
-  column("check", "Inside check", sortable: false, numeric: true, cell_class: "check"),
-  column("outside_side", "Outside side", sortable: false),
-  column("outside_a", "Outside from A", sortable: false, numeric: true, cell_class: "from-a"),
-  column("outside_b", "Outside from B", sortable: false, numeric: true, cell_class: "from-b"),
-  column("outside_check", "Outside check", sortable: false, numeric: true, cell_class: "check"),
-]
+// The inside end's side and check serve for the whole of a square mark.
+const square_columns: List<Column> = lane_columns
+  + [column("inside.side", "Side", sortable: false)]
+  + tape_columns("inside", "Inside")
+  + tape_columns("outside", "Outside")
+  + [column("inside.check", "Check", sortable: false, numeric: true)]
+
+const curve_columns: List<Column> =
+  lane_columns + end_columns("inside", "Inside") + end_columns("outside", "Outside")
+
+fn end_columns(end: Str, title: Str) -> List<Column> {
+  side = column("{end}.side", "{title} side", sortable: false)
+  check =
+    column("{end}.check", "{title} check", sortable: false, numeric: true, cell_class: "check")
+  [side] + tape_columns(end, title) + [check]
+}
+
+fn tape_columns(end: Str, title: Str) -> List<Column> {
+  [
+    column("{end}.from_a", "{title} from A", sortable: false, numeric: true, cell_class: "from-a"),
+    column("{end}.from_b", "{title} from B", sortable: false, numeric: true, cell_class: "from-b"),
+  ]
+}
 
 // With `picks_lane`, a click on a row chooses the mark whose tapes are drawn on the plan.
 pub view MarkTable(course: Course, line: Line, picks_lane: Bool = false) {
@@ -45,8 +50,10 @@ pub view MarkTable(course: Course, line: Line, picks_lane: Bool = false) {
     view cell(row, field) {
       match field {
         "lane" if picks_lane => <LaneButton row={row}/>
-        "check" if row.is_shallow => <strong>"▲ {row.check}"</strong>
-        "outside_check" if row.is_outside_shallow => <strong>"▲ {row.outside_check}"</strong>
+        "inside.check" if row.is_flagged_at(row.inside) => <strong>"▲ {row.inside.check}"</strong>
+        "outside.check" if row.is_flagged_at(row.outside) => <strong>
+          "▲ {row.outside.check}"
+        </strong>
         else => "{@table.cell_text(row, field)}"
       }
     }

@@ -6,7 +6,7 @@ import ../helpers {
 import ../rules/course { Course }
 import ../rules/event { Event, Program, Way }
 import ../rules/fixtures { notched_field }
-import ../rules/rows { MarkRow, lap_warning, mark_rows }
+import ../rules/rows { MarkRow, WrittenEnd, lap_warning, mark_rows }
 import ../rules/samples
 import ../rules/track { Lanes, Track }
 
@@ -122,18 +122,32 @@ test "the sheet warns when no corners fix a peg, and a new corner mends that" {
   expect tab.count(css(".alert")) == 0
 }
 
-fn cells_of(row: MarkRow) -> List<Text> {
-  check = if row.is_shallow { "▲ {row.check}" } else { row.check }
+fn check_cell(row: MarkRow, end: WrittenEnd) -> Text {
+  if row.is_flagged_at(end) { "▲ {end.check}" } else { end.check }
+}
+
+fn square_cells_of(row: MarkRow) -> List<Text> {
+  (inside, outside) = (row.inside, row.outside)
   [
     "{row.lane}",
     row.stagger,
-    row.side,
-    row.inside_a,
-    row.inside_b,
-    row.outside_a,
-    row.outside_b,
-    check,
+    inside.side,
+    inside.from_a,
+    inside.from_b,
+    outside.from_a,
+    outside.from_b,
+    check_cell(row, inside),
   ]
+}
+
+fn curve_cells_of(row: MarkRow) -> List<Text> {
+  ends = [row.inside, row.outside].flat_map(end => [
+    end.side,
+    end.from_a,
+    end.from_b,
+    check_cell(row, end),
+  ])
+  ["{row.lane}", row.stagger] + ends
 }
 
 // The rules' own tests show that the rows are true. The page runs them as JavaScript, whose plain
@@ -158,7 +172,7 @@ test "the sheet prints just the rules' rows, under the right headings, for the e
     for line in race.lines() {
       rows = mark_rows(Course(track, race, :thirty, :in_lanes), line)
       headings.push("{race.name()}: {line.name()}")
-      cells.append(rows.flat_map(cells_of))
+      cells.append(rows.flat_map(square_cells_of))
       if line == :start and lap_warning(rows) is some(warning) { warnings.push(warning) }
     }
   }
@@ -179,15 +193,6 @@ test "the sheet prints just the rules' rows, under the right headings, for the e
     == line_rows(track).map(row => "{row.line} {row.radius} {row.diagonal}")
 }
 
-fn curve_cells_of(row: MarkRow) -> List<Text> {
-  check = if row.is_shallow { "▲ {row.check}" } else { row.check }
-  outside = if row.is_outside_shallow { "▲ {row.outside_check}" } else { row.outside_check }
-  [
-    "{row.lane}", row.stagger, row.side, row.inside_a, row.inside_b, check, row.outside_side,
-    row.outside_a, row.outside_b, outside,
-  ]
-}
-
 test "the sheet prints just the rules' rows for the longest events with curves, too" {
   set_time_limit(120s)
   lanes = Lanes { count: 10, width: 2_000, first_offset: 500, other_offset: 1 }
@@ -204,7 +209,9 @@ test "the sheet prints just the rules' rows for the longest events with curves, 
     course = Course(track, race, :twenty, way)
     for line in course.lines() {
       for row in mark_rows(course, line) {
-        cells.append(if course.is_curved(line) { curve_cells_of(row) } else { cells_of(row) })
+        cells.append(
+          if course.is_curved(line) { curve_cells_of(row) } else { square_cells_of(row) }
+        )
       }
     }
   }

@@ -192,6 +192,9 @@ fn Drawing.cost_of(self, leader: Stroke) -> F64 {
   var cost = length + stray_pixel_cost * stray
   if @placed.any(other => other.stroke().crosses(leader)) { cost += crossing_cost }
   if @lines.any(line => line.distance_to(at) < from_a_line) { cost += on_a_line_cost }
-  if @wanted.any(other => other.spot.distance_to(at) < length - rounding) { cost += nearer_spot_cost }
+  if @wanted.any(other => other.spot.distance_to(at) < length - rounding) {
+    cost += nearer_spot_cost
+  }
+
   cost
 }

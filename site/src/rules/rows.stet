@@ -4,28 +4,29 @@ import ./course { Course }
 import ./event { Line }
 import ./lengths { Micrometers, is_rounded_from, read_back, shown, shown_fine }
 import ./marks { Mark, is_on_track, wheeled, wheeled_from_level }
-import ./tapes { Check, reading_for }
+import ./tapes { Check, Reading, reading_for }
 import ./track { Lane }
 
-// `side`, `check` and `is_shallow` are the inside end's. They serve for the whole of a square mark,
-// which is shallow if either end is.
+// The readings that find one end of a mark.
+pub data WrittenEnd { side: Text, from_a: Text, from_b: Text, check: Text, is_shallow: Bool }
+pub WrittenEnd is fields.Fields
+
 pub data MarkRow {
   lane: Lane,
   stagger: Text,
-  side: Text,
-  inside_a: Text,
-  inside_b: Text,
-  check: Text,
-  is_shallow: Bool,
-  outside_side: Text,
-  outside_a: Text,
-  outside_b: Text,
-  outside_check: Text,
-  is_outside_shallow: Bool,
+  inside: WrittenEnd,
+  outside: WrittenEnd,
+  is_curved: Bool,
   full_laps: Int,
 }
 
 pub MarkRow is fields.Fields
+
+// Whether the check to one of its ends has a ▲. Each end of a curve is found by itself, but a
+// square mark is squared across from one check, so either end can call for that.
+pub fn MarkRow.is_flagged_at(self, end: WrittenEnd) -> Bool {
+  if @is_curved { end.is_shallow } else { @inside.is_shallow or @outside.is_shallow }
+}
 
 // Each number in a row reads back as that of its own tape, to its own end of the mark.
 spec fn is_written_from(row: MarkRow, course: Course, mark: Mark) -> Bool {
@@ -33,21 +34,22 @@ spec fn is_written_from(row: MarkRow, course: Course, mark: Mark) -> Bool {
   outside = reading_for(course.track, course.ends_of(mark).1)
   row.lane == mark.lane
     and row.full_laps == mark.full_laps
-    and read_back(row.inside_a) == inside.tapes.from_a
-    and read_back(row.inside_b) == inside.tapes.from_b
-    and read_back(row.outside_a) == outside.tapes.from_a
-    and read_back(row.outside_b) == outside.tapes.from_b
-    and row.side == (if inside.side == :home { "home" } else { "back" })
-    and row.outside_side == (if outside.side == :home { "home" } else { "back" })
-    and row.check == check_words(inside.check)
-    and row.outside_check == check_words(outside.check)
-    and row.is_outside_shallow == outside.is_shallow
-    and row.is_shallow
-      == if course.is_curved(mark.line) {
-        inside.is_shallow
-      } else {
-        inside.is_shallow or outside.is_shallow
-      }
+    and reads_back_as(row.inside, inside)
+    and reads_back_as(row.outside, outside)
+    and if course.is_curved(mark.line) {
+      row.is_flagged_at(row.inside) == inside.is_shallow
+        and row.is_flagged_at(row.outside) == outside.is_shallow
+    } else {
+      row.is_flagged_at(row.inside) == (inside.is_shallow or outside.is_shallow)
+    }
+}
+
+spec fn reads_back_as(end: WrittenEnd, reading: Reading) -> Bool {
+  read_back(end.from_a) == reading.tapes.from_a
+    and read_back(end.from_b) == reading.tapes.from_b
+    and end.side == (if reading.side == :home { "home" } else { "back" })
+    and end.check == check_words(reading.check)
+    and end.is_shallow == reading.is_shallow
 }
 
 pub fn mark_rows(course: Course, line: Line) -> List<MarkRow> {
@@ -78,22 +80,26 @@ fn row_for(course: Course, mark: Mark, ahead: Micrometers) -> MarkRow {
   claim is_written_from(result, course, mark)
   claim if ahead >= -500 { is_rounded_from(result.stagger, ahead) }
 
-  ends = course.ends_of(mark)
-  (inside, outside) = (reading_for(course.track, ends.0), reading_for(course.track, ends.1))
+  (inside, outside) = course.ends_of(mark)
   MarkRow {
     lane: mark.lane,
     stagger: shown_fine(ahead),
-    side: inside.side.name,
-    inside_a: shown(inside.tapes.from_a),
-    inside_b: shown(inside.tapes.from_b),
-    check: check_words(inside.check),
-    is_shallow: inside.is_shallow or (outside.is_shallow and not course.is_curved(mark.line)),
-    outside_side: outside.side.name,
-    outside_a: shown(outside.tapes.from_a),
-    outside_b: shown(outside.tapes.from_b),
-    outside_check: check_words(outside.check),
-    is_outside_shallow: outside.is_shallow,
+    inside: written(reading_for(course.track, inside)),
+    outside: written(reading_for(course.track, outside)),
+    is_curved: course.is_curved(mark.line),
     full_laps: mark.full_laps,
+  }
+}
+
+fn written(reading: Reading) -> WrittenEnd {
+  claim reads_back_as(result, reading)
+
+  WrittenEnd {
+    side: reading.side.name,
+    from_a: shown(reading.tapes.from_a),
+    from_b: shown(reading.tapes.from_b),
+    check: check_words(reading.check),
+    is_shallow: reading.is_shallow,
   }
 }
 

@@ -26,16 +26,16 @@ fn expect_true_tapes(row: MarkRow, track: Track, left: F64) {
   (oval, slack) = (oval_of(track, row.lane), drift(track, left))
   inside = oval.point(left, oval.edge)
   outside = oval.point(left, oval.edge + F64(track.lanes.width))
-  expect printed(row.inside_a).is_near(span(oval.a(), inside), 0.5 + slack)
-  expect printed(row.inside_b).is_near(span(-oval.a(), inside), 0.5 + slack)
-  expect printed(row.outside_a).is_near(span(oval.a(), outside), 0.5 + slack)
-  expect printed(row.outside_b).is_near(span(-oval.a(), outside), 0.5 + slack)
+  expect printed(row.inside.from_a).is_near(span(oval.a(), inside), 0.5 + slack)
+  expect printed(row.inside.from_b).is_near(span(-oval.a(), inside), 0.5 + slack)
+  expect printed(row.outside.from_a).is_near(span(oval.a(), outside), 0.5 + slack)
+  expect printed(row.outside.from_b).is_near(span(-oval.a(), outside), 0.5 + slack)
   if inside.y.abs() > slack {
-    expect row.side == if inside.y < 0.0 { "home" } else { "back" }
+    expect row.inside.side == if inside.y < 0.0 { "home" } else { "back" }
   }
 
   crossing = min(oval.crossing_degrees(inside), oval.crossing_degrees(outside))
-  if not crossing.is_near(12.0, 0.02) { expect row.is_shallow == (crossing < 12.0) }
+  if not crossing.is_near(12.0, 0.02) { expect row.is_flagged_at(row.inside) == (crossing < 12.0) }
 }
 
 // The check names the nearest joint, the right side of it, and the straight tape from there.
@@ -76,7 +76,7 @@ fn expect_true_rows(track: Track, event: Event, zones: ZoneRule) {
     left = left_by_the_book(event, line, zones)
     for row in mark_rows(Course(track, event, zones, :in_lanes), line) {
       expect_true_tapes(row, track, left)
-      expect_true_check(row.check, oval_of(track, row.lane), left, drift(track, left))
+      expect_true_check(row.inside.check, oval_of(track, row.lane), left, drift(track, left))
       expect_true_stagger(row, track, left)
     }
   }
@@ -135,27 +135,22 @@ test "the lap warning counts how often each lane's runner passes the finish line
 fn expect_true_ends(row: MarkRow, track: Track, left: F64) {
   (lane, slack) = (oval_of(track, row.lane), drift(track, left))
   outer = lane.edge + F64(track.lanes.width)
-  for (edge, side, from_a, from_b, check, is_shallow) in [
-    (lane.edge, row.side, row.inside_a, row.inside_b, row.check, row.is_shallow),
-    (
-      outer,
-      row.outside_side,
-      row.outside_a,
-      row.outside_b,
-      row.outside_check,
-      row.is_outside_shallow,
-    ),
-  ] {
+  for (edge, readings) in [(lane.edge, row.inside), (outer, row.outside)] {
     end = oval_of(track, 1).unwound(left, edge)
-    expect printed(from_a).is_near(span(lane.a(), end), 0.5 + slack)
-    expect printed(from_b).is_near(span(-lane.a(), end), 0.5 + slack)
+    expect printed(readings.from_a).is_near(span(lane.a(), end), 0.5 + slack)
+    expect printed(readings.from_b).is_near(span(-lane.a(), end), 0.5 + slack)
     if end.y.abs() > slack {
-      expect side == if end.y < 0.0 { "home" } else { "back" }
+      expect readings.side == if end.y < 0.0 { "home" } else { "back" }
     }
 
     crossing = lane.crossing_degrees(end)
-    if not crossing.is_near(12.0, 0.02) { expect is_shallow == (crossing < 12.0) }
-    expect_true_check(check, Oval { ..lane, edge }, lane.left_beside(end, near: left), slack)
+    if not crossing.is_near(12.0, 0.02) { expect row.is_flagged_at(readings) == (crossing < 12.0) }
+    expect_true_check(
+      readings.check,
+      Oval { ..lane, edge },
+      lane.left_beside(end, near: left),
+      slack,
+    )
   }
 }
 
@@ -179,7 +174,7 @@ fn expect_true_curved_rows(course: Course) {
         expect_true_ends(row, track, left)
       } else {
         expect_true_tapes(row, track, own)
-        expect_true_check(row.check, oval, own, drift(track, left))
+        expect_true_check(row.inside.check, oval, own, drift(track, left))
       }
 
       laps = own / oval.lap()
@@ -219,8 +214,8 @@ test "an 800 m that breaks after a bend is staggered for that bend, and for cutt
   expect lap_warning(mark_rows(course, :start)) is none
   expect staggers(course, :break_line) == "0.000 0.013 0.052 0.118 0.209 0.325"
   last = mark_rows(course, :break_line)[5]
-  expect last.outside_a == "23.604" and last.outside_b == "51.278"
-  expect last.outside_side == "back" and last.outside_check == "0.440 past C"
+  expect last.outside.from_a == "23.604" and last.outside.from_b == "51.278"
+  expect last.outside.side == "back" and last.outside.check == "0.440 past C"
 }
 
 test "a full-size track gets the standard staggers for its 800 m" {
@@ -231,7 +226,7 @@ test "a full-size track gets the standard staggers for its 800 m" {
 
 test "a bend that lane 1 starts partway round is the first" {
   course = course_for(1, 800, :break_after_one, Sample.behind_the_gym.layout().track)
-  expect mark_rows(course, :break_line)[0].check == "on E"
+  expect mark_rows(course, :break_line)[0].inside.check == "on E"
   expect staggers(course, :start) == "0.000 0.922 1.869 2.841"
 }
 
@@ -239,10 +234,12 @@ test "a curved start begins where lane 1 did, and leans forward" {
   course = course_for(1, 1500, :curved_start)
   expect staggers(course, :start) == "0.000 0.271 0.792 1.500 2.376 3.411"
   (first, last) = (mark_rows(course, :start)[0], mark_rows(course, :start)[5])
-  expect first.check == "on D"
-  expect last.inside_a == "53.974" and last.inside_b == "22.500" and last.check == "3.209 past D"
-  expect last.outside_a == "55.402" and last.outside_b == "23.600"
-  expect last.outside_check == "4.366 past D"
+  expect first.inside.check == "on D"
+  expect last.inside.from_a == "53.974"
+    and last.inside.from_b == "22.500"
+    and last.inside.check == "3.209 past D"
+  expect last.outside.from_a == "55.402" and last.outside.from_b == "23.600"
+  expect last.outside.check == "4.366 past D"
 }
 
 test "a curved start that crosses the finish line gets the warning about laps" {
