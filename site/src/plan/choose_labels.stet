@@ -1,7 +1,7 @@
 // Chooses the letters and numbers for the Sheet's plan, and which of them get room first.
 import ../rules/layout { Layout }
 import ../rules/setting_out { Peg, tied_corners }
-import ../rules/tapes { Joint }
+import ../rules/track_frame { Joint }
 import ../rules/vec { Vec }
 import ../state/viewport { Viewport }
 import ./spread_labels { Label, spread_out }

@@ -1,6 +1,6 @@
 // The bend centers on the screen's plan, and the lengths that are written on it.
 import ../rules/lengths { shown, shown_fine, to_meters }
-import ../rules/tapes { center_a, center_b }
+import ../rules/track_frame { center_a, center_b }
 import ../rules/vec { Vec, pi }
 import ../state/camera { to_screen }
 import ../state/document

@@ -1,6 +1,6 @@
 // How each thing that is drawn over the ground looks, on the screen and on paper alike. These are
 // placed in pixels, and keep their size at any zoom.
-import ../rules/tapes { Joint }
+import ../rules/track_frame { Joint }
 import ../rules/vec { Vec, pi }
 import ../state/document
 import ../state/viewport { Viewport }

@@ -3,8 +3,8 @@ import icons { Icon }
 import ../rules/dragging { Grip, half_length }
 import ../rules/lengths { to_meters }
 import ../rules/marks { Section, Spot }
-import ../rules/tapes { point_at }
 import ../rules/track { Track }
+import ../rules/track_frame { point_at }
 import ../rules/vec { Vec }
 import ../state/camera { to_screen }
 import ../state/document

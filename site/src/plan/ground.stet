@@ -1,8 +1,8 @@
 // What is on the ground: the field and the track. These are drawn in meters, with y pointing north.
 import extra/gestures { Placement }
 import ../rules/lengths { to_meters }
-import ../rules/tapes { Joint, center_a, center_b }
 import ../rules/track { Track }
+import ../rules/track_frame { Joint, center_a, center_b }
 import ../state/document
 import ./shapes
 

@@ -4,8 +4,9 @@ import ../rules/curve { Curve }
 import ../rules/event { Line, Zone }
 import ../rules/lengths { micrometers_per_meter, shown, to_meters, to_millimeters }
 import ../rules/marks { Mark, Spot }
-import ../rules/tapes { Joint, center_a, center_b, ends_of, point_at, reading_for, runner_at }
+import ../rules/tapes { reading_for }
 import ../rules/track { Lane }
+import ../rules/track_frame { Joint, center_a, center_b, point_at, runner_at }
 import ../rules/vec { Vec }
 import ../state/camera { to_screen }
 import ../state/document
@@ -49,8 +50,8 @@ fn points_across(course: Course, mark: Mark) -> List<Vec> {
     return curve_points(curve, mark.lane)
   }
 
-  (inside, outside) = ends_of(course.track, mark.lane, mark.spot)
-  [inside, outside]
+  (inside, outside) = course.ends_of(mark)
+  [inside.point(course.track), outside.point(course.track)]
 }
 
 fn curve_points(curve: Curve, lane: Lane) -> List<Vec> {

@@ -1,7 +1,7 @@
 // The runners of a race, and what they have left to run.
 import ../rules/course { Course }
 import ../rules/lengths { Micrometers, fine_to_meters, to_meters }
-import ../rules/tapes { runner_at }
+import ../rules/track_frame { runner_at }
 import ../state/camera { to_screen }
 import ../state/document
 import ./drawing_kit { Pinned }

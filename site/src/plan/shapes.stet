@@ -2,8 +2,8 @@
 import ../rules/lengths { Millimeters, to_meters }
 import ../rules/marks { Spot }
 import ../rules/segment { Point }
-import ../rules/tapes { point_at }
 import ../rules/track { Lane, Track }
+import ../rules/track_frame { point_at }
 import ../rules/vec { Vec }
 
 pub fn pair(point: Vec) -> Text { "{point.x.round_to(3) + 0.0} {point.y.round_to(3) + 0.0}" }

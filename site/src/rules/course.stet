@@ -6,8 +6,8 @@ import ./lengths { Micrometers }
 import ./marks {
   Mark, is_on_track, level_with, mark_with_left, staggers_shrink, wheeled, wheeled_from_level,
 }
-import ./tapes { End, square_ends }
 import ./track { Lane, Track }
+import ./track_frame { End, square_ends }
 
 // Why an event can't be run as was wanted.
 pub type Obstacle = less_than_a_lap | in_zone(Zone)

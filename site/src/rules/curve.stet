@@ -7,8 +7,8 @@ import ./event { Line }
 import ./lengths { Micrometers, Millimeters }
 import ./marks { level_with, mark_with_left }
 import ./route { Route, route_from }
-import ./tapes { End, point_with_left }
 import ./track { Lane, Track }
+import ./track_frame { End, point_with_left }
 import ./vec { Vec }
 
 // `left` is what lane 1 has to run from it. With a lap, every route touches before the finish.

@@ -4,8 +4,8 @@ import ./layout { Layout, Place }
 import ./lengths { to_meters, to_millimeters }
 import ./marks { Section }
 import ./segment { Point }
-import ./tapes { center_a }
 import ./track { Track }
+import ./track_frame { center_a }
 import ./vec { Vec, pi }
 
 // Dragging the middle of a fence pulls a new corner out of it.

@@ -8,8 +8,8 @@ import ./boundary { Boundary, is_on_plan, kept_on_plan, odd_is_shut_in }
 import ./crossings { is_clear_of, is_odd_from, reach_keeps_parity }
 import ./lengths { Millimeters, to_meters, to_millimeters }
 import ./segment { Point, Segment, Shares, are_apart, are_apart_at, is_within, never_within }
-import ./tapes { Joint }
 import ./track { Track }
+import ./track_frame { Joint, center_a }
 import ./vec { Vec }
 
 pub const widest_margin = 10_000
@@ -52,7 +52,7 @@ pub fn Layout.spine(self) -> Segment {
   claim result.from.x + result.to.x == 2 * @place.middle.x
   claim result.from.y + result.to.y == 2 * @place.middle.y
 
-  half = Point.nearest(tapes.center_a(@track).turned(@place.radians()))
+  half = Point.nearest(center_a(@track).turned(@place.radians()))
   Segment { from: @place.middle.minus(half), to: @place.middle.plus(half) }
 }
 

@@ -70,7 +70,7 @@ test "a field that would fit in the infield doesn't hold the track" {
 // Points a degree apart on the bends and a meter or less apart on the straights, at the margin's
 // edge.
 fn rim(layout: Layout) -> List<Vec> {
-  (a, reach) = (tapes.center_a(layout.track), to_meters(layout.reach()))
+  (a, reach) = (center_a(layout.track), to_meters(layout.reach()))
   var points = List<Vec>()
   for i in 0..=180 {
     points.push(a + Vec.toward(F64(i - 90).to_radians()) * reach)

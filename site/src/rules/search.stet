@@ -4,8 +4,8 @@ import ./boundary { farthest }
 import ./layout { Layout, Place }
 import ./lengths { to_meters, to_millimeters }
 import ./segment { Point, Segment, distance_between }
-import ./tapes { center_a }
 import ./track { shortest_lap, widest_radius }
+import ./track_frame { center_a }
 import ./vec { Vec, pi }
 
 const grid_cells = 7

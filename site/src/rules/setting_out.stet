@@ -7,8 +7,9 @@ import ./lengths {
   to_millimeters,
 }
 import ./segment { Point }
-import ./tapes { center_a, center_b, hardly_cross, is_shallow }
+import ./tapes { hardly_cross, is_shallow }
 import ./track { Track }
+import ./track_frame { center_a, center_b }
 import ./vec { Vec }
 
 // A tape from a corner of the boundary, whose number counts from 1.
