@@ -1,5 +1,5 @@
 import test_tabs { css, open_tab, wait }
-import ./helpers { attribute_of, numbers_in, open_page, text_of }
+import ./helpers { attribute_of, numbers_in, open_page, rows_of, text_of, use_rectangle }
 
 with test_tabs
 
@@ -22,6 +22,21 @@ test "the page opens on a track that fits its field" {
   )
   expect radii == [17.0, 18.1, 19.2, 20.3, 21.4, 22.5, 23.6]
   expect tab.attribute(css(".finish-line"), "d") == "M 22.982 -17 L 22.982 -23.6"
+}
+
+test "the README's example runs as it is shown" {
+  tab = open_page()
+  use_rectangle(tab, "100", "60")
+  expect text_of(tab, "#verdict") == "Fits, with 2.418 m to spare"
+  tab.click("Sheet")
+  expect tab.texts(css("#pegs dd"))[..2] == [
+    "40.373 m from corner 2, 40.373 m from corner 3",
+    "40.373 m from corner 4, 40.373 m from corner 1",
+  ]
+
+  for button in ["Marks", "200 m", "Lane 3"] { tab.click(button) }
+  expect rows_of(tab, ".readings")[2] == "3 13.823 home 19.200 60.293 20.300 61.195 13.393 past F"
+  expect text_of(tab, ".tapes text") == "19.200 m | 60.293 m"
 }
 
 test "every step fits a phone" {
